@@ -1,0 +1,29 @@
+// Helpers for the tests that run the real main on a simulated network, disk and clock.
+import server/scenarios { write_bytes }
+
+pub const editor_secret = "0123456789abcdef0123456789abcdef"
+pub const settings: List<Str> = ["--listen", "127.0.0.1:8090", "EDITORS=eve:{editor_secret}"]
+
+// Sends text on the named connection, and returns all that comes back. That ends in "[closed]" if
+// the server hung up, and the next use of the name then opens a new connection.
+pub fn send_raw(connection: Str, bytes: [u8]) -> Text {
+  reply = write_bytes(connection, bytes, 2s)
+  "{reply.bytes().utf8_lossy()}{if reply.is_closed() { "[closed]" } else { "" }}"
+}
+
+pub fn send(connection: Str, request: Str) -> Text { send_raw(connection, "{request}\n") }
+
+// Returns what the server has sent without being asked.
+pub fn receive(connection: Str) -> Text { send_raw(connection, "") }
+
+// Returns what follows "OK" in a reply of one line.
+pub fn value_of(reply: Str) -> Text {
+  reply.strip_prefix("OK ")?.strip_suffix("\n") else panic("the reply was {reply}")
+}
+
+pub fn sign_in_editor(connection: Str = "editor") {
+  expect send(connection, "EDITOR {editor_secret}") == "OK\n"
+}
+
+// Returns the new reviewer's secret.
+pub fn enroll(name: Str) -> Text { value_of(send("editor", "ENROLL {name}")) }

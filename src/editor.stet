@@ -1,0 +1,33 @@
+// The session of an editor who has signed in.
+import server/listener
+import ./accounts
+import ./names { Name }
+import ./protocol
+import ./rejection { Rejection }
+import ./state { save }
+
+const max_line_size = 1_024
+
+pub fn serve(edit connection: listener.Connection) {
+  connection.idle_timeout = 30m
+  connection.send("OK\n")
+  loop {
+    connection.mark_idle()
+    line = connection.read_line(max_line_size)
+    reply = match protocol.parse_editor_command(line) {
+      :enroll(name) => enroll(name)
+      :quit => return connection.send("BYE quit\n")
+    } catch Rejection(reason) {
+      if reason.ends_connection { fail reason }
+      protocol.error_line(reason)
+    }
+
+    connection.send(reply)
+  }
+}
+
+fn enroll(name: Name) -> Text {
+  secret = accounts.new_secret()
+  save(state => state.accounts.enroll(name, accounts.fingerprint_of(secret)))
+  "OK {secret}\n"
+}

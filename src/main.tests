@@ -1,0 +1,71 @@
+// Tests of signing in, of the editor's commands and of how connections end.
+import server/scenarios { close, power_loss, send_sigterm, set_disk_fault, start, wait }
+import ./client { editor_secret, enroll, receive, send, sign_in_editor }
+
+with scenarios
+
+fn with_server(scenario: fn()) {
+  scenarios.run(main, settings: client.settings, () => {
+    sign_in_editor()
+    scenario()
+  })
+}
+
+test "each reviewer is enrolled once, with a secret of their own" {
+  with_server(() => {
+    secret = enroll("ann")
+    expect secret.size == 32 and enroll("bob") != secret
+
+    power_loss()
+    start([])
+    close("editor")
+    sign_in_editor()
+    expect send("editor", "ENROLL ann") == "ERR exists\n"
+  })
+}
+
+test "a malformed command is refused, and the session goes on" {
+  with_server(() => {
+    for request in ["ENROLL", "ENROLL a b", "ENROLL Ann", "ENROLL é", "ENROLL {"a".repeat(65)}"] {
+      expect send("editor", request) == "ERR bad\n"
+    }
+
+    _ = enroll("a".repeat(64))
+    expect send("editor", "QUIT\r") == "BYE quit\n[closed]"
+  })
+}
+
+test "a wrong secret or an unknown line ends the connection, and later lines aren't run" {
+  with_server(() => {
+    for (lines, reply) in [
+      ("ENROLL ann", "ERR unknown\n"),
+      ("EDITOR wrong", "ERR denied\n"),
+      ("EDITOR {editor_secret}\nHELLO", "OK\nERR unknown\n"),
+      ("EDITOR {"x".repeat(2_000)}", "ERR too_long\n"),
+    ] {
+      expect send("stranger", "{lines}\nENROLL ann") == "{reply}[closed]"
+    }
+
+    _ = enroll("ann")
+  })
+}
+
+test "a change that can't be saved is refused, and works once there's room" {
+  with_server(() => {
+    set_disk_fault(:full)
+    expect send("editor", "ENROLL ann") == "ERR try_later\n"
+    set_disk_fault(:ok)
+    _ = enroll("ann")
+  })
+}
+
+test "clients are told when they've been silent too long, and when the server stops" {
+  with_server(() => {
+    expect receive("stranger") == ""
+    wait(1m)
+    expect receive("stranger") == "BYE idle\n[closed]"
+
+    send_sigterm()
+    expect receive("editor") == "BYE shutdown\n[closed]"
+  })
+}

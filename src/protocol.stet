@@ -1,0 +1,28 @@
+// Parses lines into commands. README.md lists them.
+import ./names { Name }
+import ./rejection { Rejection }
+
+// The first line of a connection.
+pub type SignIn = editor(secret: Text)
+
+pub type EditorCommand = enroll(Name) | quit
+
+pub fn parse_sign_in(line: [u8]) -> SignIn {
+  match line.utf8_lossy().words().list() {
+    ["EDITOR", secret] => :editor(secret)
+    else => fail Rejection.unknown
+  }
+}
+
+pub fn parse_editor_command(line: [u8]) -> EditorCommand {
+  match line.utf8_lossy().words().list() {
+    ["ENROLL", name] => :enroll(parse_name(name))
+    ["QUIT"] => :quit
+    ["ENROLL" | "QUIT", ..] => fail Rejection.bad
+    else => fail Rejection.unknown
+  }
+}
+
+fn parse_name(word: Str) -> Name { Name.of(word) else fail Rejection.bad }
+
+pub fn error_line(reason: Rejection) -> Text { "ERR {reason.name}\n" }

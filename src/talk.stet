@@ -1,0 +1,46 @@
+// The start and the end of a connection. Its first line has to sign in, and decides which commands
+// it can use from then on.
+import net
+import server/auth_throttle
+import server/config
+import server/listener
+import ./editor
+import ./protocol
+import ./rejection { Rejection }
+
+const max_sign_in_size = 1_024
+
+pub const options: listener.Options = listener.Options {
+  files_per_connection: 0,
+  shutdown_timeout: 4s,
+}
+
+pub fn handle_connection(edit connection: listener.Connection, editors: config.Tokens) {
+  run_session(edit connection, editors) catch Rejection(reason) {
+    connection.send(protocol.error_line(reason))
+  }
+}
+
+fn run_session(edit connection: listener.Connection, editors: config.Tokens) {
+  connection.mark_idle()
+  match protocol.parse_sign_in(connection.read_line(max_sign_in_size)) {
+    :editor(secret) => match auth_throttle.verify_token_text(connection.socket, secret, editors) {
+      :valid(_) => editor.serve(edit connection)
+      :invalid => fail Rejection.denied
+      :try_later => fail Rejection.try_later
+    }
+  }
+}
+
+// The listener calls this whenever a connection ends, unless handle_connection returned normally.
+pub fn send_goodbye(socket: net.Conn, reason: listener.EndReason) {
+  line = match reason {
+    :full => "BYE busy\n"
+    :idle => "BYE idle\n"
+    :draining => "BYE shutdown\n"
+    :too_long => "ERR too_long\n"
+    :stopped(_) | :closed | :aborted => return
+  }
+
+  _ = Net.write(socket, line)
+}
