@@ -9,8 +9,18 @@ import ./rejection { Rejection }
 pub type Fingerprint = [u8; 32]
 
 data Account { fingerprint: Fingerprint }
+data AccountIndexes { fingerprint: store.Index<Fingerprint> }
 
-pub type Accounts { rows: store.Table<Name, Account> = store.Table() }
+AccountIndexes is store.Indexes<Name, Account> {
+  fn add_keys(edit self, _name: Name, account: Account) {
+    @fingerprint.add_unique(account.fingerprint)
+  }
+}
+
+pub type Accounts {
+  rows: store.Table<Name, Account, store.InMemory, AccountIndexes> = store.Table(),
+}
+
 pub Accounts is store.Tables
 
 pub fn Accounts.new() -> Accounts { Accounts {} }
@@ -22,4 +32,21 @@ pub fn fingerprint_of(secret: Str) -> Fingerprint { sha256.sha256(secret) }
 pub fn Accounts.enroll(edit self, name: Name, fingerprint: Fingerprint) {
   if @rows.has(name) { fail Rejection.exists }
   @rows.insert(name, Account { fingerprint })
+}
+
+pub fn Accounts.replace_secret(edit self, name: Name, fingerprint: Fingerprint) {
+  if not @rows.has(name) { fail Rejection.missing }
+  @rows.put(name, Account { fingerprint })
+}
+
+pub fn Accounts.owner_of(self, fingerprint: Fingerprint) -> Name? {
+  (name, _) = try @rows.find(it => it.fingerprint, fingerprint)
+  name
+}
+
+pub fn Accounts.identify(self, fingerprint: Fingerprint) -> Name {
+  // A secret only ever acts as the reviewer whose current secret it is.
+  claim if succeeds { @rows.row(result)?.fingerprint == fingerprint }
+
+  @owner_of(fingerprint) else fail Rejection.denied
 }

@@ -27,3 +27,6 @@ pub fn sign_in_editor(connection: Str = "editor") {
 
 // Returns the new reviewer's secret.
 pub fn enroll(name: Str) -> Text { value_of(send("editor", "ENROLL {name}")) }
+
+// Signs in on a connection that has the reviewer's name.
+pub fn sign_in(name: Str, secret: Str) { expect send(name, "REVIEWER {secret}") == "OK {name}\n" }

@@ -16,6 +16,7 @@ pub fn serve(edit connection: listener.Connection) {
     line = connection.read_line(max_line_size)
     reply = match protocol.parse_editor_command(line) {
       :enroll(name) => enroll(name)
+      :reset(name) => reset(name)
       :quit => return connection.send("BYE quit\n")
     } catch Rejection(reason) {
       if reason.ends_connection { fail reason }
@@ -29,5 +30,11 @@ pub fn serve(edit connection: listener.Connection) {
 fn enroll(name: Name) -> Text {
   secret = accounts.new_secret()
   save(state => state.accounts.enroll(name, accounts.fingerprint_of(secret)))
+  "OK {secret}\n"
+}
+
+fn reset(name: Name) -> Text {
+  secret = accounts.new_secret()
+  save(state => state.accounts.replace_secret(name, accounts.fingerprint_of(secret)))
   "OK {secret}\n"
 }

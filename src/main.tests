@@ -1,6 +1,6 @@
 // Tests of signing in, of the editor's commands and of how connections end.
 import server/scenarios { close, power_loss, send_sigterm, set_disk_fault, start, wait }
-import ./client { editor_secret, enroll, receive, send, sign_in_editor }
+import ./client { editor_secret, enroll, receive, send, sign_in, sign_in_editor }
 
 with scenarios
 
@@ -21,6 +21,7 @@ test "each reviewer is enrolled once, with a secret of their own" {
     close("editor")
     sign_in_editor()
     expect send("editor", "ENROLL ann") == "ERR exists\n"
+    sign_in("ann", secret)
   })
 }
 
@@ -40,6 +41,7 @@ test "a wrong secret or an unknown line ends the connection, and later lines are
     for (lines, reply) in [
       ("ENROLL ann", "ERR unknown\n"),
       ("EDITOR wrong", "ERR denied\n"),
+      ("REVIEWER {editor_secret}", "ERR denied\n"),
       ("EDITOR {editor_secret}\nHELLO", "OK\nERR unknown\n"),
       ("EDITOR {"x".repeat(2_000)}", "ERR too_long\n"),
     ] {
@@ -47,6 +49,31 @@ test "a wrong secret or an unknown line ends the connection, and later lines are
     }
 
     _ = enroll("ann")
+  })
+}
+
+test "a reviewer can't act as an editor" {
+  with_server(() => {
+    secret = enroll("ann")
+    expect send("ann", "EDITOR {secret}") == "ERR denied\n[closed]"
+    for request in ["ENROLL bob", "RESET ann"] {
+      sign_in("ann", secret)
+      expect send("ann", request) == "ERR unknown\n[closed]"
+    }
+  })
+}
+
+test "replacing a secret ends the sessions that used it" {
+  with_server(() => {
+    leaked = enroll("ann")
+    sign_in("ann", leaked)
+    sign_in("bob", enroll("bob"))
+
+    secret = client.value_of(send("editor", "RESET ann"))
+    expect receive("ann") == "ERR denied\n[closed]" and receive("bob") == ""
+    expect send("thief", "REVIEWER {leaked}") == "ERR denied\n[closed]"
+    sign_in("ann", secret)
+    expect send("editor", "RESET nobody") == "ERR missing\n"
   })
 }
 
@@ -61,11 +88,16 @@ test "a change that can't be saved is refused, and works once there's room" {
 
 test "clients are told when they've been silent too long, and when the server stops" {
   with_server(() => {
+    sign_in("ann", enroll("ann"))
     expect receive("stranger") == ""
     wait(1m)
     expect receive("stranger") == "BYE idle\n[closed]"
 
+    wait(1h)
+    expect receive("editor") == "BYE idle\n[closed]"
+
+    // A reviewer can wait for any length of time.
     send_sigterm()
-    expect receive("editor") == "BYE shutdown\n[closed]"
+    expect receive("ann") == "BYE shutdown\n[closed]"
   })
 }

@@ -2,9 +2,10 @@
 // an error can't quote what someone wrote.
 pub table Rejection | ends_connection: Bool {
   unknown           | true   // It isn't a command that this client can use here.
-  denied            | true   // The secret is wrong.
+  denied            | true   // The secret is wrong, or has been replaced.
   bad               | false  // An argument is missing or malformed.
   exists            | false  // A reviewer already has that name.
+  missing           | false  // No reviewer has that name.
   try_later         | false  // The server can't do it now, and has changed nothing.
   uncertain         | false  // The disk failed, so the change may or may not have been saved.
 }

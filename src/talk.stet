@@ -4,9 +4,11 @@ import net
 import server/auth_throttle
 import server/config
 import server/listener
+import ./accounts
 import ./editor
 import ./protocol
 import ./rejection { Rejection }
+import ./reviewer
 
 const max_sign_in_size = 1_024
 
@@ -29,6 +31,8 @@ fn run_session(edit connection: listener.Connection, editors: config.Tokens) {
       :invalid => fail Rejection.denied
       :try_later => fail Rejection.try_later
     }
+    // A reviewer's secret is 128 random bits, so guesses don't need to be slowed down.
+    :reviewer(secret) => reviewer.serve(edit connection, accounts.fingerprint_of(secret))
   }
 }
 

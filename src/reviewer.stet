@@ -1,0 +1,42 @@
+// The session of a reviewer. It keeps their secret's fingerprint and not their name, and looks them
+// up at each step, so that it ends as soon as that secret is replaced.
+import server/listener
+import ./accounts { Fingerprint }
+import ./protocol
+import ./rejection { Rejection }
+import ./state { database }
+
+const max_line_size = 1_024
+
+pub fn serve(edit connection: listener.Connection, fingerprint: Fingerprint) {
+  name = database.state().accounts.identify(fingerprint)
+  connection.send("OK {name}\n")
+
+  connection.idle_timeout = forever  // A reviewer may only listen. TCP keepalive drops a dead one.
+  connection.read_timeout = 30m
+  loop {
+    line = next_line(edit connection, fingerprint)
+    reply = match protocol.parse_reviewer_command(line) {
+      :quit => return connection.send("BYE quit\n")
+    } catch Rejection(reason) {
+      if reason.ends_connection { fail reason }
+      protocol.error_line(reason)
+    }
+
+    connection.send(reply)
+  }
+}
+
+// Waits for the reviewer's next command, and fails if their secret is replaced first.
+fn next_line(edit connection: listener.Connection, fingerprint: Fingerprint) -> List<u8> {
+  loop {
+    _ = database.state().accounts.identify(fingerprint)
+    news = database.watch(state => state.accounts.owner_of(fingerprint) is none) catch failure {
+      Log.line("can't watch for news: {failure}")
+      fail listener.EndReason.aborted
+    }
+
+    connection.mark_idle()
+    return connection.read_line_or(max_line_size, news.key, () => news.is_due()) else continue
+  }
+}
