@@ -5,3 +5,8 @@ limits src/main.stet
   may listen on $--listen
   may read $BACKUP_SENT
   may edit $--data, data
+
+  // Only editors may see who is behind a pseudonym, or decide who reviews what.
+  only src/editor may use src/papers.Papers.roster, src/papers.Papers.assign
+  only src/editor may use src/accounts.Accounts.enroll, src/accounts.Accounts.replace_secret
+  nobody may use saved_state.Tx.skip_proof

@@ -29,13 +29,17 @@ pub fn new_secret() -> Text { codec.hex(Random.bytes(16)) }
 
 pub fn fingerprint_of(secret: Str) -> Fingerprint { sha256.sha256(secret) }
 
+pub fn Accounts.check_enrolled(self, name: Name) {
+  if not @rows.has(name) { fail Rejection.missing }
+}
+
 pub fn Accounts.enroll(edit self, name: Name, fingerprint: Fingerprint) {
   if @rows.has(name) { fail Rejection.exists }
   @rows.insert(name, Account { fingerprint })
 }
 
 pub fn Accounts.replace_secret(edit self, name: Name, fingerprint: Fingerprint) {
-  if not @rows.has(name) { fail Rejection.missing }
+  @check_enrolled(name)
   @rows.put(name, Account { fingerprint })
 }
 

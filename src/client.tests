@@ -30,3 +30,6 @@ pub fn enroll(name: Str) -> Text { value_of(send("editor", "ENROLL {name}")) }
 
 // Signs in on a connection that has the reviewer's name.
 pub fn sign_in(name: Str, secret: Str) { expect send(name, "REVIEWER {secret}") == "OK {name}\n" }
+
+// Returns the reviewer's pseudonym.
+pub fn assign(paper: Str, name: Str) -> Text { value_of(send("editor", "ASSIGN {paper} {name}")) }

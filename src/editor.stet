@@ -1,10 +1,11 @@
 // The session of an editor who has signed in.
 import server/listener
 import ./accounts
-import ./names { Name }
+import ./names { Name, PaperId }
 import ./protocol
+import ./pseudonyms
 import ./rejection { Rejection }
-import ./state { save }
+import ./state { database, save }
 
 const max_line_size = 1_024
 
@@ -17,6 +18,8 @@ pub fn serve(edit connection: listener.Connection) {
     reply = match protocol.parse_editor_command(line) {
       :enroll(name) => enroll(name)
       :reset(name) => reset(name)
+      :assign(paper, name) => assign(paper, name)
+      :roster(paper) => protocol.listing(database.state().papers.roster(paper))
       :quit => return connection.send("BYE quit\n")
     } catch Rejection(reason) {
       if reason.ends_connection { fail reason }
@@ -37,4 +40,14 @@ fn reset(name: Name) -> Text {
   secret = accounts.new_secret()
   save(state => state.accounts.replace_secret(name, accounts.fingerprint_of(secret)))
   "OK {secret}\n"
+}
+
+fn assign(paper: PaperId, name: Name) -> Text {
+  roll = pseudonyms.new_roll()
+  pseudonym = save(state => {
+    state.accounts.check_enrolled(name)
+    state.papers.assign(paper, name, roll)
+  })
+
+  "OK {pseudonym}\n"
 }

@@ -1,6 +1,7 @@
 // Tests of signing in, of the editor's commands and of how connections end.
+import tasks
 import server/scenarios { close, power_loss, send_sigterm, set_disk_fault, start, wait }
-import ./client { editor_secret, enroll, receive, send, sign_in, sign_in_editor }
+import ./client { assign, editor_secret, enroll, receive, send, sign_in, sign_in_editor }
 
 with scenarios
 
@@ -22,6 +23,43 @@ test "each reviewer is enrolled once, with a secret of their own" {
     sign_in_editor()
     expect send("editor", "ENROLL ann") == "ERR exists\n"
     sign_in("ann", secret)
+  })
+}
+
+test "a pseudonym outlasts a repeated assignment, a new secret and a restart" {
+  with_server(() => {
+    _ = enroll("ann")
+    _ = enroll("bob")
+    (on_p, on_q, bob) = (assign("p", "ann"), assign("q", "ann"), assign("p", "bob"))
+    expect assign("p", "ann") == on_p
+    secret = client.value_of(send("editor", "RESET ann"))
+
+    power_loss()
+    start([])
+    close("editor")
+    sign_in_editor()
+    sign_in("ann", secret)
+    expect send("ann", "PAPERS") == "OK 2\n| p {on_p}\n| q {on_q}\n"
+    expect send("editor", "ROSTER p") == "OK 2\n| ann {on_p}\n| bob {bob}\n"
+    expect send("editor", "ROSTER r") == "OK 0\n"
+    expect send("editor", "ASSIGN p nobody") == "ERR missing\n"
+  })
+}
+
+test "one reviewer's pseudonyms are drawn afresh for each paper" {
+  with_server(() => {
+    _ = enroll("ann")
+    expect Set.of(List.filled_by(20, i => assign("p{i}", "ann"))).size > 15
+  })
+}
+
+test "editors who assign the same reviewer at once are told the same pseudonym" {
+  with_server(() => {
+    _ = enroll("ann")
+    for i in 0..3 { sign_in_editor("editor-{i}") }
+    replies = simulate(only: [], () => tasks.map_index(3, i => send("editor-{i}", "ASSIGN p ann")))
+    pseudonym = assign("p", "ann")
+    expect replies.all(reply => reply == "OK {pseudonym}\n")
   })
 }
 
@@ -56,7 +94,7 @@ test "a reviewer can't act as an editor" {
   with_server(() => {
     secret = enroll("ann")
     expect send("ann", "EDITOR {secret}") == "ERR denied\n[closed]"
-    for request in ["ENROLL bob", "RESET ann"] {
+    for request in ["ENROLL bob", "RESET ann", "ASSIGN p ann", "ROSTER p"] {
       sign_in("ann", secret)
       expect send("ann", request) == "ERR unknown\n[closed]"
     }

@@ -1,13 +1,14 @@
-// Parses lines into commands. README.md lists them.
-import ./names { Name }
+// Parses lines into commands, and writes the server's lines. README.md describes both.
+import ./names { Name, PaperId }
+import ./papers { Seat }
 import ./rejection { Rejection }
 
 // The first line of a connection.
 pub type SignIn = editor(secret: Text) | reviewer(secret: Text)
 
-pub type EditorCommand = enroll(Name) | reset(Name) | quit
+pub type EditorCommand = enroll(Name) | reset(Name) | assign(PaperId, Name) | roster(PaperId) | quit
 
-pub type ReviewerCommand = | quit
+pub type ReviewerCommand = papers | quit
 
 pub fn parse_sign_in(line: [u8]) -> SignIn {
   match line.utf8_lossy().words().list() {
@@ -21,20 +22,32 @@ pub fn parse_editor_command(line: [u8]) -> EditorCommand {
   match line.utf8_lossy().words().list() {
     ["ENROLL", name] => :enroll(parse_name(name))
     ["RESET", name] => :reset(parse_name(name))
+    ["ASSIGN", paper, name] => :assign(parse_paper(paper), parse_name(name))
+    ["ROSTER", paper] => :roster(parse_paper(paper))
     ["QUIT"] => :quit
-    ["ENROLL" | "RESET" | "QUIT", ..] => fail Rejection.bad
+    ["ENROLL" | "RESET" | "ASSIGN" | "ROSTER" | "QUIT", ..] => fail Rejection.bad
     else => fail Rejection.unknown
   }
 }
 
 pub fn parse_reviewer_command(line: [u8]) -> ReviewerCommand {
   match line.utf8_lossy().words().list() {
+    ["PAPERS"] => :papers
     ["QUIT"] => :quit
-    ["QUIT", ..] => fail Rejection.bad
+    ["PAPERS" | "QUIT", ..] => fail Rejection.bad
     else => fail Rejection.unknown
   }
 }
 
 fn parse_name(word: Str) -> Name { Name.of(word) else fail Rejection.bad }
 
+fn parse_paper(word: Str) -> PaperId { PaperId.of(word) else fail Rejection.bad }
+
 pub fn error_line(reason: Rejection) -> Text { "ERR {reason.name}\n" }
+
+// Each seat is listed with its reviewer's name or its paper's id.
+pub fn listing(seats: [(Text, Seat)]) -> Text {
+  var reply = "OK {seats.size}\n"
+  for (label, seat) in seats { reply.add("| {label} {seat.pseudonym}\n") }
+  reply
+}

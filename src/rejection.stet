@@ -6,6 +6,7 @@ pub table Rejection | ends_connection: Bool {
   bad               | false  // An argument is missing or malformed.
   exists            | false  // A reviewer already has that name.
   missing           | false  // No reviewer has that name.
+  quota             | false  // There would be too many of something.
   try_later         | false  // The server can't do it now, and has changed nothing.
   uncertain         | false  // The disk failed, so the change may or may not have been saved.
 }

@@ -17,6 +17,7 @@ pub fn serve(edit connection: listener.Connection, fingerprint: Fingerprint) {
   loop {
     line = next_line(edit connection, fingerprint)
     reply = match protocol.parse_reviewer_command(line) {
+      :papers => list_papers(fingerprint)
       :quit => return connection.send("BYE quit\n")
     } catch Rejection(reason) {
       if reason.ends_connection { fail reason }
@@ -39,4 +40,9 @@ fn next_line(edit connection: listener.Connection, fingerprint: Fingerprint) -> 
     connection.mark_idle()
     return connection.read_line_or(max_line_size, news.key, () => news.is_due()) else continue
   }
+}
+
+fn list_papers(fingerprint: Fingerprint) -> Text {
+  state = database.state()
+  protocol.listing(state.papers.seats_of(state.accounts.identify(fingerprint)))
 }

@@ -1,0 +1,46 @@
+import server/saved_state
+import ./state { State }
+
+test "reviewers of one paper get different pseudonyms, even from the same roll" {
+  var papers = Papers()
+  given = List.filled_by(100, i => papers.assign("p", "r{i}", 7))
+  expect Set.of(given).size == 100
+
+  expect papers.assign("p", "one-more", 7) fails :quota
+  expect papers.assign("p", "r5", 8) == given[5]
+}
+
+test "a pseudonym doesn't depend on who gets it, or on their other papers" (
+  first_roll: Size,
+  roll: Size,
+) {
+  var with_ann = Papers()
+  _ = with_ann.assign("p", "ann", first_roll)
+  var with_bob = copy with_ann
+  expect with_ann.assign("q", "ann", roll) == with_bob.assign("q", "bob", roll)
+  expect with_ann.assign("r", "ann", first_roll) == with_bob.assign("r", "bob", first_roll)
+}
+
+test "a reviewer has at most 1,000 papers" {
+  var papers = Papers()
+  for i in 0..1_000 { _ = papers.assign("p{i}", "ann", i) }
+  expect papers.assign("one-more", "ann", 0) fails :quota
+  expect papers.seats_of("ann").size == 1_000
+}
+
+// Returns whether the store's rules allow this edit, on a paper that Ann reviews.
+fn is_allowed(make_edit: fn(edit Papers) fails Rejection) -> Bool {
+  var before = State {}
+  _ = before.papers.assign("p", "ann", 0)
+
+  var after = copy before, tx = saved_state.fake_tx("", Moment.epoch())
+  make_edit(edit after.papers)
+  saved_state.run_rules(before, after, edit tx)
+  tx.broken_rule is none
+}
+
+test "the store refuses to change or remove a pseudonym" {
+  expect is_allowed(papers => { _ = papers.assign("p", "bob", 0) })
+  expect not is_allowed(papers => papers.seats.put(("p", "ann"), Seat { pseudonym: "teal-wren" }))
+  expect not is_allowed(papers => papers.seats.remove(("p", "ann")))
+}

@@ -1,0 +1,34 @@
+// Pseudonyms, such as amber-heron. Nothing here is told who a pseudonym is for, so it can't give a
+// clue to that. It's tempting to avoid those that the reviewer has on other papers, but a reader
+// would then know that two matching pseudonyms are different people.
+
+pub type Pseudonym = Text
+
+const colors = """
+  amber azure beige bronze cobalt copper coral cream crimson cyan ebony emerald golden gray green
+  hazel indigo ivory jade lilac maroon mauve ochre olive pearl plum russet scarlet silver slate
+  teal violet
+  """
+
+const birds = """
+  auk avocet bunting crane curlew dove dunlin eagle egret falcon finch gannet grebe heron ibis jay
+  kestrel lark linnet magpie oriole osprey owl pelican petrel plover puffin raven robin swift tern
+  wren
+  """
+
+const all: List<Pseudonym> =
+  colors.words().list().flat_map(color => birds.words().map(bird => "{color}-{bird}"))
+
+// The chance that goes into one pick. Its range is so wide that no pseudonym is favored.
+pub fn new_roll() -> Size { Random.below(1 << 48) }
+
+pub fn pick(taken: [Pseudonym], roll: Size) -> Pseudonym {
+  claim not taken.has(result)
+
+  free = all.filter(pseudonym => not taken.has(pseudonym))
+  if free.is_empty() {
+    panic("a paper has far fewer reviewers than there are pseudonyms")
+  }
+
+  free[roll % free.size]
+}
