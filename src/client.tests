@@ -33,3 +33,7 @@ pub fn sign_in(name: Str, secret: Str) { expect send(name, "REVIEWER {secret}") 
 
 // Returns the reviewer's pseudonym.
 pub fn assign(paper: Str, name: Str) -> Text { value_of(send("editor", "ASSIGN {paper} {name}")) }
+
+pub fn report(connection: Str, paper: Str, text: Str) -> Text {
+  send(connection, "REPORT {paper}\n{text}\n.")
+}

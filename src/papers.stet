@@ -1,5 +1,7 @@
-// Who reviews each paper.
+// Who reviews each paper, and what they've written. The tables are private, so the functions here
+// are the only way to a message.
 import server/store
+import ./messages { Body, Message, Number }
 import ./names { Name, PaperId }
 import ./pseudonyms { Pseudonym }
 import ./rejection { Rejection }
@@ -9,7 +11,10 @@ const max_reviewers_per_paper = 100
 const max_papers_per_reviewer = 1_000
 
 // One reviewer's place on one paper.
-pub data Seat { pseudonym: Pseudonym }
+pub data Seat {
+  pseudonym: Pseudonym,
+  report: Number? = none,  // This is none until they commit.
+}
 
 type SeatKey = (PaperId, Name)
 data SeatIndexes { reviewer: store.Index<Name> }
@@ -18,7 +23,12 @@ SeatIndexes is store.Indexes<SeatKey, Seat> {
   fn add_keys(edit self, key: SeatKey, _seat: Seat) { @reviewer.add(key.1) }
 }
 
-pub type Papers { seats: store.Table<SeatKey, Seat, store.InMemory, SeatIndexes> = store.Table() }
+pub type Papers {
+  seats: store.Table<SeatKey, Seat, store.InMemory, SeatIndexes> = store.Table(),
+  messages: store.Table<(PaperId, Number), Message> = store.Table(),
+  latest_numbers: store.Table<PaperId, Size> = store.Table(),  // There's no row for 0.
+}
+
 pub Papers is store.Tables
 
 pub fn Papers.new() -> Papers { Papers {} }
@@ -58,8 +68,91 @@ pub fn Papers.seats_of(self, reviewer: Name) -> List<(Text, Seat)> {
   @seats.all_with_key(it => it.reviewer, reviewer).map(row => (row.key().0, row.value()))
 }
 
+fn Papers.seat(self, paper: PaperId, reviewer: Name) -> Seat {
+  @seats.get((paper, reviewer)) else fail Rejection.unassigned
+}
+
+// ## Writing
+
+// Returns the report's number. The same report can be sent again, in case the reply was lost.
+pub fn Papers.commit_report(edit self, paper: PaperId, reviewer: Name, body: Body) -> Number {
+  // An assigned reviewer can always commit their first report, and it's stored as they wrote it.
+  claim match (old self).seats.row((paper, reviewer)) {
+    none => fails :unassigned
+    some(seat) => if seat.report is none {
+      succeeds
+        and @messages.row((paper, result))
+          == Message { author: seat.pseudonym, kind: :report, body }
+    }
+  }
+
+  // Success is only ever reported for the text that stands as their report.
+  claim if succeeds {
+    @seats.row((paper, reviewer))?.report == result and @messages.row((paper, result))?.body == body
+  }
+
+  seat = @seat(paper, reviewer)
+  if seat.report is some(number) {
+    if @message(paper, number).body != body { fail Rejection.final }
+    return number
+  }
+
+  number = @append(paper, Message { author: seat.pseudonym, kind: :report, body })
+  @seats.put((paper, reviewer), Seat { ..seat, report: number })
+  number
+}
+
+fn Papers.append(edit self, paper: PaperId, take message: Message) -> Number {
+  number = @latest_number(paper) + 1
+  @messages.insert((paper, number), message)
+  @latest_numbers.put(paper, number)
+  number
+}
+
+fn Papers.latest_number(self, paper: PaperId) -> Size { @latest_numbers.get(paper) else 0 }
+
+fn Papers.message(self, paper: PaperId, number: Number) -> Message {
+  @messages.get((paper, number)) else panic("a number that was given out has a message")
+}
+
 // ## Rules for every change
 
 pub inline fn Papers.keeps_pseudonyms(self, before: Papers) -> Bool {
   @seats.all_changes(before.seats, (_, was, now) => was is none or now?.pseudonym == was?.pseudonym)
+}
+
+pub inline fn Papers.keeps_reports(self, before: Papers) -> Bool {
+  @seats.all_changes(
+    before.seats,
+    (_, was, now) => was?.report is none or now?.report == was?.report,
+  )
+}
+
+pub inline fn Papers.keeps_messages(self, before: Papers) -> Bool {
+  @messages.all_old_rows(before.messages, _ => false)
+}
+
+// Each paper's messages are numbered from 1 to its latest number, with none missing.
+pub spec fn Papers.has_no_gaps(self) -> Bool {
+  every paper: PaperId, number: Number {
+    (@messages.row((paper, number)) is not none)
+      == (1 <= number <= (@latest_numbers.row(paper) else 0))
+  }
+}
+
+// A seat only counts as committed if a report is stored under its pseudonym.
+pub spec fn Papers.has_every_report(self) -> Bool {
+  every paper: PaperId, reviewer: Name {
+    if @seats.row((paper, reviewer)) is some(seat) and seat.report is some(number) {
+      @messages.row((paper, number)) is some(message) and message.author == seat.pseudonym
+    }
+  }
+}
+
+pub spec fn Papers.has_distinct_pseudonyms(self) -> Bool {
+  every paper: PaperId, one: Name, other: Name {
+    if one != other and @seats.row((paper, one)) is some(seat) {
+      @seats.row((paper, other))?.pseudonym != seat.pseudonym
+    }
+  }
 }

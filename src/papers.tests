@@ -28,10 +28,11 @@ test "a reviewer has at most 1,000 papers" {
   expect papers.seats_of("ann").size == 1_000
 }
 
-// Returns whether the store's rules allow this edit, on a paper that Ann reviews.
+// Returns whether the store's rules allow this edit, on a paper that Ann has reported on.
 fn is_allowed(make_edit: fn(edit Papers) fails Rejection) -> Bool {
   var before = State {}
   _ = before.papers.assign("p", "ann", 0)
+  _ = before.papers.commit_report("p", "ann", "Accept.")
 
   var after = copy before, tx = saved_state.fake_tx("", Moment.epoch())
   make_edit(edit after.papers)
@@ -41,6 +42,21 @@ fn is_allowed(make_edit: fn(edit Papers) fails Rejection) -> Bool {
 
 test "the store refuses to change or remove a pseudonym" {
   expect is_allowed(papers => { _ = papers.assign("p", "bob", 0) })
-  expect not is_allowed(papers => papers.seats.put(("p", "ann"), Seat { pseudonym: "teal-wren" }))
+  expect not is_allowed(papers => {
+    _ = papers.seats.update(("p", "ann"), seat => { seat.pseudonym = "teal-wren" })
+  })
+
   expect not is_allowed(papers => papers.seats.remove(("p", "ann")))
+}
+
+test "the store refuses to take back, change or remove a report" {
+  expect not is_allowed(papers => {
+    _ = papers.seats.update(("p", "ann"), seat => { seat.report = none })
+  })
+
+  expect not is_allowed(papers => {
+    _ = papers.messages.update(("p", 1), message => { message.body = "Reject." })
+  })
+
+  expect not is_allowed(papers => papers.messages.remove(("p", 1)))
 }

@@ -1,4 +1,5 @@
 // Parses lines into commands, and writes the server's lines. README.md describes both.
+import ./messages { Body }
 import ./names { Name, PaperId }
 import ./papers { Seat }
 import ./rejection { Rejection }
@@ -8,7 +9,7 @@ pub type SignIn = editor(secret: Text) | reviewer(secret: Text)
 
 pub type EditorCommand = enroll(Name) | reset(Name) | assign(PaperId, Name) | roster(PaperId) | quit
 
-pub type ReviewerCommand = papers | quit
+pub type ReviewerCommand = papers | report(PaperId, Body) | quit
 
 pub fn parse_sign_in(line: [u8]) -> SignIn {
   match line.utf8_lossy().words().list() {
@@ -30,11 +31,21 @@ pub fn parse_editor_command(line: [u8]) -> EditorCommand {
   }
 }
 
-pub fn parse_reviewer_command(line: [u8]) -> ReviewerCommand {
+// Whether a body follows this line. That's so even if its arguments are wrong, because the lines of
+// a report must never be run as commands.
+pub fn has_body(line: [u8]) -> Bool { line.words().first() is some(word) and word == "REPORT" }
+
+// Returns the text of one line of a body, or none for the lone dot that ends it.
+pub fn parse_body_line(line: [u8]) -> [u8]? {
+  if line == "." { none } else if line.starts_with("..") { line[1..] } else { line }
+}
+
+pub fn parse_reviewer_command(line: [u8], body: [u8]) -> ReviewerCommand {
   match line.utf8_lossy().words().list() {
     ["PAPERS"] => :papers
+    ["REPORT", paper] => :report(parse_paper(paper), parse_body(body))
     ["QUIT"] => :quit
-    ["PAPERS" | "QUIT", ..] => fail Rejection.bad
+    ["PAPERS" | "REPORT" | "QUIT", ..] => fail Rejection.bad
     else => fail Rejection.unknown
   }
 }
@@ -43,11 +54,20 @@ fn parse_name(word: Str) -> Name { Name.of(word) else fail Rejection.bad }
 
 fn parse_paper(word: Str) -> PaperId { PaperId.of(word) else fail Rejection.bad }
 
+fn parse_body(bytes: [u8]) -> Body {
+  text = bytes.utf8() else fail Rejection.text
+  Body.of(text) else fail Rejection.text
+}
+
 pub fn error_line(reason: Rejection) -> Text { "ERR {reason.name}\n" }
 
 // Each seat is listed with its reviewer's name or its paper's id.
 pub fn listing(seats: [(Text, Seat)]) -> Text {
   var reply = "OK {seats.size}\n"
-  for (label, seat) in seats { reply.add("| {label} {seat.pseudonym}\n") }
+  for (label, seat) in seats {
+    status = if seat.report is none { "pending" } else { "committed" }
+    reply.add("| {label} {seat.pseudonym} {status}\n")
+  }
+
   reply
 }

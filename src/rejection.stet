@@ -6,6 +6,9 @@ pub table Rejection | ends_connection: Bool {
   bad               | false  // An argument is missing or malformed.
   exists            | false  // A reviewer already has that name.
   missing           | false  // No reviewer has that name.
+  text              | false  // The text is blank, isn't UTF-8 or has a control character.
+  unassigned        | false  // The reviewer isn't assigned to that paper, or there's no such paper.
+  final             | false  // The reviewer has already committed a different report.
   quota             | false  // There would be too many of something.
   try_later         | false  // The server can't do it now, and has changed nothing.
   uncertain         | false  // The disk failed, so the change may or may not have been saved.

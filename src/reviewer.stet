@@ -2,9 +2,11 @@
 // up at each step, so that it ends as soon as that secret is replaced.
 import server/listener
 import ./accounts { Fingerprint }
+import ./messages { Body, max_report_size }
+import ./names { PaperId }
 import ./protocol
 import ./rejection { Rejection }
-import ./state { database }
+import ./state { database, save }
 
 const max_line_size = 1_024
 
@@ -16,8 +18,10 @@ pub fn serve(edit connection: listener.Connection, fingerprint: Fingerprint) {
   connection.read_timeout = 30m
   loop {
     line = next_line(edit connection, fingerprint)
-    reply = match protocol.parse_reviewer_command(line) {
+    body: List<u8> = if protocol.has_body(line) { read_body(edit connection) } else { [] }
+    reply = match protocol.parse_reviewer_command(line, body) {
       :papers => list_papers(fingerprint)
+      :report(paper, text) => commit_report(fingerprint, paper, text)
       :quit => return connection.send("BYE quit\n")
     } catch Rejection(reason) {
       if reason.ends_connection { fail reason }
@@ -42,7 +46,28 @@ fn next_line(edit connection: listener.Connection, fingerprint: Fingerprint) -> 
   }
 }
 
+fn read_body(edit connection: listener.Connection) -> List<u8> {
+  var body = List<u8>()
+  loop {
+    line = connection.read_line(max_report_size + 1)  // It may have a doubled dot.
+    body.extend(protocol.parse_body_line(line) else break)
+    if body.size > max_report_size { fail listener.EndReason.too_long }
+    body.push('\n')
+  }
+
+  _ = body.pop()  // The last line's break isn't part of the text.
+  body
+}
+
 fn list_papers(fingerprint: Fingerprint) -> Text {
   state = database.state()
   protocol.listing(state.papers.seats_of(state.accounts.identify(fingerprint)))
+}
+
+fn commit_report(fingerprint: Fingerprint, paper: PaperId, body: Body) -> Text {
+  number = save(state => {
+    state.papers.commit_report(paper, state.accounts.identify(fingerprint), body)
+  })
+
+  "OK {number}\n"
 }

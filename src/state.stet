@@ -18,8 +18,25 @@ pub State is saved_state.Stored {
     kept_pseudonyms =
       tx.keeps_rule("a pseudonym never changes", after.papers.keeps_pseudonyms(before.papers))
     proved require kept_pseudonyms
+
+    kept_reports = tx.keeps_rule("a report is final", after.papers.keeps_reports(before.papers))
+    proved require kept_reports
+
+    kept_messages =
+      tx.keeps_rule("a message never changes", after.papers.keeps_messages(before.papers))
+    proved require kept_messages
+
+    if not tx.skips_proof {
+      proved require if before.is_valid() { after.is_valid() }
+    }
   }
 }
+
+spec fn State.is_valid(self) -> Bool {
+  @papers.has_no_gaps() and @papers.has_every_report() and @papers.has_distinct_pseudonyms()
+}
+
+pub proof fn new_state_is_valid() { claim State {}.is_valid() }
 
 // Makes a change, and returns its result once it's on disk. If `change` fails, nothing is saved.
 pub inline fn save<T: Copy + Owned>(change: pure fn(edit State) -> T fails Rejection) -> T {
