@@ -72,6 +72,47 @@ fn Papers.seat(self, paper: PaperId, reviewer: Name) -> Seat {
   @seats.get((paper, reviewer)) else fail Rejection.unassigned
 }
 
+// ## Reading
+
+// Why the reviewer may not see the paper's discussion, or none if they may. Nothing that a
+// colleague does has any part in it.
+pub spec fn Papers.blinds(self, paper: PaperId, reviewer: Name) -> Rejection? {
+  seat = @seats.row((paper, reviewer)) else return :unassigned
+  if seat.report is none { :blind } else { none }
+}
+
+pub spec fn Papers.stored(self, paper: PaperId, number: Number) -> Message? {
+  @messages.row((paper, number))
+}
+
+fn Papers.committed_seat(self, paper: PaperId, reviewer: Name) -> Seat {
+  seat = @seat(paper, reviewer)
+  if seat.report is none { fail Rejection.blind }
+  seat
+}
+
+// Returns the number of the paper's latest message.
+pub fn Papers.latest_for(self, paper: PaperId, reviewer: Name) -> Size {
+  claim match @blinds(paper, reviewer) {
+    some(reason) => fails e and e == reason
+    none => succeeds and result == (@latest_numbers.row(paper) else 0)
+  }
+
+  _ = @committed_seat(paper, reviewer)
+  @latest_number(paper)
+}
+
+// The number has to be from 1 to what `latest_for` returned.
+pub fn Papers.message_for(self, paper: PaperId, reviewer: Name, number: Number) -> Message {
+  claim match @blinds(paper, reviewer) {
+    some(reason) => fails e and e == reason
+    none => succeeds and @stored(paper, number) == result
+  }
+
+  _ = @committed_seat(paper, reviewer)
+  @message(paper, number)
+}
+
 // ## Writing
 
 // Returns the report's number. The same report can be sent again, in case the reply was lost.

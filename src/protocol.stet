@@ -1,5 +1,5 @@
 // Parses lines into commands, and writes the server's lines. README.md describes both.
-import ./messages { Body }
+import ./messages { Body, Message, Number }
 import ./names { Name, PaperId }
 import ./papers { Seat }
 import ./rejection { Rejection }
@@ -9,7 +9,7 @@ pub type SignIn = editor(secret: Text) | reviewer(secret: Text)
 
 pub type EditorCommand = enroll(Name) | reset(Name) | assign(PaperId, Name) | roster(PaperId) | quit
 
-pub type ReviewerCommand = papers | report(PaperId, Body) | quit
+pub type ReviewerCommand = papers | report(PaperId, Body) | follow(PaperId, after: Size) | quit
 
 pub fn parse_sign_in(line: [u8]) -> SignIn {
   match line.utf8_lossy().words().list() {
@@ -44,8 +44,9 @@ pub fn parse_reviewer_command(line: [u8], body: [u8]) -> ReviewerCommand {
   match line.utf8_lossy().words().list() {
     ["PAPERS"] => :papers
     ["REPORT", paper] => :report(parse_paper(paper), parse_body(body))
+    ["FOLLOW", paper, after] => :follow(parse_paper(paper), parse_number(after))
     ["QUIT"] => :quit
-    ["PAPERS" | "REPORT" | "QUIT", ..] => fail Rejection.bad
+    ["PAPERS" | "REPORT" | "FOLLOW" | "QUIT", ..] => fail Rejection.bad
     else => fail Rejection.unknown
   }
 }
@@ -53,6 +54,11 @@ pub fn parse_reviewer_command(line: [u8], body: [u8]) -> ReviewerCommand {
 fn parse_name(word: Str) -> Name { Name.of(word) else fail Rejection.bad }
 
 fn parse_paper(word: Str) -> PaperId { PaperId.of(word) else fail Rejection.bad }
+
+fn parse_number(word: Str) -> Size {
+  number = word.parse_digits(10) else fail Rejection.bad
+  Size.of(number) else fail Rejection.bad
+}
 
 fn parse_body(bytes: [u8]) -> Body {
   text = bytes.utf8() else fail Rejection.text
@@ -70,4 +76,12 @@ pub fn listing(seats: [(Text, Seat)]) -> Text {
   }
 
   reply
+}
+
+// The count of lines tells a client when it has the whole message. Each begins with a bar, so that
+// no text can pass for a line of the server's.
+pub fn delivery(paper: PaperId, number: Number, message: Message) -> Text {
+  line_count = message.body.count("\n") + 1
+  header = "MESSAGE {paper} {number} {message.author} {message.kind.name} {line_count}"
+  "{header}\n| {message.body.replace("\n", "\n| ")}\n"
 }

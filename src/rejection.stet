@@ -9,6 +9,8 @@ pub table Rejection | ends_connection: Bool {
   text              | false  // The text is blank, isn't UTF-8 or has a control character.
   unassigned        | false  // The reviewer isn't assigned to that paper, or there's no such paper.
   final             | false  // The reviewer has already committed a different report.
+  blind             | false  // The reviewer has to commit their own report first.
+  ahead             | false  // The paper has no message with that number yet.
   quota             | false  // There would be too many of something.
   try_later         | false  // The server can't do it now, and has changed nothing.
   uncertain         | false  // The disk failed, so the change may or may not have been saved.

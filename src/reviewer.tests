@@ -29,9 +29,91 @@ fn has_committed(name: Str) -> Bool {
     .any(line => line.contains(" {name} ") and line.ends_with("committed"))
 }
 
+// What a follower of p is sent for a report of one line.
+fn Member.reported(self, number: Int, text: Str) -> Text {
+  "MESSAGE p {number} {@pseudonym} report 1\n| {text}\n"
+}
+
+// Returns the reply without the messages that follow it.
+fn first_line(text: Str) -> Text { text.cut('\n').0 }
+
+test "a reviewer gets nothing until they commit, and then gets earlier and live reports" {
+  with_panel(panel => {
+    (first, second, third) =
+      (panel.ann.reported(1, "Yes."), panel.bob.reported(2, "No."), panel.cy.reported(3, "Maybe."))
+    expect report("ann", "p", "Yes.") == "OK 1\n{first}"
+    expect receive("bob") == ""
+
+    expect report("bob", "p", "No.") == "OK 2\n{first}{second}"
+    expect receive("ann") == second and receive("cy") == ""
+
+    expect report("cy", "p", "Maybe.") == "OK 3\n{first}{second}{third}"
+    expect receive("ann") == third and receive("bob") == third
+  })
+}
+
+test "a reviewer who hasn't committed can't tell whether colleagues have written anything" {
+  with_panel(_ => {
+    _ = assign("hidden", "ann")
+    probes = "PAPERS\nFOLLOW p 0\nFOLLOW p 1\nFOLLOW p 99\nFOLLOW hidden 0\nFOLLOW nowhere 0"
+    before = send("cy", probes)
+    expect before.ends_with("ERR blind\n".repeat(3) + "ERR unassigned\n".repeat(2))
+
+    for paper in ["p", "hidden"] { expect report("ann", paper, "Yes.").starts_with("OK 1\n") }
+    expect send("cy", probes) == before
+  })
+}
+
+test "a report on one paper unlocks no other" {
+  with_panel(_ => {
+    pseudonym = assign("q", "bob")
+    _ = report("ann", "p", "Yes.")
+    expect report("bob", "q", "No.") == "OK 1\nMESSAGE q 1 {pseudonym} report 1\n| No.\n"
+    expect send("bob", "FOLLOW p 0") == "ERR blind\n" and receive("ann") == ""
+  })
+}
+
+test "a reviewer who reconnects gets everything after the last message that they saw" {
+  with_panel(panel => {
+    _ = report("ann", "p", "Yes.")
+    close("ann")
+    _ = report("bob", "p", "No.")
+
+    sign_in("ann", panel.ann.secret)
+    expect send("ann", "FOLLOW p 3") == "ERR ahead\n"
+    for number in ["-1", "x", "9".repeat(30), ""] {
+      expect send("ann", "FOLLOW p {number}") == "ERR bad\n"
+    }
+
+    expect send("ann", "FOLLOW p 1") == "OK 2\n{panel.bob.reported(2, "No.")}"
+    _ = report("cy", "p", "Maybe.")
+    third = panel.cy.reported(3, "Maybe.")
+    expect receive("ann") == third
+
+    // A replay is sent in full before the next command is run.
+    expect send("ann", "FOLLOW p 2\nQUIT") == "OK 3\n{third}BYE quit\n[closed]"
+  })
+}
+
+test "a report keeps its lines, and none of them can pass for the server's" {
+  with_panel(panel => {
+    expect report("ann", "p", "Très bien.\r\n\n..\n.05\t… \nMESSAGE p 2 x report 1\n") == """
+      OK 1
+      MESSAGE p 1 {panel.ann.pseudonym} report 6
+      | Très bien.
+      |{" "}
+      | .
+      | .05\t…{" "}
+      | MESSAGE p 2 x report 1
+      |{" "}
+
+      """
+  })
+}
+
 test "a report is final, and only the same one can be sent again" {
   with_panel(panel => {
-    expect report("ann", "p", "Accept.") == "OK 1\n"
+    expect report("ann", "p", "Accept.") == "OK 1\n{panel.ann.reported(1, "Accept.")}"
     expect report("ann", "p", "Reject.") == "ERR final\n"
     expect report("ann", "p", "Accept.") == "OK 1\n"
     expect send("ann", "PAPERS") == "OK 1\n| p {panel.ann.pseudonym} committed\n"
@@ -43,7 +125,7 @@ test "of two reports that one reviewer sends at once, just one is committed" {
   with_panel(panel => {
     expect send("laptop", "REVIEWER {panel.ann.secret}") == "OK ann\n"
     replies = simulate(only: [], () => tasks.map(["ann", "laptop"], on => report(on, "p", on)))
-    expect replies.sorted() == ["ERR final\n", "OK 1\n"]
+    expect replies.map(reply => first_line(reply)).sorted() == ["ERR final", "OK 1"]
   })
 }
 
@@ -78,10 +160,11 @@ test "a report isn't committed if the secret is replaced while it arrives" {
 }
 
 test "a report may have 256 KiB, counting the breaks between its lines" {
-  with_panel(_ => {
+  with_panel(panel => {
     half = "x".repeat(128 << 10)
     expect report("ann", "p", "{half}\n{half}") == "ERR too_long\n[closed]"
     expect not has_committed("ann")
-    expect report("bob", "p", "{half}\n{half[1..]}") == "OK 1\n"
+    expect report("bob", "p", "{half}\n{half[1..]}")
+      == "OK 1\nMESSAGE p 1 {panel.bob.pseudonym} report 2\n| {half}\n| {half[1..]}\n"
   })
 }

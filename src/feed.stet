@@ -1,0 +1,60 @@
+// The papers that one connection follows, and how far it has got in each. A replay and a live
+// message are the same thing here: the next one in the store. So there's no switch between them at
+// which one could be lost, and a slow client needs no queue.
+import ./messages { Message, Number }
+import ./names { Name, PaperId }
+import ./papers { Papers }
+import ./rejection { Rejection }
+
+pub type Feed { reviewer: Name, last_sent: Map<PaperId, Size> = Map() }
+
+pub fn Feed.new(reviewer: Name) -> Feed { Feed { reviewer } }
+
+pub fn Feed.is_following(self, paper: PaperId) -> Bool { @last_sent.has(paper) }
+
+// Starts or restarts a paper's feed after the given message, and returns its latest number.
+pub fn Feed.follow(edit self, papers: Papers, paper: PaperId, after: Size) -> Size {
+  // Before they commit, the error depends only on the reviewer's own seat, whatever they ask for.
+  claim if papers.blinds(paper, @reviewer) is some(reason) { fails e and e == reason }
+  claim if succeeds { @last_sent.get(paper) == after }
+
+  latest = papers.latest_for(paper, @reviewer)
+  if after > latest { fail Rejection.ahead }
+  @last_sent[paper] = after
+  latest
+}
+
+// Returns each paper that has messages to send, and how many.
+pub fn Feed.backlog(self, papers: Papers) -> List<(PaperId, Int)> {
+  var backlog = List<(PaperId, Int)>()
+  for paper, last_sent in @last_sent {
+    latest = papers.latest_for(paper, @reviewer)
+    if latest > last_sent { backlog.push((paper, latest - last_sent)) }
+  }
+
+  backlog
+}
+
+// Returns the next message of a paper that's in the backlog, and counts it as sent.
+pub fn Feed.advance(edit self, papers: Papers, paper: PaperId) -> (Number, Message) {
+  require @is_following(paper)
+
+  claim if succeeds { papers.blinds(paper, @reviewer) is none }
+
+  // It's the stored message that comes straight after the last one, and no other paper's feed
+  // moves.
+  claim if succeeds {
+    (old @last_sent).get(paper) == result.0 - 1
+      and @last_sent.get(paper) == result.0
+      and papers.stored(paper, result.0) == result.1
+  }
+
+  claim every other: PaperId {
+    if other != paper { @last_sent.get(other) == (old @last_sent).get(other) }
+  }
+
+  number = @last_sent[paper] + 1
+  message = papers.message_for(paper, @reviewer, number)
+  @last_sent[paper] = number
+  (number, message)
+}
