@@ -2,6 +2,7 @@
 import ./pseudonyms { Pseudonym }
 
 pub const max_report_size = 256 << 10  // In bytes. That's about 40,000 words.
+pub const max_comment_size = 16 << 10
 
 // A message's place in its paper's discussion, counting from 1. Each paper has its own count, so a
 // number says nothing about any other paper.
@@ -10,7 +11,7 @@ pub type Number = Int
 // One or more lines of text, with "\n" between them.
 pub type Body = Text where is_body(it)
 
-pub type Kind = | report
+pub type Kind = report | comment
 
 // A message doesn't hold its author's name, so that can't be sent along with it.
 pub data Message { author: Pseudonym, kind: Kind, body: Body }

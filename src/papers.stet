@@ -6,14 +6,18 @@ import ./names { Name, PaperId }
 import ./pseudonyms { Pseudonym }
 import ./rejection { Rejection }
 
-// These quotas are far above what a journal needs, and keep each listing small.
+// These quotas are far above what a journal needs. They keep each listing small, and stop one
+// reviewer from filling the store. The last is for each seat and not each paper, so that nobody can
+// use up a colleague's share.
 const max_reviewers_per_paper = 100
 const max_papers_per_reviewer = 1_000
+const max_comments_per_seat = 1_000
 
 // One reviewer's place on one paper.
 pub data Seat {
   pseudonym: Pseudonym,
   report: Number? = none,  // This is none until they commit.
+  comment_count: Size = 0,
 }
 
 type SeatKey = (PaperId, Name)
@@ -143,6 +147,22 @@ pub fn Papers.commit_report(edit self, paper: PaperId, reviewer: Name, body: Bod
   number
 }
 
+// Returns the comment's number.
+pub fn Papers.add_comment(edit self, paper: PaperId, reviewer: Name, body: Body) -> Number {
+  claim if (old self).blinds(paper, reviewer) is some(reason) { fails e and e == reason }
+
+  // A comment is stored as it was written, under its author's own pseudonym.
+  claim if succeeds {
+    @seats.row((paper, reviewer)) is some(seat)
+      and @stored(paper, result) == Message { author: seat.pseudonym, kind: :comment, body }
+  }
+
+  seat = @committed_seat(paper, reviewer)
+  if seat.comment_count >= max_comments_per_seat { fail Rejection.quota }
+  @seats.put((paper, reviewer), Seat { ..seat, comment_count: seat.comment_count + 1 })
+  @append(paper, Message { author: seat.pseudonym, kind: :comment, body })
+}
+
 fn Papers.append(edit self, paper: PaperId, take message: Message) -> Number {
   number = @latest_number(paper) + 1
   @messages.insert((paper, number), message)
@@ -185,7 +205,9 @@ pub spec fn Papers.has_no_gaps(self) -> Bool {
 pub spec fn Papers.has_every_report(self) -> Bool {
   every paper: PaperId, reviewer: Name {
     if @seats.row((paper, reviewer)) is some(seat) and seat.report is some(number) {
-      @messages.row((paper, number)) is some(message) and message.author == seat.pseudonym
+      @messages.row((paper, number)) is some(message)
+        and message.kind is :report
+        and message.author == seat.pseudonym
     }
   }
 }

@@ -60,3 +60,15 @@ test "the store refuses to take back, change or remove a report" {
 
   expect not is_allowed(papers => papers.messages.remove(("p", 1)))
 }
+
+test "a reviewer who uses up their comments doesn't silence a colleague" {
+  var papers = Papers()
+  for name in [Name("ann"), "bob"] {
+    _ = papers.assign("p", name, 0)
+    _ = papers.commit_report("p", name, "Accept.")
+  }
+
+  for _ in 0..1_000 { _ = papers.add_comment("p", "ann", "And another thing.") }
+  expect papers.add_comment("p", "ann", "One more.") fails :quota
+  expect papers.add_comment("p", "bob", "Enough.") == 1_003
+}

@@ -1,5 +1,5 @@
 // Parses lines into commands, and writes the server's lines. README.md describes both.
-import ./messages { Body, Message, Number }
+import ./messages { Body, max_comment_size, Message, Number }
 import ./names { Name, PaperId }
 import ./papers { Seat }
 import ./rejection { Rejection }
@@ -9,7 +9,12 @@ pub type SignIn = editor(secret: Text) | reviewer(secret: Text)
 
 pub type EditorCommand = enroll(Name) | reset(Name) | assign(PaperId, Name) | roster(PaperId) | quit
 
-pub type ReviewerCommand = papers | report(PaperId, Body) | follow(PaperId, after: Size) | quit
+pub type ReviewerCommand =
+  | papers
+  | report(PaperId, Body)
+  | comment(PaperId, Body)
+  | follow(PaperId, after: Size)
+  | quit
 
 pub fn parse_sign_in(line: [u8]) -> SignIn {
   match line.utf8_lossy().words().list() {
@@ -41,14 +46,24 @@ pub fn parse_body_line(line: [u8]) -> [u8]? {
 }
 
 pub fn parse_reviewer_command(line: [u8], body: [u8]) -> ReviewerCommand {
+  if line.strip_prefix("COMMENT ") is some(arguments) { return parse_comment(arguments) }
+
   match line.utf8_lossy().words().list() {
     ["PAPERS"] => :papers
     ["REPORT", paper] => :report(parse_paper(paper), parse_body(body))
     ["FOLLOW", paper, after] => :follow(parse_paper(paper), parse_number(after))
     ["QUIT"] => :quit
-    ["PAPERS" | "REPORT" | "FOLLOW" | "QUIT", ..] => fail Rejection.bad
+    ["PAPERS" | "REPORT" | "COMMENT" | "FOLLOW" | "QUIT", ..] => fail Rejection.bad
     else => fail Rejection.unknown
   }
+}
+
+// The text is the rest of the line, with its spaces as they are.
+fn parse_comment(arguments: [u8]) -> ReviewerCommand {
+  (paper, rest) = arguments.cut(' ')
+  text = rest else fail Rejection.bad
+  if text.size > max_comment_size { fail Rejection.too_long }
+  :comment(parse_paper(paper.utf8_lossy()), parse_body(text))
 }
 
 fn parse_name(word: Str) -> Name { Name.of(word) else fail Rejection.bad }

@@ -3,6 +3,7 @@
 pub table Rejection | ends_connection: Bool {
   unknown           | true   // It isn't a command that this client can use here.
   denied            | true   // The secret is wrong, or has been replaced.
+  too_long          | true   // A line, a report or a comment is over its size limit.
   bad               | false  // An argument is missing or malformed.
   exists            | false  // A reviewer already has that name.
   missing           | false  // No reviewer has that name.

@@ -3,13 +3,13 @@
 import server/listener
 import ./accounts { Fingerprint }
 import ./feed { Feed }
-import ./messages { Body, max_report_size }
+import ./messages { Body, max_comment_size, max_report_size }
 import ./names { PaperId }
 import ./protocol
 import ./rejection { Rejection }
 import ./state { database, save, State }
 
-const max_line_size = 1_024
+const max_line_size = max_comment_size + 1_024
 
 type Session { fingerprint: Fingerprint, feed: Feed }
 
@@ -27,6 +27,7 @@ pub fn serve(edit connection: listener.Connection, fingerprint: Fingerprint) {
     reply = match protocol.parse_reviewer_command(line, body) {
       :papers => session.list_papers()
       :report(paper, text) => session.commit_report(paper, text)
+      :comment(paper, text) => session.add_comment(paper, text)
       :follow(paper, after) => session.follow(paper, after)
       :quit => return connection.send("BYE quit\n")
     } catch Rejection(reason) {
@@ -89,7 +90,7 @@ fn read_body(edit connection: listener.Connection) -> List<u8> {
   loop {
     line = connection.read_line(max_report_size + 1)  // It may have a doubled dot.
     body.extend(protocol.parse_body_line(line) else break)
-    if body.size > max_report_size { fail listener.EndReason.too_long }
+    if body.size > max_report_size { fail Rejection.too_long }
     body.push('\n')
   }
 
@@ -108,6 +109,12 @@ fn Session.commit_report(edit self, paper: PaperId, body: Body) -> Text {
   })
 
   if not @feed.is_following(paper) { _ = @follow(paper, after: 0) }
+  "OK {number}\n"
+}
+
+fn Session.add_comment(self, paper: PaperId, body: Body) -> Text {
+  number =
+    save(state => state.papers.add_comment(paper, state.accounts.identify(@fingerprint), body))
   "OK {number}\n"
 }
 

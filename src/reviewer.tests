@@ -34,6 +34,10 @@ fn Member.reported(self, number: Int, text: Str) -> Text {
   "MESSAGE p {number} {@pseudonym} report 1\n| {text}\n"
 }
 
+fn Member.commented(self, number: Int, text: Str) -> Text {
+  "MESSAGE p {number} {@pseudonym} comment 1\n| {text}\n"
+}
+
 // Returns the reply without the messages that follow it.
 fn first_line(text: Str) -> Text { text.cut('\n').0 }
 
@@ -55,11 +59,12 @@ test "a reviewer gets nothing until they commit, and then gets earlier and live 
 test "a reviewer who hasn't committed can't tell whether colleagues have written anything" {
   with_panel(_ => {
     _ = assign("hidden", "ann")
-    probes = "PAPERS\nFOLLOW p 0\nFOLLOW p 1\nFOLLOW p 99\nFOLLOW hidden 0\nFOLLOW nowhere 0"
+    probes = "PAPERS\nCOMMENT p Hello?\nFOLLOW p 0\nFOLLOW p 1\nFOLLOW p 99\nFOLLOW hidden 0\nFOLLOW nowhere 0"
     before = send("cy", probes)
-    expect before.ends_with("ERR blind\n".repeat(3) + "ERR unassigned\n".repeat(2))
+    expect before.ends_with("ERR blind\n".repeat(4) + "ERR unassigned\n".repeat(2))
 
     for paper in ["p", "hidden"] { expect report("ann", paper, "Yes.").starts_with("OK 1\n") }
+    expect send("ann", "COMMENT p Anyone?").starts_with("OK 2\n")
     expect send("cy", probes) == before
   })
 }
@@ -166,5 +171,34 @@ test "a report may have 256 KiB, counting the breaks between its lines" {
     expect not has_committed("ann")
     expect report("bob", "p", "{half}\n{half[1..]}")
       == "OK 1\nMESSAGE p 1 {panel.bob.pseudonym} report 2\n| {half}\n| {half[1..]}\n"
+  })
+}
+
+test "comments reach those who have committed at once, and the others when they do" {
+  with_panel(panel => {
+    _ = report("ann", "p", "Yes.")
+    _ = report("bob", "p", "No.")
+    _ = receive("ann")
+
+    comment = panel.ann.commented(3, "Why  not? ")
+    expect send("ann", "COMMENT p Why  not? ") == "OK 3\n{comment}"
+    expect receive("bob") == comment and receive("cy") == ""
+    expect report("cy", "p", "Maybe.").ends_with("{comment}{panel.cy.reported(4, "Maybe.")}")
+  })
+}
+
+test "a comment has to be text, of up to 16 KiB" {
+  with_panel(panel => {
+    _ = report("ann", "p", "Yes.")
+    for request in ["COMMENT", "COMMENT p", "COMMENT P text"] {
+      expect send("ann", request) == "ERR bad\n"
+    }
+
+    for text in ["", " ", "a\rb"] { expect send("ann", "COMMENT p {text}") == "ERR text\n" }
+    expect send_raw("ann", concat(["COMMENT p ", [0xff], "\n"])) == "ERR text\n"
+
+    longest = "x".repeat(16 << 10)
+    expect send("ann", "COMMENT p {longest}") == "OK 2\n{panel.ann.commented(2, longest)}"
+    expect send("ann", "COMMENT p {longest}x") == "ERR too_long\n[closed]"
   })
 }

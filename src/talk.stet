@@ -38,11 +38,11 @@ fn run_session(edit connection: listener.Connection, editors: config.Tokens) {
 
 // The listener calls this whenever a connection ends, unless handle_connection returned normally.
 pub fn send_goodbye(socket: net.Conn, reason: listener.EndReason) {
-  line = match reason {
+  line: Text = match reason {
     :full => "BYE busy\n"
     :idle => "BYE idle\n"
     :draining => "BYE shutdown\n"
-    :too_long => "ERR too_long\n"
+    :too_long => protocol.error_line(:too_long)
     :stopped(_) | :closed | :aborted => return
   }
 
