@@ -1,45 +1,10 @@
 // Tests of the reviewer's commands, against the real main.
 import tasks
 import server/scenarios { close }
-import ./client { assign, enroll, receive, report, send, send_raw, sign_in, sign_in_editor }
-import ./main
+import ./client { assign, receive, report, send, send_raw, sign_in }
+import ./panel { first_line, has_committed, with_panel }
 
 with scenarios
-
-data Member { secret: Text, pseudonym: Text }
-data Panel { ann: Member, bob: Member, cy: Member }
-
-fn join(name: Str) -> Member {
-  secret = enroll(name)
-  sign_in(name, secret)
-  Member { secret, pseudonym: assign("p", name) }
-}
-
-// Starts the server with three reviewers who are assigned to the paper p, and signed in.
-fn with_panel(scenario: fn(Panel)) {
-  scenarios.run(main.main, settings: client.settings, () => {
-    sign_in_editor()
-    scenario(Panel { ann: join("ann"), bob: join("bob"), cy: join("cy") })
-  })
-}
-
-fn has_committed(name: Str) -> Bool {
-  send("editor", "ROSTER p")
-    .lines()
-    .any(line => line.contains(" {name} ") and line.ends_with("committed"))
-}
-
-// What a follower of p is sent for a report of one line.
-fn Member.reported(self, number: Int, text: Str) -> Text {
-  "MESSAGE p {number} {@pseudonym} report 1\n| {text}\n"
-}
-
-fn Member.commented(self, number: Int, text: Str) -> Text {
-  "MESSAGE p {number} {@pseudonym} comment 1\n| {text}\n"
-}
-
-// Returns the reply without the messages that follow it.
-fn first_line(text: Str) -> Text { text.cut('\n').0 }
 
 test "a reviewer gets nothing until they commit, and then gets earlier and live reports" {
   with_panel(panel => {

@@ -1,0 +1,180 @@
+// Tests of the real main with a bad disk, crashes, races and slow clients.
+import tasks
+import server/scenarios { checkpoint, close, power_loss, set_disk_fault, start, wait }
+import ./client { receive, report, send, send_raw, sign_in, sign_in_editor }
+import ./panel { first_line, has_committed, Member, with_panel }
+
+with scenarios
+
+fn reconnect(name: Str, member: Member) {
+  close(name)
+  sign_in(name, member.secret)
+}
+
+fn lose_power() {
+  power_loss()
+  start([])
+  close("editor")
+  sign_in_editor()
+}
+
+test "a report that's still being synced unlocks nothing, on any connection" {
+  with_panel(panel => {
+    _ = report("ann", "p", "Yes.")
+    for on in ["laptop", "phone"] { _ = send(on, "REVIEWER {panel.bob.secret}") }
+
+    set_disk_fault(:slow(30s))
+    expect report("bob", "p", "No.") == ""
+    expect report("phone", "p", "No.") == ""  // The repeat isn't confirmed ahead of the original.
+    expect send("laptop", "FOLLOW p 0") == "ERR blind\n"
+    expect receive("ann") == ""
+
+    set_disk_fault(:ok)
+    wait(1m)
+    (first, second) = (panel.ann.reported(1, "Yes."), panel.bob.reported(2, "No."))
+    for on in ["bob", "phone"] { expect receive(on) == "OK 2\n{first}{second}" }
+    expect receive("ann") == second
+  })
+}
+
+test "a report that doesn't fit on the disk unlocks nothing" {
+  with_panel(_ => {
+    _ = report("ann", "p", "Yes.")
+    set_disk_fault(:full)
+    expect report("bob", "p", "No.") == "ERR try_later\n"
+    expect send("bob", "FOLLOW p 0") == "ERR blind\n" and receive("ann") == ""
+
+    set_disk_fault(:ok)
+    expect first_line(report("bob", "p", "On second thought, yes.")) == "OK 2"
+  })
+}
+
+// This runs many times, each with a different fault inside `simulate`: a crash, a power loss, a
+// full disk or a failed sync, at each write and sync in turn.
+test "whatever fails, whoever saw a colleague's report can't then commit a different one" {
+  with_panel(panel => {
+    _ = report("ann", "p", "Yes.")
+    (first, second) = (panel.ann.reported(1, "Yes."), panel.bob.reported(2, "No."))
+    _ = send("laptop", "REVIEWER {panel.bob.secret}")
+    (reply, peek, pushed) = simulate(
+      () => tasks.all(
+        () => report("bob", "p", "No."),
+        () => send("laptop", "FOLLOW p 0") + send("laptop", "FOLLOW p 0"),
+        () => receive("ann"),
+      )
+    )
+
+    lose_power()
+    reconnect("bob", panel.bob)
+    if has_committed("bob") {
+      expect report("bob", "p", "Yes.") == "ERR final\n"
+      expect send("bob", "FOLLOW p 0") == "OK 2\n{first}{second}"
+    } else {
+      expect [reply, peek, pushed].all(
+        seen => not seen.contains("OK") and not seen.contains("MESSAGE")
+      )
+      expect send("bob", "FOLLOW p 0") == "ERR blind\n"
+    }
+  })
+}
+
+test "whatever fails, a comment that was confirmed or shown keeps its number, and leaves no gap" {
+  with_panel(panel => {
+    _ = report("ann", "p", "Yes.")
+    _ = report("bob", "p", "No.")
+    _ = receive("ann")
+    seen = simulate(() => send("ann", "COMMENT p Why?") + receive("bob"))
+
+    reconnect("cy", panel.cy)
+    reply = first_line(report("cy", "p", "Maybe."))
+    lose_power()
+    reconnect("bob", panel.bob)
+    replay = send("bob", "FOLLOW p 2")
+    if reply == "OK 4" {
+      expect replay == "OK 4\n{panel.ann.commented(3, "Why?")}{panel.cy.reported(4, "Maybe.")}"
+    } else {
+      expect reply == "OK 3" and replay == "OK 3\n{panel.cy.reported(3, "Maybe.")}"
+      expect not seen.contains("OK") and not seen.contains("MESSAGE")
+    }
+  })
+}
+
+fn without_replies(text: Str) -> Text {
+  text.lines().filter(line => not line.starts_with("OK ")).map(line => "{line}\n").join("")
+}
+
+test "reviewers who all write at once, during each other's replays, see one order" {
+  with_panel(panel => {
+    names = ["ann", "bob", "cy"]
+    transcripts = simulate(only: [], () => tasks.map(names, name => {
+      send(name, "REPORT p\nFrom {name}.\n.\nCOMMENT p One.\nCOMMENT p Two.") + receive(name)
+    }))
+
+    reconnect("ann", panel.ann)
+    replay = without_replies(send("ann", "FOLLOW p 0"))
+    numbers =
+      replay.lines().filter_map(line => line.strip_prefix("MESSAGE p ")?.cut(' ').0.to_int())
+    expect numbers == List.filled_by(9, i => i + 1)
+    for transcript in transcripts { expect without_replies(transcript) == replay }
+  })
+}
+
+const long_comment = "x".repeat(16_000)
+
+// Has Ann write far more than fits in the buffers of Bob's connection, which he doesn't read.
+// Returns the messages that he's owed.
+fn leave_bob_behind(ann: Member) -> Text {
+  _ = report("ann", "p", "Yes.")
+  _ = report("bob", "p", "No.")
+  _ = receive("ann")
+
+  var owed = ""
+  for number in 3..15 {
+    message = ann.commented(number, long_comment)
+    expect send("ann", "COMMENT p {long_comment}") == "OK {number}\n{message}"
+    owed.add(message)
+  }
+
+  owed
+}
+
+test "a slow client holds up nobody, and misses nothing" {
+  with_panel(panel => {
+    owed = leave_bob_behind(panel.ann)
+    expect receive("bob") == owed
+  })
+}
+
+test "a client that stops reading is dropped, and can ask for the rest" {
+  with_panel(panel => {
+    owed = leave_bob_behind(panel.ann)
+    wait(2m)
+    arrived = receive("bob").strip_suffix("[closed]") else panic("it wasn't dropped")
+    expect owed.starts_with(arrived) and arrived.size < owed.size
+
+    whole_messages = arrived.count("x\n")
+    sign_in("bob", panel.bob.secret)
+    rest = without_replies(send("bob", "FOLLOW p {2 + whole_messages}"))
+    expect owed.ends_with(rest) and rest.count("x\n") == 12 - whole_messages
+  })
+}
+
+test "replacing a secret stops a backlog that's being sent" {
+  with_panel(panel => {
+    owed = leave_bob_behind(panel.ann)
+    _ = send("editor", "RESET bob")
+    arrived = receive("bob").strip_suffix("ERR denied\n[closed]") else panic("it wasn't refused")
+    expect owed.starts_with(arrived) and arrived.size < owed.size
+  })
+}
+
+test "the log has no secret and nothing that a reviewer wrote" {
+  with_panel(panel => {
+    since = checkpoint()
+    reconnect("ann", panel.ann)
+    set_disk_fault(:full)
+    expect report("ann", "p", "Confidential.") == "ERR try_later\n"
+    expect since.was_logged("can't save")
+    for text in [panel.ann.secret, "Confidential"] { expect not since.was_logged(text) }
+  })
+}
