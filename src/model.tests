@@ -1,0 +1,146 @@
+// Runs generated actions on the real main and on a plain model, which is written from the spec and
+// the README, and compares every byte that each reviewer is sent.
+import server/scenarios { close, power_loss, start }
+import ./client { assign, enroll, receive, send, sign_in, sign_in_editor }
+import ./main
+
+type Person = ann | bob | cy
+type Paper = p | q
+type Words = yes | no
+type Position = Int where 0 <= it <= 4
+
+type Action =
+  | assign(Person, Paper)
+  | report(Person, Paper, Words)
+  | comment(Person, Paper, Words)
+  | follow(Person, Paper, Position)
+  | reconnect(Person)
+  | lose_power
+
+type Actions = List<Action> where it.size <= 24
+
+data Post { person: Person, paper: Paper, kind: Text, words: Words }
+
+type Model {
+  pseudonyms: Map<(Person, Paper), Text> = Map(),
+  posts: List<Post> = [],
+  seen: Map<(Person, Paper), Int> = Map(),  // For each paper that a person is following.
+}
+
+fn Model.discussion(self, paper: Paper) -> List<Post> { @posts.filter(post => post.paper == paper) }
+
+// Returns the position of the person's report, if they've made one.
+fn Model.report_of(self, person: Person, paper: Paper) -> Int? {
+  @discussion(paper).find_where(post => post.person == person and post.kind == "report")
+}
+
+fn Model.refusal(self, person: Person, paper: Paper) -> Text? {
+  if not @pseudonyms.has((person, paper)) { return "ERR unassigned\n" }
+  if @report_of(person, paper) is none { "ERR blind\n" } else { none }
+}
+
+fn Model.report(edit self, person: Person, paper: Paper, words: Words) -> Text {
+  if not @pseudonyms.has((person, paper)) { return "ERR unassigned\n" }
+  if @report_of(person, paper) is none {
+    @posts.push(Post { person, paper, kind: "report", words })
+  }
+
+  at = @report_of(person, paper) else panic("it was just added")
+  if @discussion(paper)[at].words != words { return "ERR final\n" }
+  if not @seen.has((person, paper)) { @seen[(person, paper)] = 0 }
+  "OK {at + 1}\n"
+}
+
+fn Model.comment(edit self, person: Person, paper: Paper, words: Words) -> Text {
+  if @refusal(person, paper) is some(reply) { return reply }
+  @posts.push(Post { person, paper, kind: "comment", words })
+  "OK {@discussion(paper).size}\n"
+}
+
+fn Model.follow(edit self, person: Person, paper: Paper, after: Int) -> Text {
+  if @refusal(person, paper) is some(reply) { return reply }
+  if after > @discussion(paper).size { return "ERR ahead\n" }
+  @seen[(person, paper)] = after
+  "OK {@discussion(paper).size}\n"
+}
+
+fn Model.take_unseen(edit self, person: Person) -> Text {
+  var text = ""
+  for paper in Paper.all {
+    seen = @seen.get((person, paper)) else continue
+    discussion = @discussion(paper)
+    for at in seen..discussion.size {
+      post = discussion[at]
+      author = @pseudonyms[(post.person, paper)]
+      text.add("MESSAGE {paper.name} {at + 1} {author} {post.kind} 1\n| {post.words.name}\n")
+    }
+
+    @seen[(person, paper)] = discussion.size
+  }
+
+  text
+}
+
+fn expect_reply(edit model: Model, person: Person, request: Str, reply: Str) {
+  expect send(person.name, request) == "{reply}{model.take_unseen(person)}"
+}
+
+fn reconnect(edit model: Model, secrets: [Text], person: Person) {
+  close(person.name)
+  sign_in(person.name, secrets[Int(person)])
+  model.seen.retain((key, _) => key.0 != person)
+}
+
+fn perform(edit model: Model, secrets: [Text], action: Action) {
+  match action {
+    :assign(person, paper) => {
+      pseudonym = assign(paper.name, person.name)
+      expect model.pseudonyms.get_or_insert((person, paper), pseudonym) == pseudonym
+    }
+    :report(person, paper, words) => {
+      reply = model.report(person, paper, words)
+      expect_reply(edit model, person, "REPORT {paper.name}\n{words.name}\n.", reply)
+    }
+    :comment(person, paper, words) => {
+      reply = model.comment(person, paper, words)
+      expect_reply(edit model, person, "COMMENT {paper.name} {words.name}", reply)
+    }
+    :follow(person, paper, after) => {
+      reply = model.follow(person, paper, after)
+      expect_reply(edit model, person, "FOLLOW {paper.name} {after}", reply)
+    }
+    :reconnect(person) => reconnect(edit model, secrets, person)
+    :lose_power => {
+      power_loss()
+      start([])
+      close("editor")
+      sign_in_editor()
+      for person in Person.all { reconnect(edit model, secrets, person) }
+    }
+  }
+}
+
+// Every run begins with these, so that few of its actions are refused for want of a seat.
+const opening: List<Action> = [
+  :assign(:ann, :p),
+  :assign(:bob, :p),
+  :assign(:cy, :p),
+  :assign(:ann, :q),
+  :assign(:bob, :q),
+  :report(:ann, :p, :yes),
+]
+
+test "the server agrees with a plain list of posts" (actions: Actions) with scenarios {
+  set_time_limit(120s)
+  scenarios.run(main.main, settings: client.settings, () => {
+    sign_in_editor()
+    secrets = Person.all.map(person => enroll(person.name))
+    for person in Person.all { sign_in(person.name, secrets[Int(person)]) }
+
+    var model = Model {}
+    for action in opening + actions {
+      perform(edit model, secrets, action)
+      for person in Person.all { expect receive(person.name) == model.take_unseen(person) }
+    }
+  })
+}
