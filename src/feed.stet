@@ -6,7 +6,7 @@ import ./names { Name, PaperId }
 import ./papers { Papers }
 import ./rejection { Rejection }
 
-pub type Feed { reviewer: Name, last_sent: Map<PaperId, Size> = Map() }
+pub type Feed { pub readonly reviewer: Name, last_sent: Map<PaperId, Size> = Map() }
 
 pub fn Feed.new(reviewer: Name) -> Feed { Feed { reviewer } }
 
@@ -26,6 +26,12 @@ pub fn Feed.follow(edit self, papers: Papers, paper: PaperId, after: Size) -> Si
 
 // Returns each paper that has messages to send, and how many.
 pub fn Feed.backlog(self, papers: Papers) -> List<(PaperId, Int)> {
+  claim if succeeds {
+    every paper, last_sent in @last_sent {
+      if papers.latest(paper) > last_sent { result.has((paper, papers.latest(paper) - last_sent)) }
+    }
+  }
+
   var backlog = List<(PaperId, Int)>()
   for paper, last_sent in @last_sent {
     latest = papers.latest_for(paper, @reviewer)

@@ -9,8 +9,13 @@ import tasks
 import server/config
 import server/listener
 import server/saved_state
+import ./papers
+import ./reviewer
 import ./state { database }
 import ./talk
+
+// The one function that can fetch a message to show is the one that's proved to keep reviews blind.
+claim never uses papers.Papers.message_for except [reviewer.Session.send_backlog]
 
 data Options is cli.Cli {
   listen: net.Address,  // where clients connect

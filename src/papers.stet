@@ -89,6 +89,8 @@ pub spec fn Papers.stored(self, paper: PaperId, number: Number) -> Message? {
   @messages.row((paper, number))
 }
 
+pub spec fn Papers.latest(self, paper: PaperId) -> Int { @latest_numbers.row(paper) else 0 }
+
 fn Papers.committed_seat(self, paper: PaperId, reviewer: Name) -> Seat {
   seat = @seat(paper, reviewer)
   if seat.report is none { fail Rejection.blind }
@@ -99,7 +101,7 @@ fn Papers.committed_seat(self, paper: PaperId, reviewer: Name) -> Seat {
 pub fn Papers.latest_for(self, paper: PaperId, reviewer: Name) -> Size {
   claim match @blinds(paper, reviewer) {
     some(reason) => fails e and e == reason
-    none => succeeds and result == (@latest_numbers.row(paper) else 0)
+    none => succeeds and result == @latest(paper)
   }
 
   _ = @committed_seat(paper, reviewer)
@@ -196,8 +198,7 @@ pub inline fn Papers.keeps_messages(self, before: Papers) -> Bool {
 // Each paper's messages are numbered from 1 to its latest number, with none missing.
 pub spec fn Papers.has_no_gaps(self) -> Bool {
   every paper: PaperId, number: Number {
-    (@messages.row((paper, number)) is not none)
-      == (1 <= number <= (@latest_numbers.row(paper) else 0))
+    (@messages.row((paper, number)) is not none) == (1 <= number <= @latest(paper))
   }
 }
 

@@ -1,6 +1,7 @@
 // The session of a reviewer. Each step looks up their secret again, so that the session ends as
 // soon as that's replaced.
 import server/listener
+import server/saved_state
 import ./accounts { Fingerprint }
 import ./feed { Feed }
 import ./messages { Body, max_comment_size, max_report_size }
@@ -41,7 +42,7 @@ pub fn serve(edit connection: listener.Connection, fingerprint: Fingerprint) {
 
 // Returns what has been synced to disk. Everything that a reviewer is shown comes from here, and
 // never from inside a change, so a report that's still being written unlocks nothing.
-fn Session.saved_state(self) -> Frozen<State> {
+fn Session.synced_state(self) -> Frozen<State> {
   state = database.state()
   _ = state.accounts.identify(@fingerprint)
   state
@@ -52,10 +53,18 @@ fn Session.saved_state(self) -> Frozen<State> {
 // Sends the messages that are waiting now. Later ones are left for the next call, so that a busy
 // paper can't keep this client's commands from being read.
 fn Session.send_backlog(edit self, edit connection: listener.Connection) {
-  for (paper, count) in @feed.backlog(@saved_state().papers) {
+  // **Blind review.** A message only goes out if what's on disk has both it and this reviewer's own
+  // report on the same paper.
+  claim before protocol.delivery(paper, number, message) {
+    last saved_state.Database<State>.state(_) returned saved
+      and saved.papers.blinds(paper, old @feed.reviewer) is none
+      and saved.papers.stored(paper, number) == message
+  }
+
+  for (paper, count) in @feed.backlog(@synced_state().papers) {
     for _ in 0..count {
       // The state is read afresh, since holding an old one while a slow client reads wastes memory.
-      (number, message) = @feed.advance(@saved_state().papers, paper)
+      (number, message) = @feed.advance(@synced_state().papers, paper)
       connection.send(protocol.delivery(paper, number, message))
       connection.mark_idle()
     }
@@ -119,5 +128,5 @@ fn Session.add_comment(self, paper: PaperId, body: Body) -> Text {
 }
 
 fn Session.follow(edit self, paper: PaperId, after: Size) -> Text {
-  "OK {@feed.follow(@saved_state().papers, paper, after)}\n"
+  "OK {@feed.follow(@synced_state().papers, paper, after)}\n"
 }
