@@ -14,6 +14,7 @@ const max_sign_in_size = 1_024
 
 pub const options: listener.Options = listener.Options {
   files_per_connection: 0,
+  memory_per_connection: 1 << 20,  // A client that stalls on the largest report holds 800 KB.
   shutdown_timeout: 4s,
 }
 

@@ -1,0 +1,141 @@
+#!/usr/bin/env python3
+# Runs the built server on real sockets and a real disk, at the largest sizes that it allows.
+# The test runner starts this in an empty folder, and sets PROGRAM and PORT.
+import os
+import secrets
+import socket
+import subprocess
+import time
+from concurrent.futures import ThreadPoolExecutor
+
+PORT = int(os.environ["PORT"])
+EDITOR_SECRET = secrets.token_hex(16)
+LONGEST_COMMENT = "x" * (16 << 10)
+
+
+def start():
+    server = subprocess.Popen(
+        [os.environ["PROGRAM"], "--listen", f"127.0.0.1:{PORT}"],
+        env={**os.environ, "EDITORS": f"eve:{EDITOR_SECRET}"},
+        stdout=subprocess.PIPE,
+    )
+    assert server.stdout.readline().startswith(b"listening"), "the server didn't start"
+    return server
+
+
+class Client:
+    def __init__(self, role, secret):
+        self.secret = secret
+        self.socket = socket.create_connection(("127.0.0.1", PORT), timeout=60)
+        self.input = self.socket.makefile(encoding="utf-8", newline="\n")
+        self.messages = []  # Each is (paper, number, author, kind, text).
+        self.ask(f"{role} {secret}")
+
+    def send(self, request):
+        self.socket.sendall(f"{request}\n".encode())
+
+    def read_lines(self, count):
+        return [self.input.readline()[2:-1] for _ in range(int(count))]
+
+    def read(self):
+        """Returns the next line, or keeps it and returns None if it starts a message."""
+        line = self.input.readline()
+        if not line.startswith("MESSAGE "):
+            return line
+        _, paper, number, author, kind, count = line.split()
+        self.messages.append((paper, int(number), author, kind, "\n".join(self.read_lines(count))))
+
+    def reply(self):
+        while (line := self.read()) is None:
+            pass
+        return line
+
+    def ask(self, request):
+        self.send(request)
+        reply = self.reply()
+        assert reply.startswith("OK"), f"{request[:40]!r} got {reply!r}"
+        return reply[2:].strip()
+
+    def await_messages(self, count):
+        while len(self.messages) < count:
+            assert self.read() is None
+        return self.messages
+
+
+def join(editor, name, papers):
+    secret = editor.ask(f"ENROLL {name}")
+    for paper in papers:
+        editor.ask(f"ASSIGN {paper} {name}")
+    return Client("REVIEWER", secret)
+
+
+def full_panel_sees_one_order(editor):
+    def discuss(client):
+        client.ask("REPORT crowded\nAccept.\n.")
+        for _ in range(4):
+            client.ask("COMMENT crowded I agree.")
+        return client.await_messages(500)
+
+    clients = [join(editor, f"r{i}", ["crowded"]) for i in range(100)]
+    with ThreadPoolExecutor(100) as pool:
+        seen = list(pool.map(discuss, clients))
+    assert all(messages == seen[0] for messages in seen)
+    assert [message[1] for message in seen[0]] == list(range(1, 501))
+    assert len({message[2] for message in seen[0]}) == 100
+    assert len(editor.read_lines(editor.ask("ROSTER crowded"))) == 100
+
+
+def one_connection_follows_1000_papers(editor):
+    papers = [f"p{i}" for i in range(1000)]
+    client = join(editor, "busy", papers)
+    for paper in papers:
+        client.ask(f"REPORT {paper}\nAccept.\n.")
+    assert [message[0] for message in client.await_messages(1000)] == papers
+    assert len(client.read_lines(client.ask("PAPERS"))) == 1000
+
+
+def longest_discussion_reaches_a_stalled_client(editor):
+    writer, stalled = join(editor, "writer", ["long"]), join(editor, "stalled", ["long"])
+    reports = ["x" * (256 << 10), "x" + "\n" * ((256 << 10) - 1)]
+    stalled.ask(f"REPORT long\n{reports[0]}\n.")
+    writer.ask(f"REPORT long\n{reports[1]}\n.")
+    for _ in range(1000):
+        writer.ask(f"COMMENT long {LONGEST_COMMENT}")
+    messages = stalled.await_messages(1002)
+    assert [message[4] for message in messages] == reports + [LONGEST_COMMENT] * 1000
+    return stalled
+
+
+def replay_is_the_same(earlier):
+    client = Client("REVIEWER", earlier.secret)
+    client.send("FOLLOW long 0")
+    client.socket.shutdown(socket.SHUT_WR)  # A client that has finished sending still gets it all.
+    assert client.reply() == "OK 1002\n"
+    assert client.await_messages(1002) == earlier.messages
+
+
+def timed(check, *arguments):
+    began = time.monotonic()
+    result = check(*arguments)
+    print(f"{check.__name__}: {time.monotonic() - began:.1f} s")
+    return result
+
+
+server = start()
+try:
+    editor = Client("EDITOR", EDITOR_SECRET)
+    timed(full_panel_sees_one_order, editor)
+    timed(one_connection_follows_1000_papers, editor)
+    reader = timed(longest_discussion_reaches_a_stalled_client, editor)
+
+    server.kill()
+    server.wait()
+    server = start()
+    timed(replay_is_the_same, reader)
+
+    listener = Client("REVIEWER", reader.secret)
+    server.terminate()
+    assert listener.reply() == "BYE shutdown\n"
+    assert server.wait(timeout=20) == 0
+finally:
+    server.kill()
