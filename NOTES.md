@@ -17,3 +17,19 @@
 5. Colleagues never see my name, and my pseudonym gives no clue to who I am on another paper.
 6. When I ask for everything after a message, I get all of it, in order, with no gaps or repeats.
 7. Only my current secret can act as me, and only an editor can enroll and assign reviewers.
+
+## Other rules
+- Editors are trusted. Any editor can manage any paper, and sees the secrets that they issue. So an
+  editor who also reviews could get round rule 1, by signing in as someone else.
+- A reviewer who is assigned late is blind like any other, and gets the whole discussion on committing.
+- The same pseudonym can turn up on two papers by chance, and says nothing about who has it there.
+- Reviewers aren't told who else is assigned, who is connected, or when a message was written.
+- A reviewer can be connected several times at once. Each connection follows its own papers, and a
+  new one follows none.
+- A report counts as the same one only if every byte of its text matches. One that's cut off before
+  its closing dot is discarded.
+- A silent connection is dropped after a minute if it hasn't signed in, and after 30 minutes if it's
+  an editor's, or is partway through a reviewer's command. Otherwise a reviewer can wait for ever.
+- Text can't hold Unicode's line separators or direction overrides. The three plain direction marks
+  are allowed.
+- Nothing is ever deleted. When the disk or memory is full, changes get `ERR try_later`.
