@@ -93,8 +93,8 @@ the server is sending is dropped. The server may also end a session with `BYE id
 These rely on the library's store to keep rows, and to show only what it has synced.
 
 - A session is only sent a message if what's on disk has both that message and its reviewer's own
-  report on that paper. Until that report, the error for following or commenting depends only on
-  the reviewer's own assignment.
+  report on that paper. Until that report, the rules refuse to let them follow or comment, for a
+  reason that depends only on their own assignment.
 - An assigned reviewer's first report is accepted and stored as it was parsed, disk permitting. No
   change can replace it, or alter or remove any message.
 - A pseudonym never changes, and no two reviewers of a paper share one. Each report and comment is
