@@ -2,6 +2,7 @@
 import server/listener
 import ./accounts
 import ./names { Name, PaperId }
+import ./papers
 import ./protocol
 import ./pseudonyms
 import ./rejection { Rejection }
@@ -43,6 +44,9 @@ fn reset(name: Name) -> Text {
 }
 
 fn assign(paper: PaperId, name: Name) -> Text {
+  // The roll is drawn for this assignment, and nothing is mixed into it.
+  claim before papers.Papers.assign(_, _, _, roll) { pseudonyms.new_roll returned roll }
+
   roll = pseudonyms.new_roll()
   pseudonym = save(state => {
     state.accounts.check_enrolled(name)

@@ -9,6 +9,7 @@ import tasks
 import server/config
 import server/listener
 import server/saved_state
+import ./editor
 import ./papers
 import ./reviewer
 import ./state { database }
@@ -16,6 +17,9 @@ import ./talk
 
 // The one function that can fetch a message to show is the one that's proved to keep reviews blind.
 claim never uses papers.Papers.message_for except [reviewer.Session.send_backlog]
+
+// The one function that can give out a pseudonym is the one that's proved to leave it to chance.
+claim never uses papers.Papers.assign except [editor.assign]
 
 data Options is cli.Cli {
   listen: net.Address,  // where clients connect

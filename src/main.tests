@@ -53,6 +53,23 @@ test "one reviewer's pseudonyms are drawn afresh for each paper" {
   })
 }
 
+// Whoever could work a pseudonym out from the names could do so on a server of their own.
+test "the same commands on another server give other pseudonyms and secrets" {
+  with_server(() => {
+    runs = ["here", "there"].map(folder => {
+      power_loss()
+      start(["--listen", "127.0.0.1:8090", "--data", folder])
+      close("editor")
+      sign_in_editor()
+      secrets = [enroll("ann"), client.value_of(send("editor", "RESET ann"))]
+      (secrets, List.filled_by(20, i => assign("p{i}", "ann")))
+    })
+
+    expect Set.of(runs.flat_map(run => copy run.0)).size == 4
+    expect List.filled_by(20, i => runs[0].1[i] == runs[1].1[i]).count(is_same => is_same) <= 2
+  })
+}
+
 test "editors who assign the same reviewer at once are told the same pseudonym" {
   with_server(() => {
     _ = enroll("ann")

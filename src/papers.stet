@@ -48,17 +48,60 @@ pub fn Papers.assign(edit self, paper: PaperId, reviewer: Name, roll: Size) -> P
     every other: Name { (old self).seats.row((paper, other))?.pseudonym != result }
   }
 
+  // Only the roll and the colleagues' pseudonyms go into the choice.
+  claim if succeeds and (old self).seats.row((paper, reviewer)) is none {
+    result == pseudonyms.pick((old self).pseudonyms_on(paper), roll)
+  }
+
   if @seats.get((paper, reviewer)) is some(seat) { return seat.pseudonym }
 
-  colleagues = @seats.all().under(paper).values()
-  if colleagues.size >= max_reviewers_per_paper { fail Rejection.quota }
+  taken = @pseudonyms_on(paper)
+  if taken.size >= max_reviewers_per_paper { fail Rejection.quota }
   if @seats.count_by(it => it.reviewer, reviewer) >= max_papers_per_reviewer {
     fail Rejection.quota
   }
 
-  pseudonym = pseudonyms.pick(colleagues.map(seat => seat.pseudonym), roll)
+  pseudonym = pseudonyms.pick(taken, roll)
   @seats.insert((paper, reviewer), Seat { pseudonym })
   pseudonym
+}
+
+fn Papers.pseudonyms_on(self, paper: PaperId) -> List<Pseudonym> {
+  claim every pseudonym: Pseudonym { result.has(pseudonym) == @is_taken(paper, pseudonym) }
+
+  rows = @seats.all().under(paper).to_list()
+  prove every (key, seat) in rows { key.0 == paper and @seats.row((paper, key.1)) == seat }
+  prove every (_, seat) in rows { @is_taken(paper, seat.pseudonym) }
+  rows.map(row => row.1.pseudonym)
+}
+
+spec fn Papers.is_taken(self, paper: PaperId, pseudonym: Pseudonym) -> Bool {
+  any reviewer: Name { @seats.row((paper, reviewer))?.pseudonym == pseudonym }
+}
+
+// Take any two newcomers, to any two papers, on any two servers. If the same pseudonyms are taken
+// there, the same roll gives them the same one. So it says nothing of who they are, or of their
+// other papers. Nothing calls this: it's here to be proved.
+pub fn pseudonym_gives_no_clue(
+  edit here: Papers,
+  edit there: Papers,
+  one: SeatKey,
+  other: SeatKey,
+  roll: Size,
+) -> Bool fails nothing {
+  proved require here.seats.row(one) is none and there.seats.row(other) is none
+  proved require every pseudonym: Pseudonym {
+    here.is_taken(one.0, pseudonym) == there.is_taken(other.0, pseudonym)
+  }
+
+  claim result
+
+  proof pseudonyms.pick_ignores_order(here.pseudonyms_on(one.0), there.pseudonyms_on(other.0), roll)
+  {
+    here.assign(one.0, one.1, roll) == there.assign(other.0, other.1, roll)
+  } catch _ {
+    true
+  }
 }
 
 // Returns each reviewer's name and seat. That shows who is behind a pseudonym, so it's

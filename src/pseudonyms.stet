@@ -20,7 +20,11 @@ const all: List<Pseudonym> =
   colors.words().list().flat_map(color => birds.words().map(bird => "{color}-{bird}"))
 
 // The chance that goes into one pick. Its range is so wide that no pseudonym is favored.
-pub fn new_roll() -> Size { Random.below(1 << 48) }
+pub fn new_roll() -> Size {
+  claim Random.below(1 << 48) returned result
+
+  Random.below(1 << 48)
+}
 
 pub fn pick(taken: [Pseudonym], roll: Size) -> Pseudonym {
   claim not taken.has(result)
@@ -31,4 +35,12 @@ pub fn pick(taken: [Pseudonym], roll: Size) -> Pseudonym {
   }
 
   free[roll % free.size]
+}
+
+// It only matters which pseudonyms are taken. Their order could give away whose they are.
+pub proof fn pick_ignores_order(one: [Pseudonym], other: [Pseudonym], roll: Size) {
+  require every pseudonym: Pseudonym { one.has(pseudonym) == other.has(pseudonym) }
+  claim pick(one, roll) == pick(other, roll)
+
+  filter_same(all, pseudonym => not one.has(pseudonym), pseudonym => not other.has(pseudonym))
 }
