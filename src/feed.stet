@@ -10,13 +10,37 @@ pub type Feed { pub readonly reviewer: Name, last_sent: Map<PaperId, Size> = Map
 
 pub fn Feed.new(reviewer: Name) -> Feed { Feed { reviewer } }
 
+// The number of the last message that was sent, or none if the paper isn't being followed.
+pub spec fn Feed.position(self, paper: PaperId) -> Size? { @last_sent.get(paper) }
+
+// Whether the reviewer may see every paper that they follow. `follow` only adds such a paper, and
+// the store never takes a report back.
+pub spec fn Feed.is_unlocked(self, papers: Papers) -> Bool {
+  every paper: PaperId {
+    @position(paper) is none or papers.blinds(paper, @reviewer) is none
+  }
+}
+
 pub fn Feed.is_following(self, paper: PaperId) -> Bool { @last_sent.has(paper) }
 
 // Starts or restarts a paper's feed after the given message, and returns its latest number.
 pub fn Feed.follow(edit self, papers: Papers, paper: PaperId, after: Size) -> Size {
   // Before they commit, the error depends only on the reviewer's own seat, whatever they ask for.
   claim if papers.blinds(paper, @reviewer) is some(reason) { fails e and e == reason }
-  claim if succeeds { @last_sent.get(paper) == after }
+
+  // Once they have, they can ask for what follows any message that exists.
+  claim if papers.blinds(paper, @reviewer) is none {
+    if after > papers.latest(paper) {
+      fails :ahead
+    } else {
+      succeeds and result == papers.latest(paper)
+    }
+  }
+
+  claim if succeeds { @position(paper) == after } else { identical(self, old self) }
+  claim every other: PaperId {
+    other == paper or @position(other) == (old self).position(other)
+  }
 
   latest = papers.latest_for(paper, @reviewer)
   if after > latest { fail Rejection.ahead }
@@ -26,9 +50,18 @@ pub fn Feed.follow(edit self, papers: Papers, paper: PaperId, after: Size) -> Si
 
 // Returns each paper that has messages to send, and how many.
 pub fn Feed.backlog(self, papers: Papers) -> List<(PaperId, Int)> {
+  claim succeeds == @is_unlocked(papers)
+
+  // It has all that's waiting, and nothing else.
   claim if succeeds {
     every paper, last_sent in @last_sent {
       if papers.latest(paper) > last_sent { result.has((paper, papers.latest(paper) - last_sent)) }
+    }
+  }
+
+  claim if succeeds {
+    every (paper, count) in result {
+      count > 0 and @position(paper) == papers.latest(paper) - count
     }
   }
 
@@ -45,7 +78,7 @@ pub fn Feed.backlog(self, papers: Papers) -> List<(PaperId, Int)> {
 pub fn Feed.advance(edit self, papers: Papers, paper: PaperId) -> (Number, Message) {
   require @is_following(paper)
 
-  claim if succeeds { papers.blinds(paper, @reviewer) is none }
+  claim succeeds == (papers.blinds(paper, @reviewer) is none)
 
   // It's the stored message that comes straight after the last one, and no other paper's feed
   // moves.

@@ -176,6 +176,11 @@ pub fn Papers.commit_report(edit self, paper: PaperId, reviewer: Name, body: Bod
     }
   }
 
+  // After that, the same text is confirmed again and any other is refused.
+  claim if (old self).seats.row((paper, reviewer))?.report is some(number) {
+    if @stored(paper, number)?.body == body { succeeds and result == number } else { fails :final }
+  }
+
   // Success is only ever reported for the text that stands as their report.
   claim if succeeds {
     @seats.row((paper, reviewer))?.report == result and @messages.row((paper, result))?.body == body
@@ -195,6 +200,17 @@ pub fn Papers.commit_report(edit self, paper: PaperId, reviewer: Name, body: Bod
 // Returns the comment's number.
 pub fn Papers.add_comment(edit self, paper: PaperId, reviewer: Name, body: Body) -> Number {
   claim if (old self).blinds(paper, reviewer) is some(reason) { fails e and e == reason }
+
+  // A reviewer who has committed can always comment, until they've done so 1,000 times.
+  claim if (old self).seats.row((paper, reviewer)) is some(seat) and seat.report is not none {
+    if seat.comment_count >= 1_000 {
+      fails :quota
+    } else {
+      succeeds
+        and result == (old self).latest(paper) + 1
+        and @seats.row((paper, reviewer))?.comment_count == seat.comment_count + 1
+    }
+  }
 
   // A comment is stored as it was written, under its author's own pseudonym.
   claim if succeeds {
