@@ -29,6 +29,11 @@ pub fn new_secret() -> Text { codec.hex(Random.bytes(16)) }
 
 pub fn fingerprint_of(secret: Str) -> Fingerprint { sha256.sha256(secret) }
 
+// Whether that's the hash of the reviewer's current secret.
+pub spec fn Accounts.has_secret(self, name: Name, fingerprint: Fingerprint) -> Bool {
+  @rows.row(name)?.fingerprint == fingerprint
+}
+
 pub fn Accounts.check_enrolled(self, name: Name) {
   if not @rows.has(name) { fail Rejection.missing }
 }
@@ -50,7 +55,12 @@ pub fn Accounts.owner_of(self, fingerprint: Fingerprint) -> Name? {
 
 pub fn Accounts.identify(self, fingerprint: Fingerprint) -> Name {
   // A secret only ever acts as the reviewer whose current secret it is.
-  claim if succeeds { @rows.row(result)?.fingerprint == fingerprint }
+  claim if succeeds { @has_secret(result, fingerprint) } else { fails :denied }
+
+  // A current secret always works.
+  claim every name: Name {
+    if @has_secret(name, fingerprint) { succeeds and result == name }
+  }
 
   @owner_of(fingerprint) else fail Rejection.denied
 }

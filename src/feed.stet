@@ -6,30 +6,30 @@ import ./names { Name, PaperId }
 import ./papers { Papers }
 import ./rejection { Rejection }
 
-pub type Feed { pub readonly reviewer: Name, last_sent: Map<PaperId, Size> = Map() }
+pub type Feed { last_sent: Map<PaperId, Size> = Map() }
 
-pub fn Feed.new(reviewer: Name) -> Feed { Feed { reviewer } }
+pub fn Feed.new() -> Feed { Feed {} }
 
 // The number of the last message that was sent, or none if the paper isn't being followed.
 pub spec fn Feed.position(self, paper: PaperId) -> Size? { @last_sent.get(paper) }
 
 // Whether the reviewer may see every paper that they follow. `follow` only adds such a paper, and
 // the store never takes a report back.
-pub spec fn Feed.is_unlocked(self, papers: Papers) -> Bool {
+pub spec fn Feed.is_unlocked(self, papers: Papers, reviewer: Name) -> Bool {
   every paper: PaperId {
-    @position(paper) is none or papers.blinds(paper, @reviewer) is none
+    @position(paper) is none or papers.blinds(paper, reviewer) is none
   }
 }
 
 pub fn Feed.is_following(self, paper: PaperId) -> Bool { @last_sent.has(paper) }
 
 // Starts or restarts a paper's feed after the given message, and returns its latest number.
-pub fn Feed.follow(edit self, papers: Papers, paper: PaperId, after: Size) -> Size {
+pub fn Feed.follow(edit self, papers: Papers, reviewer: Name, paper: PaperId, after: Size) -> Size {
   // Before they commit, the error depends only on the reviewer's own seat, whatever they ask for.
-  claim if papers.blinds(paper, @reviewer) is some(reason) { fails e and e == reason }
+  claim if papers.blinds(paper, reviewer) is some(reason) { fails e and e == reason }
 
   // Once they have, they can ask for what follows any message that exists.
-  claim if papers.blinds(paper, @reviewer) is none {
+  claim if papers.blinds(paper, reviewer) is none {
     if after > papers.latest(paper) {
       fails :ahead
     } else {
@@ -42,15 +42,15 @@ pub fn Feed.follow(edit self, papers: Papers, paper: PaperId, after: Size) -> Si
     other == paper or @position(other) == (old self).position(other)
   }
 
-  latest = papers.latest_for(paper, @reviewer)
+  latest = papers.latest_for(paper, reviewer)
   if after > latest { fail Rejection.ahead }
   @last_sent[paper] = after
   latest
 }
 
 // Returns each paper that has messages to send, and how many.
-pub fn Feed.backlog(self, papers: Papers) -> List<(PaperId, Int)> {
-  claim succeeds == @is_unlocked(papers)
+pub fn Feed.backlog(self, papers: Papers, reviewer: Name) -> List<(PaperId, Int)> {
+  claim succeeds == @is_unlocked(papers, reviewer)
 
   // It has all that's waiting, and nothing else.
   claim if succeeds {
@@ -67,7 +67,7 @@ pub fn Feed.backlog(self, papers: Papers) -> List<(PaperId, Int)> {
 
   var backlog = List<(PaperId, Int)>()
   for paper, last_sent in @last_sent {
-    latest = papers.latest_for(paper, @reviewer)
+    latest = papers.latest_for(paper, reviewer)
     if latest > last_sent { backlog.push((paper, latest - last_sent)) }
   }
 
@@ -75,10 +75,15 @@ pub fn Feed.backlog(self, papers: Papers) -> List<(PaperId, Int)> {
 }
 
 // Returns the next message of a paper that's in the backlog, and counts it as sent.
-pub fn Feed.advance(edit self, papers: Papers, paper: PaperId) -> (Number, Message) {
+pub fn Feed.advance(
+  edit self,
+  papers: Papers,
+  reviewer: Name,
+  paper: PaperId,
+) -> (Number, Message) {
   require @is_following(paper)
 
-  claim succeeds == (papers.blinds(paper, @reviewer) is none)
+  claim succeeds == (papers.blinds(paper, reviewer) is none)
 
   // It's the stored message that comes straight after the last one, and no other paper's feed
   // moves.
@@ -93,7 +98,7 @@ pub fn Feed.advance(edit self, papers: Papers, paper: PaperId) -> (Number, Messa
   }
 
   number = @last_sent[paper] + 1
-  message = papers.message_for(paper, @reviewer, number)
+  message = papers.message_for(paper, reviewer, number)
   @last_sent[paper] = number
   (number, message)
 }

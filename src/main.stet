@@ -16,7 +16,7 @@ import ./state { database }
 import ./talk
 
 // The one function that can fetch a message to show is the one that's proved to keep reviews blind.
-claim never uses papers.Papers.message_for except [reviewer.Session.send_backlog]
+claim never uses papers.Papers.message_for except [reviewer.send_backlog]
 
 // The one function that can give out a pseudonym is the one that's proved to leave it to chance.
 claim never uses papers.Papers.assign except [editor.assign]

@@ -1,35 +1,33 @@
-// The session of a reviewer. Each step looks up their secret again, so that the session ends as
-// soon as that's replaced.
+// A reviewer's connection. It reads their commands, and sends what session.stet makes of them.
 import server/listener
 import server/saved_state
 import ./accounts { Fingerprint }
-import ./feed { Feed }
 import ./messages { Body, max_comment_size, max_report_size }
-import ./names { PaperId }
+import ./names { Name, PaperId }
 import ./protocol
 import ./rejection { Rejection }
+import ./session { Session }
 import ./state { database, save, State }
 
 const max_line_size = max_comment_size + 1_024
 
-type Session { fingerprint: Fingerprint, feed: Feed }
-
+// `database.state()` has only what's been synced to disk, and `save` only returns once its change
+// has been. So a report that's still being written unlocks nothing.
 pub fn serve(edit connection: listener.Connection, fingerprint: Fingerprint) {
-  name = database.state().accounts.identify(fingerprint)
-  var session = Session { fingerprint, feed: Feed(name) }
-  connection.send("OK {name}\n")
+  var session = Session(fingerprint)
+  connection.send(session.greeting(database.state()))
 
   connection.idle_timeout = forever  // A reviewer may only listen. TCP keepalive drops a dead one.
   connection.read_timeout = 30m
   loop {
-    session.send_backlog(edit connection)
-    line = session.wait_for_line(edit connection) else continue
+    send_backlog(edit session, edit connection)
+    line = wait_for_line(session, edit connection) else continue
     body: List<u8> = if protocol.has_body(line) { read_body(edit connection) } else { [] }
     reply = match protocol.parse_reviewer_command(line, body) {
-      :papers => session.list_papers()
-      :report(paper, text) => session.commit_report(paper, text)
-      :comment(paper, text) => session.add_comment(paper, text)
-      :follow(paper, after) => session.follow(paper, after)
+      :papers => session.list_papers(database.state())
+      :report(paper, text) => commit_report(edit session, paper, text)
+      :comment(paper, text) => save(state => session.add_comment(edit state, paper, text))
+      :follow(paper, after) => session.follow(database.state(), paper, after)
       :quit => return connection.send("BYE quit\n")
     } catch Rejection(reason) {
       if reason.ends_connection { fail reason }
@@ -40,31 +38,26 @@ pub fn serve(edit connection: listener.Connection, fingerprint: Fingerprint) {
   }
 }
 
-// Returns what has been synced to disk. Everything that a reviewer is shown comes from here, and
-// never from inside a change, so a report that's still being written unlocks nothing.
-fn Session.synced_state(self) -> Frozen<State> {
-  state = database.state()
-  _ = state.accounts.identify(@fingerprint)
-  state
-}
-
 // ## Sending messages
 
 // Sends the messages that are waiting now. Later ones are left for the next call, so that a busy
 // paper can't keep this client's commands from being read.
-fn Session.send_backlog(edit self, edit connection: listener.Connection) {
-  // **Blind review.** A message only goes out if what's on disk has both it and this reviewer's own
-  // report on the same paper.
+fn send_backlog(edit session: Session, edit connection: listener.Connection) {
+  // **Blind review.** A message only goes out if what's on disk has both it and a report on the
+  // same paper by the reviewer whose current secret this session has.
   claim before protocol.delivery(paper, number, message) {
     last saved_state.Database<State>.state(_) returned saved
-      and saved.papers.blinds(paper, old @feed.reviewer) is none
       and saved.papers.stored(paper, number) == message
+      and any reviewer: Name {
+        saved.accounts.has_secret(reviewer, old session.fingerprint)
+          and saved.papers.blinds(paper, reviewer) is none
+      }
   }
 
-  for (paper, count) in @feed.backlog(@synced_state().papers) {
+  for (paper, count) in session.backlog(database.state()) {
     for _ in 0..count {
       // The state is read afresh, since holding an old one while a slow client reads wastes memory.
-      (number, message) = @feed.advance(@synced_state().papers, paper)
+      (number, message) = session.advance(database.state(), paper)
       connection.send(protocol.delivery(paper, number, message))
       connection.mark_idle()
     }
@@ -72,24 +65,14 @@ fn Session.send_backlog(edit self, edit connection: listener.Connection) {
 }
 
 // Returns the next line, or none if there's something to send first.
-fn Session.wait_for_line(self, edit connection: listener.Connection) -> List<u8>? {
-  news = database.watch(state => @has_news(state)) catch failure {
+fn wait_for_line(session: Session, edit connection: listener.Connection) -> List<u8>? {
+  news = database.watch(state => session.has_news(state)) catch failure {
     Log.line("can't watch for news: {failure}")
     fail listener.EndReason.aborted
   }
 
   connection.mark_idle()
   connection.read_line_or(max_line_size, news.key, () => news.is_due())
-}
-
-// A rejection counts as news, since send_backlog has to report it.
-fn Session.has_news(self, state: State) -> Bool {
-  {
-    _ = state.accounts.identify(@fingerprint)
-    not @feed.backlog(state.papers).is_empty()
-  } catch _ {
-    true
-  }
 }
 
 // ## Commands
@@ -107,26 +90,8 @@ fn read_body(edit connection: listener.Connection) -> List<u8> {
   body
 }
 
-fn Session.list_papers(self) -> Text {
-  state = database.state()
-  protocol.listing(state.papers.seats_of(state.accounts.identify(@fingerprint)))
-}
-
-fn Session.commit_report(edit self, paper: PaperId, body: Body) -> Text {
-  number = save(state => {
-    state.papers.commit_report(paper, state.accounts.identify(@fingerprint), body)
-  })
-
-  if not @feed.is_following(paper) { _ = @follow(paper, after: 0) }
-  "OK {number}\n"
-}
-
-fn Session.add_comment(self, paper: PaperId, body: Body) -> Text {
-  number =
-    save(state => state.papers.add_comment(paper, state.accounts.identify(@fingerprint), body))
-  "OK {number}\n"
-}
-
-fn Session.follow(edit self, paper: PaperId, after: Size) -> Text {
-  "OK {@feed.follow(@synced_state().papers, paper, after)}\n"
+fn commit_report(edit session: Session, paper: PaperId, body: Body) -> Text {
+  reply = save(state => session.commit_report(edit state, paper, body))
+  if not session.feed.is_following(paper) { _ = session.follow(database.state(), paper, after: 0) }
+  reply
 }

@@ -1,0 +1,50 @@
+// What a reviewer is told, worked out from the state that's passed in. Nothing here waits. A
+// session keeps no name: each step asks that same state whose secret this is, so it can't act as
+// anyone else, and it ends as soon as the secret is replaced.
+import ./accounts { Fingerprint }
+import ./feed { Feed }
+import ./messages { Body, Message, Number }
+import ./names { Name, PaperId }
+import ./protocol
+import ./state { State }
+
+pub type Session { pub readonly fingerprint: Fingerprint, pub readonly feed: Feed = Feed() }
+
+pub fn Session.new(fingerprint: Fingerprint) -> Session { Session { fingerprint } }
+
+fn Session.reviewer(self, state: State) -> Name { state.accounts.identify(@fingerprint) }
+
+// ## Replies
+
+pub fn Session.greeting(self, state: State) -> Text { "OK {@reviewer(state)}\n" }
+
+pub fn Session.list_papers(self, state: State) -> Text {
+  protocol.listing(state.papers.seats_of(@reviewer(state)))
+}
+
+pub fn Session.commit_report(self, edit state: State, paper: PaperId, body: Body) -> Text {
+  "OK {state.papers.commit_report(paper, @reviewer(state), body)}\n"
+}
+
+pub fn Session.add_comment(self, edit state: State, paper: PaperId, body: Body) -> Text {
+  "OK {state.papers.add_comment(paper, @reviewer(state), body)}\n"
+}
+
+pub fn Session.follow(edit self, state: State, paper: PaperId, after: Size) -> Text {
+  "OK {@feed.follow(state.papers, @reviewer(state), paper, after)}\n"
+}
+
+// ## Messages
+
+pub fn Session.backlog(self, state: State) -> List<(PaperId, Int)> {
+  @feed.backlog(state.papers, @reviewer(state))
+}
+
+// A rejection counts as news, since sending the backlog has to report it.
+pub fn Session.has_news(self, state: State) -> Bool {
+  (not @backlog(state).is_empty()) catch _ { true }
+}
+
+pub fn Session.advance(edit self, state: State, paper: PaperId) -> (Number, Message) {
+  @feed.advance(state.papers, @reviewer(state), paper)
+}
