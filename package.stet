@@ -9,4 +9,8 @@ limits src/main.stet
   // Only editors may see who is behind a pseudonym, or decide who reviews what.
   only src/editor may use src/papers.Papers.roster, src/papers.Papers.assign
   only src/editor may use src/accounts.Accounts.enroll, src/accounts.Accounts.replace_secret
+
+  // What a reviewer reads or writes goes through the module that checks their secret.
+  only src/session may use src/papers.Papers.commit_report, src/papers.Papers.add_comment
+  only src/session may use src/papers.Papers.seats_of
   nobody may use saved_state.Tx.skip_proof

@@ -25,7 +25,11 @@ pub Accounts is store.Tables
 
 pub fn Accounts.new() -> Accounts { Accounts {} }
 
-pub fn new_secret() -> Text { codec.hex(Random.bytes(16)) }
+pub fn new_secret() -> Text {
+  claim any Random.bytes(size) returned drawn { size == 16 and result == codec.hex(drawn) }
+
+  codec.hex(Random.bytes(16))
+}
 
 pub fn fingerprint_of(secret: Str) -> Fingerprint { sha256.sha256(secret) }
 
@@ -39,16 +43,27 @@ pub fn Accounts.check_enrolled(self, name: Name) {
 }
 
 pub fn Accounts.enroll(edit self, name: Name, fingerprint: Fingerprint) {
+  // Enrolling can't take over an account.
+  claim succeeds == ((old @rows).row(name) is none)
+  claim if succeeds {
+    @has_secret(name, fingerprint) and @rows.differs_only_at(old @rows, name)
+  }
+
   if @rows.has(name) { fail Rejection.exists }
   @rows.insert(name, Account { fingerprint })
 }
 
 pub fn Accounts.replace_secret(edit self, name: Name, fingerprint: Fingerprint) {
+  claim succeeds == ((old @rows).row(name) is not none)
+  claim if succeeds {
+    @has_secret(name, fingerprint) and @rows.differs_only_at(old @rows, name)
+  }
+
   @check_enrolled(name)
   @rows.put(name, Account { fingerprint })
 }
 
-pub fn Accounts.owner_of(self, fingerprint: Fingerprint) -> Name? {
+fn Accounts.owner_of(self, fingerprint: Fingerprint) -> Name? {
   (name, _) = try @rows.find(it => it.fingerprint, fingerprint)
   name
 }

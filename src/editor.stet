@@ -31,13 +31,24 @@ pub fn serve(edit connection: listener.Connection) {
   }
 }
 
+// Whether that's the hash of a secret which was drawn at random for this command.
+spec fn is_new(fingerprint: accounts.Fingerprint) -> Bool {
+  any accounts.new_secret() returned secret { fingerprint == accounts.fingerprint_of(secret) }
+}
+
 fn enroll(name: Name) -> Text {
+  claim before accounts.Accounts.enroll(_, who, fingerprint) { who == name and is_new(fingerprint) }
+
   secret = accounts.new_secret()
   save(state => state.accounts.enroll(name, accounts.fingerprint_of(secret)))
   "OK {secret}\n"
 }
 
 fn reset(name: Name) -> Text {
+  claim before accounts.Accounts.replace_secret(_, who, fingerprint) {
+    who == name and is_new(fingerprint)
+  }
+
   secret = accounts.new_secret()
   save(state => state.accounts.replace_secret(name, accounts.fingerprint_of(secret)))
   "OK {secret}\n"

@@ -21,6 +21,10 @@ claim never uses papers.Papers.message_for except [reviewer.send_backlog]
 // The one function that can give out a pseudonym is the one that's proved to leave it to chance.
 claim never uses papers.Papers.assign except [editor.assign]
 
+// Neither role's commands can be reached without signing in for it.
+claim never uses editor.serve except [talk.run_session]
+claim never uses reviewer.serve except [talk.run_session]
+
 data Options is cli.Cli {
   listen: net.Address,  // where clients connect
   data: cli.File?,      // the folder that holds everything saved (data by default)

@@ -107,6 +107,16 @@ test "a wrong secret or an unknown line ends the connection, and later lines are
   })
 }
 
+test "a secret that's nearly right is wrong" {
+  with_server(() => {
+    for (role, secret) in [("REVIEWER", enroll("ann")), ("EDITOR", Text(editor_secret))] {
+      for guess in [secret[..31], secret[1..], "{secret[..31]}x", "x{secret[1..]}", "{secret}0"] {
+        expect send("stranger", "{role} {guess}") == "ERR denied\n[closed]"
+      }
+    }
+  })
+}
+
 test "a reviewer can't act as an editor" {
   with_server(() => {
     secret = enroll("ann")

@@ -14,6 +14,9 @@ const max_line_size = max_comment_size + 1_024
 // `database.state()` has only what's been synced to disk, and `save` only returns once its change
 // has been. So a report that's still being written unlocks nothing.
 pub fn serve(edit connection: listener.Connection, fingerprint: Fingerprint) {
+  // Everything that's read or written is done with the secret that signed in.
+  claim before Session.reviewer(session, _) { session.fingerprint == fingerprint }
+
   var session = Session(fingerprint)
   connection.send(session.greeting(database.state()))
 

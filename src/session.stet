@@ -5,12 +5,18 @@ import ./accounts { Fingerprint }
 import ./feed { Feed }
 import ./messages { Body, Message, Number }
 import ./names { Name, PaperId }
+import ./papers { Papers }
 import ./protocol
 import ./state { State }
 
 pub type Session { pub readonly fingerprint: Fingerprint, pub readonly feed: Feed = Feed() }
 
 pub fn Session.new(fingerprint: Fingerprint) -> Session { Session { fingerprint } }
+
+// Whether the session has that reviewer's current secret.
+pub spec fn Session.is_for(self, state: State, reviewer: Name) -> Bool {
+  state.accounts.has_secret(reviewer, @fingerprint)
+}
 
 fn Session.reviewer(self, state: State) -> Name { state.accounts.identify(@fingerprint) }
 
@@ -23,10 +29,18 @@ pub fn Session.list_papers(self, state: State) -> Text {
 }
 
 pub fn Session.commit_report(self, edit state: State, paper: PaperId, body: Body) -> Text {
+  claim before Papers.commit_report(_, on, author, text) {
+    @is_for(old state, author) and on == paper and text == body
+  }
+
   "OK {state.papers.commit_report(paper, @reviewer(state), body)}\n"
 }
 
 pub fn Session.add_comment(self, edit state: State, paper: PaperId, body: Body) -> Text {
+  claim before Papers.add_comment(_, on, author, text) {
+    @is_for(old state, author) and on == paper and text == body
+  }
+
   "OK {state.papers.add_comment(paper, @reviewer(state), body)}\n"
 }
 

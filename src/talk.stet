@@ -25,6 +25,22 @@ pub fn handle_connection(edit connection: listener.Connection, editors: config.T
 }
 
 fn run_session(edit connection: listener.Connection, editors: config.Tokens) {
+  // A connection only acts with the secret that it sent, and an editor's has to be one of
+  // `editors`.
+  claim before reviewer.serve(_, fingerprint) {
+    any protocol.parse_sign_in(_) returned :reviewer(secret) {
+      fingerprint == accounts.fingerprint_of(secret)
+    }
+  }
+
+  claim before editor.serve(_) {
+    any protocol.parse_sign_in(_) returned :editor(secret) {
+      any auth_throttle.verify_token_text(_, token, tokens) returned :valid(_) {
+        token == secret and identical(tokens, editors)
+      }
+    }
+  }
+
   connection.mark_idle()
   match protocol.parse_sign_in(connection.read_line(max_sign_in_size)) {
     :editor(secret) => match auth_throttle.verify_token_text(connection.socket, secret, editors) {
