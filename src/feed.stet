@@ -48,9 +48,16 @@ pub fn Feed.follow(edit self, papers: Papers, reviewer: Name, paper: PaperId, af
   latest
 }
 
+// What `backlog` should return, in the order that the papers were first followed.
+spec fn Feed.waiting(self, papers: Papers) -> List<(PaperId, Int)> {
+  @last_sent.entry_list()
+    .filter(entry => papers.latest(entry.key) > entry.value)
+    .map(entry => (entry.key, papers.latest(entry.key) - entry.value))
+}
+
 // Returns each paper that has messages to send, and how many.
 pub fn Feed.backlog(self, papers: Papers, reviewer: Name) -> List<(PaperId, Int)> {
-  claim succeeds == @is_unlocked(papers, reviewer)
+  claim if @is_unlocked(papers, reviewer) { succeeds and result == @waiting(papers) } else { fails }
 
   // It has all that's waiting, and nothing else.
   claim if succeeds {
@@ -101,4 +108,19 @@ pub fn Feed.advance(
   message = papers.message_for(paper, reviewer, number)
   @last_sent[paper] = number
   (number, message)
+}
+
+// Only the papers that are followed have any part in the backlog.
+pub proof fn Feed.waiting_is_local(self, here: Papers, there: Papers) {
+  require every paper: PaperId {
+    @position(paper) is none or here.latest(paper) == there.latest(paper)
+  }
+
+  claim @waiting(here) == @waiting(there)
+
+  filter_same(
+    @last_sent.entry_list(),
+    entry => here.latest(entry.key) > entry.value,
+    entry => there.latest(entry.key) > entry.value,
+  )
 }

@@ -112,7 +112,22 @@ pub fn Papers.roster(self, paper: PaperId) -> List<(Text, Seat)> {
 
 // Returns the id of each of the reviewer's papers, and their seat on it.
 pub fn Papers.seats_of(self, reviewer: Name) -> List<(Text, Seat)> {
-  @seats.all_with_key(it => it.reviewer, reviewer).map(row => (row.key().0, row.value()))
+  // It has just their own seats, and all of them, in order of id.
+  claim every (id, seat) in result {
+    PaperId.of(id) is some(paper) and @seats.row((paper, reviewer)) == seat
+  }
+
+  claim every paper: PaperId {
+    if @seats.row((paper, reviewer)) is some(seat) { result.has((paper, seat)) }
+  }
+
+  claim every i in 1..result.size { result[i - 1].0 < result[i].0 }
+
+  @seats.all_with_key(it => it.reviewer, reviewer).to_list().map(row => (row.0.0, row.1))
+}
+
+pub spec fn Papers.seat_row(self, paper: PaperId, reviewer: Name) -> Seat? {
+  @seats.row((paper, reviewer))
 }
 
 fn Papers.seat(self, paper: PaperId, reviewer: Name) -> Seat {

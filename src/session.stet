@@ -22,7 +22,13 @@ fn Session.reviewer(self, state: State) -> Name { state.accounts.identify(@finge
 
 // ## Replies
 
-pub fn Session.greeting(self, state: State) -> Text { "OK {@reviewer(state)}\n" }
+pub fn Session.greeting(self, state: State) -> Text {
+  claim every reviewer: Name {
+    if @is_for(state, reviewer) { succeeds and result == "OK {reviewer}\n" }
+  }
+
+  "OK {@reviewer(state)}\n"
+}
 
 pub fn Session.list_papers(self, state: State) -> Text {
   protocol.listing(state.papers.seats_of(@reviewer(state)))

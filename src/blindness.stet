@@ -1,0 +1,129 @@
+// Proves that nothing a reviewer is told depends on what they may not see, which includes their
+// colleagues' names. Each proof takes one step of a session on two states, and compares what comes
+// out. Nothing calls this code.
+import ./messages { Number }
+import ./names { Name, PaperId }
+import ./papers { Papers }
+import ./protocol { ReviewerCommand }
+import ./rejection { Rejection }
+import ./session { Session }
+import ./state { State }
+
+// Whether two stores agree on all that the reviewer may know: their own seats, and the discussion
+// of each paper that they've reported on. Anything else may differ, in any way.
+spec fn look_alike(here: Papers, there: Papers, reviewer: Name) -> Bool {
+  every paper: PaperId {
+    seat = here.seat_row(paper, reviewer)
+    there.seat_row(paper, reviewer) == seat
+      and (seat?.report is none or have_same_discussion(here, there, paper))
+  }
+}
+
+spec fn have_same_discussion(here: Papers, there: Papers, paper: PaperId) -> Bool {
+  here.latest(paper) == there.latest(paper)
+    and every number: Number { here.stored(paper, number) == there.stored(paper, number) }
+}
+
+// A refusal can give a secret away too, so it's compared like any reply.
+type Outcome<T> = replied(T) | refused(Rejection)
+
+fn outcome<T>(step: fn() -> T fails Rejection) -> Outcome<T> {
+  :replied(step() catch reason { return :refused(reason) })
+}
+
+fn reply_to(edit session: Session, edit state: State, command: ReviewerCommand) -> Text {
+  match command {
+    :papers => session.list_papers(state)
+    :report(paper, body) => session.commit_report(edit state, paper, body)
+    :comment(paper, body) => session.add_comment(edit state, paper, body)
+    :follow(paper, after) => session.follow(state, paper, after)
+    :quit => ""
+  }
+}
+
+// A colleague's command changes nothing that the reviewer may know, unless it's on a paper that the
+// reviewer has reported on. So what's written can't be copied to where they could read it.
+pub fn writing_is_hidden(
+  edit colleague: Session,
+  author: Name,
+  edit state: State,
+  command: ReviewerCommand,
+  reviewer: Name,
+) -> ProofOnly<Bool> fails nothing {
+  proved require colleague.is_for(state, author) and author != reviewer
+  proved require if command is :report(paper, _) | :comment(paper, _) {
+    state.papers.blinds(paper, reviewer) is not none
+  }
+
+  claim result
+
+  _ = outcome(() => reply_to(edit colleague, edit state, command))
+  proof_only(look_alike((old state).papers, state.papers, reviewer))
+}
+
+pub fn replies_are_blind(
+  session: Session,
+  reviewer: Name,
+  edit here: State,
+  edit there: State,
+  command: ReviewerCommand,
+) -> ProofOnly<Bool> fails nothing {
+  proved require session.is_for(here, reviewer) and session.is_for(there, reviewer)
+  proved require look_alike(here.papers, there.papers, reviewer)
+  claim result
+
+  // A first report is always accepted. Its number counts the earlier messages, but it's only sent
+  // once the report is on disk.
+  spec is_first_report =
+    command is :report(paper, _) and here.papers.blinds(paper, reviewer) == :blind
+
+  proof listing_is_blind(reviewer, here.papers, there.papers)
+  var one = copy session, other = copy session
+  first = outcome(() => reply_to(edit one, edit here, command))
+  second = outcome(() => reply_to(edit other, edit there, command))
+  proof_only(
+    identical(one, other)
+      and (first == second or (is_first_report and first is :replied(_) and second is :replied(_)))
+  )
+}
+
+pub fn messages_are_blind(
+  session: Session,
+  reviewer: Name,
+  here: State,
+  there: State,
+  paper: PaperId,
+) -> Bool fails nothing {
+  proved require session.is_for(here, reviewer) and session.is_for(there, reviewer)
+  proved require look_alike(here.papers, there.papers, reviewer)
+  claim result
+
+  if not session.feed.is_following(paper) { return true }
+  var one = copy session, other = copy session
+  outcome(() => one.advance(here, paper)) == outcome(() => other.advance(there, paper))
+}
+
+// Nor can what's hidden wake a connection, or change the order in which its papers are sent.
+pub proof fn backlog_is_blind(session: Session, reviewer: Name, here: State, there: State) {
+  require session.is_for(here, reviewer) and session.is_for(there, reviewer)
+  require look_alike(here.papers, there.papers, reviewer)
+  claim session.has_news(here) == session.has_news(there)
+  claim if session.backlog(here) returns waiting { session.backlog(there) == waiting }
+
+  prove session.feed.is_unlocked(here.papers, reviewer)
+    == session.feed.is_unlocked(there.papers, reviewer)
+
+  if session.feed.is_unlocked(here.papers, reviewer) {
+    session.feed.waiting_is_local(here.papers, there.papers)
+  }
+}
+
+proof fn listing_is_blind(reviewer: Name, here: Papers, there: Papers) {
+  require look_alike(here, there, reviewer)
+  claim here.seats_of(reviewer) == there.seats_of(reviewer)
+
+  (one, other) = (here.seats_of(reviewer), there.seats_of(reviewer))
+  prove every row in one { other.has(row) }
+  prove every row in other { one.has(row) }
+  same_members_sorted(one, other, (a, b) => a.0 < b.0)
+}
