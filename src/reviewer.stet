@@ -4,18 +4,32 @@ import server/saved_state
 import ./accounts { Fingerprint }
 import ./messages { Body, max_comment_size, max_report_size }
 import ./names { Name, PaperId }
-import ./protocol
+import ./protocol { ReviewerCommand }
 import ./rejection { Rejection }
 import ./session { Session }
 import ./state { database, save, State }
 
 const max_line_size = max_comment_size + 1_024
 
-// `database.state()` has only what's been synced to disk, and `save` only returns once its change
-// has been. So a report that's still being written unlocks nothing.
 pub fn serve(edit connection: listener.Connection, fingerprint: Fingerprint) {
   // Everything that's read or written is done with the secret that signed in.
   claim before Session.reviewer(session, _) { session.fingerprint == fingerprint }
+
+  // Nothing is sent but what these functions made, so a new kind of line has to be added here, and
+  // to blindness.stet if it reads the state.
+  claim before listener.Connection.send(_, bytes) {
+    bytes == "BYE quit\n"
+      or (last Session.greeting returned text and bytes == text)
+      or (last answer returned some(text) and bytes == text)
+      or (last protocol.error_line returned text and bytes == text)
+      or (last protocol.delivery returned text and bytes == text)
+  }
+
+  claim never uses network except [
+    listener.Connection.send,
+    listener.Connection.read_line,
+    listener.Connection.read_line_or,
+  ]
 
   var session = Session(fingerprint)
   connection.send(session.greeting(database.state()))
@@ -26,12 +40,9 @@ pub fn serve(edit connection: listener.Connection, fingerprint: Fingerprint) {
     send_backlog(edit session, edit connection)
     line = wait_for_line(session, edit connection) else continue
     body: List<u8> = if protocol.has_body(line) { read_body(edit connection) } else { [] }
-    reply = match protocol.parse_reviewer_command(line, body) {
-      :papers => session.list_papers(database.state())
-      :report(paper, text) => commit_report(edit session, paper, text)
-      :comment(paper, text) => save(state => session.add_comment(edit state, paper, text))
-      :follow(paper, after) => session.follow(database.state(), paper, after)
-      :quit => return connection.send("BYE quit\n")
+    reply = {
+      command = protocol.parse_reviewer_command(line, body)
+      answer(edit session, command) else return connection.send("BYE quit\n")
     } catch Rejection(reason) {
       if reason.ends_connection { fail reason }
       protocol.error_line(reason)
@@ -91,6 +102,42 @@ fn read_body(edit connection: listener.Connection) -> List<u8> {
 
   _ = body.pop()  // The last line's break isn't part of the text.
   body
+}
+
+// Whether that's the latest state that was read from the disk. It has only what's been synced, so a
+// report that's still being written unlocks nothing.
+spec fn is_synced(state: State) -> Bool {
+  last saved_state.Database<State>.state(_) returned saved and identical(saved.value, state)
+}
+
+// Whether that's the result of a change that has been synced.
+spec fn is_saved(reply: Text) -> Bool { saved_state.Database<State>.change<Text> returned reply }
+
+// Runs a command and returns its reply, or none if the client is leaving.
+fn answer(edit session: Session, command: ReviewerCommand) -> Text? {
+  claim before Session.list_papers(_, state) { is_synced(state) }
+  claim before Session.follow(_, state, _, _) { is_synced(state) }
+
+  // The reply is the session's own, for what was asked, and a change is on disk before its "OK".
+  claim if succeeds and result is some(reply) {
+    match command {
+      :papers => Session.list_papers returned reply
+      :report(paper, text) =>
+        Session.commit_report(_, _, paper, text) returned reply and is_saved(reply)
+      :comment(paper, text) =>
+        Session.add_comment(_, _, paper, text) returned reply and is_saved(reply)
+      :follow(paper, after) => Session.follow(_, _, paper, after) returned reply
+      :quit => false
+    }
+  }
+
+  match command {
+    :papers => session.list_papers(database.state())
+    :report(paper, text) => commit_report(edit session, paper, text)
+    :comment(paper, text) => save(state => session.add_comment(edit state, paper, text))
+    :follow(paper, after) => session.follow(database.state(), paper, after)
+    :quit => none
+  }
 }
 
 fn commit_report(edit session: Session, paper: PaperId, body: Body) -> Text {
