@@ -59,7 +59,7 @@ spec fn Feed.waiting(self, papers: Papers) -> List<(PaperId, Int)> {
 pub fn Feed.backlog(self, papers: Papers, reviewer: Name) -> List<(PaperId, Int)> {
   claim if @is_unlocked(papers, reviewer) { succeeds and result == @waiting(papers) } else { fails }
 
-  // It has all that's waiting, and nothing else.
+  // It has all that's waiting and nothing else, and no paper twice.
   claim if succeeds {
     every paper, last_sent in @last_sent {
       if papers.latest(paper) > last_sent { result.has((paper, papers.latest(paper) - last_sent)) }
@@ -69,6 +69,12 @@ pub fn Feed.backlog(self, papers: Papers, reviewer: Name) -> List<(PaperId, Int)
   claim if succeeds {
     every (paper, count) in result {
       count > 0 and @position(paper) == papers.latest(paper) - count
+    }
+  }
+
+  claim if succeeds {
+    every j in 0..result.size {
+      every i in 0..j { result[i].0 != result[j].0 }
     }
   }
 

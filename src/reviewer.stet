@@ -11,6 +11,12 @@ import ./state { database, save, State }
 
 const max_line_size = max_comment_size + 1_024
 
+// Whether that's the latest state that was read from the disk. It has only what's been synced, so a
+// report that's still being written unlocks nothing.
+spec fn is_synced(state: State) -> Bool {
+  last saved_state.Database<State>.state(_) returned saved and identical(saved.value, state)
+}
+
 pub fn serve(edit connection: listener.Connection, fingerprint: Fingerprint) {
   // Everything that's read or written is done with the secret that signed in.
   claim before Session.reviewer(session, _) { session.fingerprint == fingerprint }
@@ -68,8 +74,53 @@ fn send_backlog(edit session: Session, edit connection: listener.Connection) {
       }
   }
 
-  for (paper, count) in session.backlog(database.state()) {
-    for _ in 0..count {
+  // Each message that's counted as sent is sent, once, before the next is fetched.
+  claim before Session.advance {
+    listener.Connection.send.calls.size == Session.advance.calls.size
+  }
+
+  claim if succeeds {
+    listener.Connection.send.calls.size == Session.advance.calls.size
+  }
+
+  claim before listener.Connection.send(_, bytes) {
+    last Session.advance(_, _, paper) returned (number, message)
+      and bytes == protocol.delivery(paper, number, message)
+  }
+
+  // Unless the connection ends, every paper that it follows is brought up to date.
+  claim before Session.backlog(_, state) { is_synced(state) }
+  claim if succeeds {
+    any Session.backlog(_, state) returned _ {
+      every paper: PaperId {
+        if (old session).feed.position(paper) is some(before) {
+          session.feed.position(paper) == max(before, state.papers.latest(paper))
+        }
+      }
+    }
+  }
+
+  backlog = session.backlog(database.state())
+  for done, (paper, count) in backlog {
+    invariant every i in 0..backlog.size {
+      (each, waiting) = backlog[i]
+      (old session).feed.position(each) is some(before)
+        and session.feed.position(each) == before + if i < done { waiting } else { 0 }
+    }
+
+    invariant every other: PaperId {
+      backlog.any(item => item.0 == other)
+        or session.feed.position(other) == (old session).feed.position(other)
+    }
+
+    spec start = session.feed
+    for sent in 0..count {
+      invariant start.position(paper) is some(before)
+        and session.feed.position(paper) == before + sent
+      invariant every other: PaperId {
+        other == paper or session.feed.position(other) == start.position(other)
+      }
+
       // The state is read afresh, since holding an old one while a slow client reads wastes memory.
       (number, message) = session.advance(database.state(), paper)
       connection.send(protocol.delivery(paper, number, message))
@@ -104,12 +155,6 @@ fn read_body(edit connection: listener.Connection) -> List<u8> {
   body
 }
 
-// Whether that's the latest state that was read from the disk. It has only what's been synced, so a
-// report that's still being written unlocks nothing.
-spec fn is_synced(state: State) -> Bool {
-  last saved_state.Database<State>.state(_) returned saved and identical(saved.value, state)
-}
-
 // Whether that's the result of a change that has been synced.
 spec fn is_saved(reply: Text) -> Bool { saved_state.Database<State>.change<Text> returned reply }
 
@@ -141,6 +186,11 @@ fn answer(edit session: Session, command: ReviewerCommand) -> Text? {
 }
 
 fn commit_report(edit session: Session, paper: PaperId, body: Body) -> Text {
+  // Committing starts the paper's feed from its first message, or leaves it where it was.
+  claim if succeeds {
+    session.feed.position(paper) == ((old session).feed.position(paper) else 0)
+  }
+
   reply = save(state => session.commit_report(edit state, paper, body))
   if not session.feed.is_following(paper) { _ = session.follow(database.state(), paper, after: 0) }
   reply

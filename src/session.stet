@@ -34,9 +34,18 @@ pub fn Session.list_papers(self, state: State) -> Text {
   protocol.listing(state.papers.seats_of(@reviewer(state)))
 }
 
+// This and add_comment write as the owner of the secret, and refuse them only if Papers does.
 pub fn Session.commit_report(self, edit state: State, paper: PaperId, body: Body) -> Text {
   claim before Papers.commit_report(_, on, author, text) {
     @is_for(old state, author) and on == paper and text == body
+  }
+
+  claim every reviewer: Name {
+    if @is_for(old state, reviewer) { succeeds or Papers.commit_report failed }
+  }
+
+  claim if succeeds {
+    any Papers.commit_report returned number { result == "OK {number}\n" }
   }
 
   "OK {state.papers.commit_report(paper, @reviewer(state), body)}\n"
@@ -47,10 +56,29 @@ pub fn Session.add_comment(self, edit state: State, paper: PaperId, body: Body) 
     @is_for(old state, author) and on == paper and text == body
   }
 
+  claim every reviewer: Name {
+    if @is_for(old state, reviewer) { succeeds or Papers.add_comment failed }
+  }
+
+  claim if succeeds {
+    any Papers.add_comment returned number { result == "OK {number}\n" }
+  }
+
   "OK {state.papers.add_comment(paper, @reviewer(state), body)}\n"
 }
 
 pub fn Session.follow(edit self, state: State, paper: PaperId, after: Size) -> Text {
+  // A reviewer who has committed can start after any message, and the feed then starts just there.
+  claim every reviewer: Name {
+    if @is_for(state, reviewer)
+        and state.papers.blinds(paper, reviewer) is none
+        and after <= state.papers.latest(paper) {
+      succeeds
+        and @feed.position(paper) == after
+        and result == "OK {Size(state.papers.latest(paper))}\n"
+    }
+  }
+
   "OK {@feed.follow(state.papers, @reviewer(state), paper, after)}\n"
 }
 
@@ -62,6 +90,14 @@ pub fn Session.backlog(self, state: State) -> List<(PaperId, Int)> {
 
 // A rejection counts as news, since sending the backlog has to report it.
 pub fn Session.has_news(self, state: State) -> Bool {
+  // A connection that has something to be sent doesn't go on waiting.
+  claim every paper: PaperId {
+    if @feed.position(paper) is some(sent) and sent < state.papers.latest(paper) { result }
+  }
+
+  // Nor does one whose secret has been replaced.
+  claim result or any reviewer: Name { @is_for(state, reviewer) }
+
   (not @backlog(state).is_empty()) catch _ { true }
 }
 
