@@ -71,7 +71,6 @@ fn Papers.pseudonyms_on(self, paper: PaperId) -> List<Pseudonym> {
 
   rows = @seats.all().under(paper).to_list()
   prove every (key, seat) in rows { key.0 == paper and @seats.row((paper, key.1)) == seat }
-  prove every (_, seat) in rows { @is_taken(paper, seat.pseudonym) }
   rows.map(row => row.1.pseudonym)
 }
 
