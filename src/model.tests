@@ -1,7 +1,7 @@
 // Runs generated actions on the real main and on a plain model, which is written from the spec and
 // the README, and compares every byte that each reviewer is sent.
 import server/scenarios { close, power_loss, start }
-import ./client { assign, enroll, receive, send, sign_in, sign_in_editor }
+import ./client { assign, enroll, receive, send, sign_in, sign_in_editor, value_of }
 import ./main
 
 type Person = ann | bob | cy
@@ -15,6 +15,7 @@ type Action =
   | comment(Person, Paper, Words)
   | follow(Person, Paper, Position)
   | reconnect(Person)
+  | reset(Person)
   | lose_power
 
 type Actions = List<Action> where it.size <= 24
@@ -22,6 +23,8 @@ type Actions = List<Action> where it.size <= 24
 data Post { person: Person, paper: Paper, kind: Text, words: Words }
 
 type Model {
+  secrets: Map<Person, Text> = Map(),
+  replaced_secrets: List<Text> = [],
   pseudonyms: Map<(Person, Paper), Text> = Map(),
   posts: List<Post> = [],
   seen: Map<(Person, Paper), Int> = Map(),  // For each paper that a person is following.
@@ -64,6 +67,26 @@ fn Model.follow(edit self, person: Person, paper: Paper, after: Int) -> Text {
   "OK {@discussion(paper).size}\n"
 }
 
+// Lists those of the seats that exist, each under its label.
+fn Model.listing(self, seats: [(Text, Person, Paper)]) -> Text {
+  var lines = List<Text>()
+  for (label, person, paper) in seats {
+    pseudonym = @pseudonyms.get((person, paper)) else continue
+    status = if @report_of(person, paper) is none { "pending" } else { "committed" }
+    lines.push("| {label} {pseudonym} {status}\n")
+  }
+
+  "OK {lines.size}\n{lines.join("")}"
+}
+
+fn Model.papers(self, person: Person) -> Text {
+  @listing(Paper.all.map(paper => (Text(paper.name), person, paper)))
+}
+
+fn Model.roster(self, paper: Paper) -> Text {
+  @listing(Person.all.map(person => (Text(person.name), person, paper)))
+}
+
 fn Model.take_unseen(edit self, person: Person) -> Text {
   var text = ""
   for paper in Paper.all {
@@ -85,13 +108,17 @@ fn expect_reply(edit model: Model, person: Person, request: Str, reply: Str) {
   expect send(person.name, request) == "{reply}{model.take_unseen(person)}"
 }
 
-fn reconnect(edit model: Model, secrets: [Text], person: Person) {
+fn reconnect(edit model: Model, person: Person) {
   close(person.name)
-  sign_in(person.name, secrets[Int(person)])
+  connect(edit model, person)
+}
+
+fn connect(edit model: Model, person: Person) {
+  sign_in(person.name, model.secrets[person])
   model.seen.retain((key, _) => key.0 != person)
 }
 
-fn perform(edit model: Model, secrets: [Text], action: Action) {
+fn perform(edit model: Model, action: Action) {
   match action {
     :assign(person, paper) => {
       pseudonym = assign(paper.name, person.name)
@@ -109,13 +136,19 @@ fn perform(edit model: Model, secrets: [Text], action: Action) {
       reply = model.follow(person, paper, after)
       expect_reply(edit model, person, "FOLLOW {paper.name} {after}", reply)
     }
-    :reconnect(person) => reconnect(edit model, secrets, person)
+    :reconnect(person) => reconnect(edit model, person)
+    :reset(person) => {
+      model.replaced_secrets.push(model.secrets[person])
+      model.secrets[person] = value_of(send("editor", "RESET {person.name}"))
+      expect receive(person.name) == "ERR denied\n[closed]"
+      connect(edit model, person)
+    }
     :lose_power => {
       power_loss()
       start([])
       close("editor")
       sign_in_editor()
-      for person in Person.all { reconnect(edit model, secrets, person) }
+      for person in Person.all { reconnect(edit model, person) }
     }
   }
 }
@@ -134,13 +167,26 @@ test "the server agrees with a plain list of posts" (actions: Actions) with scen
   set_time_limit(120s)
   scenarios.run(main.main, settings: client.settings, () => {
     sign_in_editor()
-    secrets = Person.all.map(person => enroll(person.name))
-    for person in Person.all { sign_in(person.name, secrets[Int(person)]) }
-
     var model = Model {}
+    for person in Person.all {
+      model.secrets[person] = enroll(person.name)
+      connect(edit model, person)
+    }
+
     for action in opening + actions {
-      perform(edit model, secrets, action)
-      for person in Person.all { expect receive(person.name) == model.take_unseen(person) }
+      perform(edit model, action)
+      for person in Person.all {
+        expect receive(person.name) == model.take_unseen(person)
+        expect send(person.name, "PAPERS") == model.papers(person)
+      }
+    }
+
+    for paper in Paper.all {
+      expect send("editor", "ROSTER {paper.name}") == model.roster(paper)
+    }
+
+    for secret in model.replaced_secrets {
+      expect send("thief", "REVIEWER {secret}") == "ERR denied\n[closed]"
     }
   })
 }
