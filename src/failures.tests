@@ -99,6 +99,61 @@ test "whatever fails, a comment that was confirmed or shown keeps its number, an
   })
 }
 
+test "whatever fails, a report that's confirmed on its second try is on disk" {
+  with_panel(panel => {
+    _ = report("ann", "p", "Yes.")
+    seen = simulate(() => {
+      first_try = report("bob", "p", "No.")
+      first_try
+        + send("laptop", "REVIEWER {panel.bob.secret}\nREPORT p\nNo.\n.").trim_prefix("OK bob\n")
+    })
+
+    lose_power()
+    expect has_committed("bob") or not (seen.contains("OK") or seen.contains("MESSAGE"))
+  })
+}
+
+test "whatever fails, a pseudonym that an editor was told stays the reviewer's" {
+  with_panel(_ => {
+    replies = simulate(() => send("editor", "ASSIGN q ann\nASSIGN q ann"))
+
+    lose_power()
+    pseudonym = client.assign("q", "ann")
+    expect replies.lines().all(line => not line.starts_with("OK") or line == "OK {pseudonym}")
+  })
+}
+
+test "whatever fails, a secret that an editor was told is replaced stays dead" {
+  with_panel(panel => {
+    reply = simulate(() => send("editor", "RESET ann"))
+
+    lose_power()
+    if reply.starts_with("OK") {
+      expect send("thief", "REVIEWER {panel.ann.secret}") == "ERR denied\n[closed]"
+      expect send("laptop", "REVIEWER {first_line(reply).trim_prefix("OK ")}") == "OK ann\n"
+    }
+  })
+}
+
+test "a comment that races a reset is either confirmed and kept, or refused and never shown" {
+  with_panel(panel => {
+    _ = report("ann", "p", "Yes.")
+    _ = report("bob", "p", "No.")
+    _ = receive("ann")
+    (reply, _) = simulate(
+      only: [],
+      () => tasks.all(
+        () => send("ann", "COMMENT p Forged.") + receive("ann"),
+        () => send("editor", "RESET ann"),
+      ),
+    )
+
+    expect reply.contains("ERR denied\n[closed]")
+    expect receive("bob")
+      == if reply.starts_with("OK 3\n") { panel.ann.commented(3, "Forged.") } else { "" }
+  })
+}
+
 fn without_replies(text: Str) -> Text {
   text.lines().filter(line => not line.starts_with("OK ")).map(line => "{line}\n").join("")
 }

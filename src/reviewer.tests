@@ -51,7 +51,7 @@ test "a reviewer who reconnects gets everything after the last message that they
 
     sign_in("ann", panel.ann.secret)
     expect send("ann", "FOLLOW p 3") == "ERR ahead\n"
-    for number in ["-1", "x", "9".repeat(30), ""] {
+    for number in ["-1", "x", "9".repeat(18), "9".repeat(30), ""] {
       expect send("ann", "FOLLOW p {number}") == "ERR bad\n"
     }
 
