@@ -163,8 +163,7 @@ const opening: List<Action> = [
   :report(:ann, :p, :yes),
 ]
 
-test "the server agrees with a plain list of posts" (actions: Actions) with scenarios {
-  set_time_limit(120s)
+fn compare_with_model(actions: [Action]) {
   scenarios.run(main.main, settings: client.settings, () => {
     sign_in_editor()
     var model = Model {}
@@ -189,4 +188,25 @@ test "the server agrees with a plain list of posts" (actions: Actions) with scen
       expect send("thief", "REVIEWER {secret}") == "ERR denied\n[closed]"
     }
   })
+}
+
+test "the server agrees with a plain list of posts" (actions: Actions) with scenarios {
+  set_time_limit(120s)
+  compare_with_model(actions)
+}
+
+// Generated runs seldom get past a paper's first few messages.
+test "it still agrees when a long discussion goes on without one reviewer" with scenarios {
+  set_time_limit(120s)
+  round: List<Action> = [
+    :comment(:ann, :p, :yes),
+    :comment(:bob, :p, :no),
+    :follow(:cy, :p, 4),
+    :comment(:cy, :p, :no),
+    :comment(:bob, :q, :yes),
+  ]
+
+  start: List<Action> = [:report(:bob, :p, :no), :report(:bob, :q, :no)]
+  end: List<Action> = [:reset(:ann), :lose_power, :report(:cy, :p, :yes), :follow(:ann, :p, 4)]
+  compare_with_model(start + List.filled(20, round).join([]) + end)
 }
