@@ -43,6 +43,13 @@ pub fn Papers.new() -> Papers { Papers {} }
 pub fn Papers.assign(edit self, paper: PaperId, reviewer: Name, roll: Size) -> Pseudonym {
   claim if succeeds { @seats.row((paper, reviewer))?.pseudonym == result }
 
+  // Only a newcomer is ever refused, and only over one of the two quotas.
+  claim if fails {
+    (old @seats).row((paper, reviewer)) is none
+      and ((old @seats).count_in(:under(paper)) >= 100
+        or (old @seats).rows_with(it => it.reviewer, reviewer).size() >= 1_000)
+  }
+
   // A newcomer never gets a colleague's pseudonym.
   claim if succeeds and (old self).seats.row((paper, reviewer)) is none {
     every other: Name { (old self).seats.row((paper, other))?.pseudonym != result }

@@ -85,6 +85,10 @@ pub fn Session.follow(edit self, state: State, paper: PaperId, after: Size) -> T
 // ## Messages
 
 pub fn Session.backlog(self, state: State) -> List<(PaperId, Int)> {
+  claim every reviewer: Name {
+    if @is_for(state, reviewer) { succeeds == @feed.is_unlocked(state.papers, reviewer) }
+  }
+
   @feed.backlog(state.papers, @reviewer(state))
 }
 
@@ -98,9 +102,22 @@ pub fn Session.has_news(self, state: State) -> Bool {
   // Nor does one whose secret has been replaced.
   claim result or any reviewer: Name { @is_for(state, reviewer) }
 
+  // Any other connection does, and isn't kept busy.
+  claim every reviewer: Name {
+    if @is_for(state, reviewer) and @feed.is_unlocked(state.papers, reviewer) and result {
+      any paper: PaperId {
+        @feed.position(paper) is some(sent) and sent < state.papers.latest(paper)
+      }
+    }
+  }
+
   (not @backlog(state).is_empty()) catch _ { true }
 }
 
 pub fn Session.advance(edit self, state: State, paper: PaperId) -> (Number, Message) {
+  claim every reviewer: Name {
+    if @is_for(state, reviewer) { succeeds == (state.papers.blinds(paper, reviewer) is none) }
+  }
+
   @feed.advance(state.papers, @reviewer(state), paper)
 }
