@@ -90,29 +90,62 @@ the server is sending is dropped. The server may also end a session with `BYE id
 
 ## What's proved
 
-These rely on the library's store to keep rows, and to show only what it has synced.
+The numbers are those of the rules in NOTES.md. Each proof is about commands as they were parsed, and
+relies on the library's store to keep rows and to show only what it has synced. None says that a
+command ends, or that it doesn't panic.
 
-- A session is only sent a message if what's on disk has both that message and its reviewer's own
-  report on that paper. Until that report, the rules refuse to let them follow or comment, for a
-  reason that depends only on their own assignment.
-- An assigned reviewer's first report is accepted and stored as it was parsed, disk permitting. No
-  change can replace it, or alter or remove any message.
+**Blind review (1, 5).**
+- A connection is only sent a message if what's on disk has both that message and a report on that
+  paper by the reviewer whose current secret it signed in with.
+- A reviewer's replies, the rules' refusals and the messages that they get depend only on their own
+  assignments, and on the discussions of the papers that they've reported on. So they don't depend
+  on colleagues' names, or on anything in another discussion, and a colleague's writing in another
+  discussion changes none of that. The one exception is the number in the `OK` for a first report,
+  which is sent once that report is on disk.
+- Once signed in, they're sent nothing but such replies and messages, `ERR` lines and `BYE`.
+- This stops at timing, and at which `ERR` the connection's own code chooses, such as `try_later`
+  when others have filled the disk. It doesn't hide what a reviewer gives away in their own text.
+
+**Reports and comments (2, 3).**
+- An assigned reviewer's first report is accepted and stored, disk permitting. After that the same
+  text is confirmed again, and any other is refused. They can then comment until they reach their quota.
+- The `OK` for a report or a comment is only sent once the store has saved it.
+- No change can replace a report, or alter or remove any message.
+
+**Pseudonyms (4, 5).**
 - A pseudonym never changes, and no two reviewers of a paper share one. Each report and comment is
   stored under its author's.
-- A paper's messages are numbered without gaps. Each one that a feed gives out is the one straight
-  after the last, starting from the number that was asked for.
-- A secret is only ever matched to the reviewer whose account has its hash.
+- A new one depends only on a random number that's drawn for that assignment, and on which ones are
+  taken on that paper. The reviewer's name, the paper's id and their other papers have no part in it.
+  That each free one is equally likely is only tested.
 
-The compiler also checks that only the editor's module can enroll, reset, assign or read a roster.
+**Replays (6).**
+- A paper's messages are numbered without gaps. That's proved of a new store and of every change,
+  and isn't checked on data that's loaded.
+- A reviewer who has committed can follow from 0 or from any message that exists. Committing follows
+  from 0, unless that connection already follows the paper.
+- Each round of sending writes all that was waiting when it began, once and in order, unless the
+  connection ends. A session counts as having news whenever a message is waiting. That the store then
+  wakes it for another round is only tested.
+
+**Secrets (7).**
+- A reviewer's connection reads and writes only as the reviewer whose account has the hash of the
+  secret that it sent. That's looked up again for each command and each message.
+- Enrolling can't take over an account, and a reset changes just that reviewer's hash. Either way it's
+  the hash of 16 new random bytes, in hex. That the hash is SHA-256 is only tested.
+- An editor's session only starts once the library has accepted its secret as one of the editors'.
+
+The compiler also checks that only the editor's module can enroll, reset, assign or read a roster, and
+that the code for a reviewer's connection only calls papers.stet by way of session.stet. The store
+checks again, as it saves each change, that no pseudonym, report or message was altered.
 
 ## What's only tested
 
-- Parsing and formatting, signing in, and that each command acts as whoever signed in.
-- That the other replies give away nothing that colleagues wrote.
-- That waiting messages do get sent, live and in a replay, including to slow clients.
+- Parsing and formatting, including that a message's lines are the stored ones.
+- The editor's replies, and that an editor's command is saved before its `OK`.
+- That live messages arrive without being asked for, including to slow clients, and that a reset
+  closes a connection that's idle.
 - That what was confirmed or shown survives crashes, power cuts and a failing disk.
-- That pseudonyms are drawn at random, whoever they're for. Nothing hides a reviewer's style of
-  writing, or when they post.
 
 src/model.tests compares the whole server with a plain model, and test/run.py runs the built one with
 100 clients and the largest messages.
@@ -120,5 +153,7 @@ src/model.tests compares the whole server with a plain model, and test/run.py ru
 ## The code
 
 talk.stet signs a connection in, and hands it to editor.stet or reviewer.stet, which use
-protocol.stet for the lines. The rules are in papers.stet, accounts.stet and feed.stet, none of which
-waits for anything. state.stet saves them, and checks every change.
+protocol.stet for the lines. session.stet works out what a reviewer is told, from the rules in
+papers.stet, accounts.stet and feed.stet, and none of those four waits for anything. state.stet saves
+the data, and checks every change. blindness.stet never runs: it's the proof that replies hide what
+they should.
