@@ -102,7 +102,8 @@ command ends, or that it doesn't panic.
   on colleagues' names, or on anything in another discussion, and a colleague's writing in another
   discussion changes none of that. The one exception is the number in the `OK` for a first report,
   which is sent once that report is on disk.
-- Once signed in, they're sent nothing but such replies and messages, `ERR` lines and `BYE`.
+- During a session they're sent nothing but such replies and messages, `ERR` lines and `BYE quit`.
+  The line that ends a session in any other way is only tested.
 - This stops at timing, and at which `ERR` the connection's own code chooses, such as `try_later`
   when others have filled the disk. It doesn't hide what a reviewer gives away in their own text.
 
@@ -136,8 +137,9 @@ command ends, or that it doesn't panic.
 - An editor's session only starts once the library has accepted its secret as one of the editors'.
 
 The compiler also checks that only the editor's module can enroll, reset, assign or read a roster, and
-that the code for a reviewer's connection only calls papers.stet by way of session.stet. The store
-checks again, as it saves each change, that no pseudonym, report or message was altered.
+that the code for a reviewer's connection can't call papers.stet or move a feed except by way of
+session.stet. The store checks again, as it saves each change, that no pseudonym, report or message
+was altered.
 
 ## What's only tested
 
