@@ -154,6 +154,21 @@ test "a comment that races a reset is either confirmed and kept, or refused and 
   })
 }
 
+test "a report that's saved along with a reset is confirmed before its session ends" {
+  with_panel(_ => {
+    // While Ann's report is being synced, Bob's and the reset wait, and are then synced together.
+    set_disk_fault(:slow(30s))
+    expect report("ann", "p", "Yes.") == ""
+    expect report("bob", "p", "No.") == ""
+    expect send("editor", "RESET bob") == ""
+
+    set_disk_fault(:ok)
+    wait(1m)
+    expect receive("editor").starts_with("OK ") and has_committed("bob")
+    expect receive("bob") == "OK 2\nERR denied\n[closed]"
+  })
+}
+
 fn without_replies(text: Str) -> Text {
   text.lines().filter(line => not line.starts_with("OK ")).map(line => "{line}\n").join("")
 }
