@@ -3,10 +3,10 @@ import server/listener
 import ./accounts
 import ./names { Name, PaperId }
 import ./papers
-import ./protocol
+import ./protocol { EditorCommand }
 import ./pseudonyms
 import ./rejection { Rejection }
-import ./state { database, save }
+import ./state { database, has_saved, save }
 
 const max_line_size = 1_024
 
@@ -16,18 +16,30 @@ pub fn serve(edit connection: listener.Connection) {
   loop {
     connection.mark_idle()
     line = connection.read_line(max_line_size)
-    reply = match protocol.parse_editor_command(line) {
-      :enroll(name) => enroll(name)
-      :reset(name) => reset(name)
-      :assign(paper, name) => assign(paper, name)
-      :roster(paper) => protocol.listing(database.state().papers.roster(paper))
-      :quit => return connection.send("BYE quit\n")
+    reply = {
+      command = protocol.parse_editor_command(line)
+      answer(command) else return connection.send("BYE quit\n")
     } catch Rejection(reason) {
       if reason.ends_connection { fail reason }
       protocol.error_line(reason)
     }
 
     connection.send(reply)
+  }
+}
+
+// Runs a command and returns its reply, or none if the client is leaving.
+fn answer(command: EditorCommand) -> Text? {
+  // A change is on disk before its "OK", and what has been saved is never refused.
+  claim if succeeds and command is :enroll(_) | :reset(_) | :assign(_, _) { has_saved() }
+  claim if fails { not has_saved() }
+
+  match command {
+    :enroll(name) => enroll(name)
+    :reset(name) => reset(name)
+    :assign(paper, name) => assign(paper, name)
+    :roster(paper) => protocol.listing(database.state().papers.roster(paper))
+    :quit => none
   }
 }
 

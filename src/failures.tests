@@ -113,6 +113,24 @@ test "whatever fails, a report that's confirmed on its second try is on disk" {
   })
 }
 
+test "whatever fails, a report that's refused isn't committed, unless the reply was `uncertain`" {
+  with_panel(_ => {
+    reply = simulate(() => report("bob", "p", "No."))
+
+    lose_power()
+    if reply.starts_with("ERR") and not reply.starts_with("ERR uncertain\n") {
+      expect not has_committed("bob")
+    }
+  })
+}
+
+test "a change whose sync fails is `uncertain`" {
+  with_panel(_ => {
+    set_disk_fault(:error)
+    expect report("bob", "p", "No.") == "ERR uncertain\n"
+  })
+}
+
 test "whatever fails, a pseudonym that an editor was told stays the reviewer's" {
   with_panel(_ => {
     replies = simulate(() => send("editor", "ASSIGN q ann\nASSIGN q ann"))

@@ -7,7 +7,7 @@ import ./names { Name, PaperId }
 import ./protocol { ReviewerCommand }
 import ./rejection { Rejection }
 import ./session { Session }
-import ./state { database, save, State }
+import ./state { database, has_saved, save, State }
 
 const max_line_size = max_comment_size + 1_024
 
@@ -175,6 +175,9 @@ fn answer(edit session: Session, command: ReviewerCommand) -> Text? {
       :quit => false
     }
   }
+
+  // What has been saved is never refused.
+  claim if fails { not has_saved() }
 
   match command {
     :papers => session.list_papers(database.state())

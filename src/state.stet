@@ -38,6 +38,9 @@ spec fn State.is_valid(self) -> Bool {
 
 pub proof fn new_state_is_valid() { claim State {}.is_valid() }
 
+// Whether the store has confirmed a change, of any kind.
+pub spec fn has_saved() -> Bool { saved_state.Database<State>.change returned _ }
+
 // Makes a change, and returns its result once it's on disk. If `change` fails, nothing is saved.
 pub inline fn save<T: Copy + Owned>(change: pure fn(edit State) -> T fails Rejection) -> T {
   database.change(rules.no_caller(), (state, _) => change(edit state)) catch error.Error(failure) {
