@@ -12,7 +12,8 @@
 1. Until my own report on a paper is safely stored, nothing that colleagues wrote about it reaches
    me: not live, not in a replay, and not through an error.
 2. My report is final. Nobody can change it or remove it, and I can't commit a second one.
-3. A report or comment that the server confirmed, or showed to anyone, is never lost.
+3. A report or comment that the server confirmed, or showed to anyone, is never lost. One that it
+   refused wasn't saved, unless the reply was `ERR uncertain`.
 4. My pseudonym on a paper is mine alone, and stays the same across reconnections and restarts.
 5. Colleagues never see my name, and my pseudonym gives no clue to who I am on another paper.
 6. When I ask for everything after a message, I get all of it, in order, with no gaps or repeats.

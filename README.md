@@ -110,7 +110,8 @@ command ends, or that it doesn't panic.
 **Reports and comments (2, 3).**
 - An assigned reviewer's first report is accepted and stored, disk permitting. After that the same
   text is confirmed again, and any other is refused. They can then comment until they reach their quota.
-- The `OK` for a report or a comment is only sent once the store has saved it.
+- The `OK` for a report, a comment or an editor's change is only sent once the store has saved it.
+  A command that the store has confirmed is never refused.
 - No change can replace a report, or alter or remove any message.
 
 **Pseudonyms (4, 5).**
@@ -144,7 +145,8 @@ was altered.
 ## What's only tested
 
 - Parsing and formatting, including that a message's lines are the stored ones.
-- The editor's replies, and that an editor's command is saved before its `OK`.
+- The editor's replies.
+- That a change which may have been saved gets `uncertain`, and not `try_later`.
 - That live messages arrive without being asked for, including to slow clients, and that a reset
   closes a connection that's idle.
 - That what was confirmed or shown survives crashes, power cuts and a failing disk.

@@ -13,6 +13,7 @@ limits src/main.stet
   // What a reviewer reads or writes goes through the module that checks their secret.
   only src/session may use src/papers.Papers.commit_report, src/papers.Papers.add_comment
   only src/session may use src/papers.Papers.seats_of
-  only src/session may use src/feed.Feed.follow, src/feed.Feed.backlog, src/feed.Feed.advance
+  only src/session may use src/feed.Feed.start, src/feed.Feed.follow
+  only src/session may use src/feed.Feed.backlog, src/feed.Feed.advance
   only src/session, src/feed, src/editor, src/state may use src/papers.stet except src/papers.SeatIndexes.add_keys
   nobody may use saved_state.Tx.skip_proof

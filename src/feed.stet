@@ -13,8 +13,8 @@ pub fn Feed.new() -> Feed { Feed {} }
 // The number of the last message that was sent, or none if the paper isn't being followed.
 pub spec fn Feed.position(self, paper: PaperId) -> Size? { @last_sent.get(paper) }
 
-// Whether the reviewer may see every paper that they follow. `follow` only adds such a paper, and
-// the store never takes a report back.
+// Whether the reviewer may see every paper that they follow. A paper is only added once they've
+// reported on it, and the store never takes a report back.
 pub spec fn Feed.is_unlocked(self, papers: Papers, reviewer: Name) -> Bool {
   every paper: PaperId {
     @position(paper) is none or papers.blinds(paper, reviewer) is none
@@ -22,6 +22,12 @@ pub spec fn Feed.is_unlocked(self, papers: Papers, reviewer: Name) -> Bool {
 }
 
 pub fn Feed.is_following(self, paper: PaperId) -> Bool { @last_sent.has(paper) }
+
+// Follows a paper from its first message, unless it's already followed. That unlocks nothing, since
+// `backlog` and `advance` check for the reviewer's report each time.
+pub fn Feed.start(edit self, paper: PaperId) {
+  if not @is_following(paper) { @last_sent[paper] = 0 }
+}
 
 // Starts or restarts a paper's feed after the given message, and returns its latest number.
 pub fn Feed.follow(edit self, papers: Papers, reviewer: Name, paper: PaperId, after: Size) -> Size {

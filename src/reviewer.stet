@@ -195,6 +195,6 @@ fn commit_report(edit session: Session, paper: PaperId, body: Body) -> Text {
   }
 
   reply = save(state => session.commit_report(edit state, paper, body))
-  if not session.feed.is_following(paper) { _ = session.follow(database.state(), paper, after: 0) }
+  session.start_feed(paper)
   reply
 }

@@ -84,6 +84,9 @@ pub fn Session.follow(edit self, state: State, paper: PaperId, after: Size) -> T
 
 // ## Messages
 
+// This can't be refused, so it's safe to call after a change has been saved.
+pub fn Session.start_feed(edit self, paper: PaperId) { @feed.start(paper) }
+
 pub fn Session.backlog(self, state: State) -> List<(PaperId, Int)> {
   claim every reviewer: Name {
     if @is_for(state, reviewer) { succeeds == @feed.is_unlocked(state.papers, reviewer) }
