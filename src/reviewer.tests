@@ -129,6 +129,14 @@ test "a report isn't committed if the secret is replaced while it arrives" {
   })
 }
 
+test "replacing a secret ends a session that's partway through a report" {
+  with_panel(_ => {
+    expect send("ann", "REPORT p\nForged.") == ""
+    _ = send("editor", "RESET ann")
+    expect receive("ann") == "ERR denied\n[closed]"
+  })
+}
+
 test "a report may have 256 KiB, counting the breaks between its lines" {
   with_panel(panel => {
     half = "x".repeat(128 << 10)
