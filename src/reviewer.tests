@@ -1,6 +1,6 @@
 // Tests of the reviewer's commands, against the real main.
 import tasks
-import server/scenarios { close }
+import server/scenarios { close, wait }
 import ./client { assign, receive, report, send, send_raw, sign_in }
 import ./panel { first_line, has_committed, with_panel }
 
@@ -134,6 +134,36 @@ test "replacing a secret ends a session that's partway through a report" {
     expect send("ann", "REPORT p\nForged.") == ""
     _ = send("editor", "RESET ann")
     expect receive("ann") == "ERR denied\n[closed]"
+  })
+}
+
+const conversation = "PAPERS\nREPORT p\nYes.\n\n..\n.\nCOMMENT p Why?\nFOLLOW p 0\n"
+
+// Has Ann stop after any byte of a conversation, and returns whether that's inside a command.
+fn stop_anywhere() -> Bool {
+  sent = conversation[..each(0..=conversation.size)]
+  _ = send_raw("ann", sent)
+  is_in_report = sent.contains("REPORT") and not sent.contains("\n.\n")
+  is_in_report or not (sent.is_empty() or sent.ends_with("\n"))
+}
+
+test "wherever a reviewer has got to, a reset ends their session at once, and nobody else's" {
+  with_panel(_ => {
+    _ = stop_anywhere()
+    _ = send("editor", "RESET bob")
+    expect receive("ann") == ""
+    _ = send("editor", "RESET ann")
+    expect receive("ann") == "ERR denied\n[closed]"
+  })
+}
+
+test "a silent reviewer is dropped after 30 minutes, but only from inside a command" {
+  with_panel(_ => {
+    is_in_command = stop_anywhere()
+    wait(29m, jumps: 2)
+    expect receive("ann") == ""
+    wait(2m, jumps: 2)
+    expect receive("ann") == if is_in_command { "BYE idle\n[closed]" } else { "" }
   })
 }
 
