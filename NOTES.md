@@ -28,7 +28,7 @@
 - A reviewer can be connected several times at once. Each connection follows its own papers, and a
   new one follows none.
 - A report counts as the same one only if every byte of its text matches. One that's cut off before
-  its closing dot is discarded.
+  its closing dot is discarded. While a report is arriving, that connection's messages wait.
 - A silent connection is dropped after a minute if it hasn't signed in, and after 30 minutes if it's
   an editor's, or is partway through a reviewer's command. Otherwise a reviewer can wait for ever.
 - Text can't hold Unicode's line separators or direction overrides. The three plain direction marks

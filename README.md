@@ -148,7 +148,7 @@ was altered.
 - The editor's replies.
 - That a change which may have been saved gets `uncertain`, and not `try_later`.
 - That live messages arrive without being asked for, including to slow clients, and that a reset
-  closes a connection that's idle.
+  closes a connection that's idle or partway through a command.
 - That what was confirmed or shown survives crashes, power cuts and a failing disk.
 
 src/model.tests compares the whole server with a plain model, and test/run.py runs the built one with

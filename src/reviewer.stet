@@ -10,6 +10,7 @@ import ./session { Session }
 import ./state { database, has_saved, save, State }
 
 const max_line_size = max_comment_size + 1_024
+const max_pause_in_command = 30m
 
 // Whether that's the latest state that was read from the disk. It has only what's been synced, so a
 // report that's still being written unlocks nothing.
@@ -31,21 +32,17 @@ pub fn serve(edit connection: listener.Connection, fingerprint: Fingerprint) {
       or (last protocol.delivery returned text and bytes == text)
   }
 
-  claim never uses network except [
-    listener.Connection.send,
-    listener.Connection.read_line,
-    listener.Connection.read_line_or,
-  ]
+  // There's no plain `read_line`, which would go on waiting after the secret had been replaced.
+  claim never uses network except [listener.Connection.send, listener.Connection.read_line_or]
 
   var session = Session(fingerprint)
   connection.send(session.greeting(database.state()))
 
-  connection.idle_timeout = forever  // A reviewer may only listen. TCP keepalive drops a dead one.
-  connection.read_timeout = 30m
+  connection.read_timeout = max_pause_in_command
   loop {
     send_backlog(edit session, edit connection)
     line = wait_for_line(session, edit connection) else continue
-    body: List<u8> = if protocol.has_body(line) { read_body(edit connection) } else { [] }
+    body: List<u8> = if protocol.has_body(line) { read_body(session, edit connection) } else { [] }
     reply = {
       command = protocol.parse_reviewer_command(line, body)
       answer(edit session, command) else return connection.send("BYE quit\n")
@@ -129,23 +126,35 @@ fn send_backlog(edit session: Session, edit connection: listener.Connection) {
   }
 }
 
-// Returns the next line, or none if there's something to send first.
-fn wait_for_line(session: Session, edit connection: listener.Connection) -> List<u8>? {
-  news = database.watch(state => session.has_news(state)) catch failure {
+// ## Reading
+
+fn watch(test: pure fn(State) -> Bool) -> saved_state.Watch {
+  database.watch(state => test(state)) catch failure {
     Log.line("can't watch for news: {failure}")
     fail listener.EndReason.aborted
   }
+}
 
+// Returns the next line, or none if there's something to send first.
+fn wait_for_line(session: Session, edit connection: listener.Connection) -> List<u8>? {
+  news = watch(state => session.has_news(state))
+  connection.idle_timeout = forever  // A reviewer may only listen. TCP keepalive drops a dead one.
   connection.mark_idle()
   connection.read_line_or(max_line_size, news.key, () => news.is_due())
 }
 
-// ## Commands
-
-fn read_body(edit connection: listener.Connection) -> List<u8> {
-  var body = List<u8>()
+// Messages wait until the report has arrived, but a reset doesn't.
+fn read_body(session: Session, edit connection: listener.Connection) -> List<u8> {
+  connection.idle_timeout = max_pause_in_command  // `read_line_or` applies this between lines.
+  var body = List<u8>(), reset = watch(state => session.is_revoked(state))
   loop {
-    line = connection.read_line(max_report_size + 1)  // It may have a doubled dot.
+    // The line may have a doubled dot.
+    line = connection.read_line_or(max_report_size + 1, reset.key, () => reset.is_due()) else {
+      if session.is_revoked(database.state()) { fail Rejection.denied }
+      reset = watch(state => session.is_revoked(state))
+      continue
+    }
+
     body.extend(protocol.parse_body_line(line) else break)
     if body.size > max_report_size { fail Rejection.too_long }
     body.push('\n')
@@ -154,6 +163,8 @@ fn read_body(edit connection: listener.Connection) -> List<u8> {
   _ = body.pop()  // The last line's break isn't part of the text.
   body
 }
+
+// ## Commands
 
 // Whether that's the result of a change that has been synced.
 spec fn is_saved(reply: Text) -> Bool { saved_state.Database<State>.change<Text> returned reply }

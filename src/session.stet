@@ -20,6 +20,13 @@ pub spec fn Session.is_for(self, state: State, reviewer: Name) -> Bool {
 
 fn Session.reviewer(self, state: State) -> Name { state.accounts.identify(@fingerprint) }
 
+pub fn Session.is_revoked(self, state: State) -> Bool {
+  claim result == not any reviewer: Name { @is_for(state, reviewer) }
+
+  _ = @reviewer(state) catch _ { return true }
+  false
+}
+
 // ## Replies
 
 pub fn Session.greeting(self, state: State) -> Text {
