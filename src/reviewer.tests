@@ -112,6 +112,16 @@ test "a refused report commits nothing, and its lines aren't run as commands" {
   })
 }
 
+// Some editors save an empty file as just a byte order mark.
+test "an empty file isn't a report, and unlocks nothing" {
+  with_panel(_ => {
+    _ = report("ann", "p", "Yes.")
+    expect report("bob", "p", "\u{feff}") == "ERR text\n"
+    expect not has_committed("bob")
+    expect first_line(report("bob", "p", "\u{feff}No.")) == "OK 2"
+  })
+}
+
 test "a report that's cut off isn't committed" {
   with_panel(_ => {
     expect send_raw("ann", "REPORT p\nThe first half\n.") == ""
