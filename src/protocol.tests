@@ -1,3 +1,5 @@
+import unicode
+
 test "no line makes a parser panic" (arguments: List<u8>, body: List<u8>) {
   for start in [
     "", "EDITOR ", "ASSIGN p ", "REPORT ", "REPORT p", "COMMENT ", "COMMENT p ", "FOLLOW p ",
@@ -22,5 +24,33 @@ test "a line whose first dot was doubled reads back as it was" (line: List<u8>) 
   for text in [line, concat([".", line])] {
     sent = if text.starts_with(".") { concat([".", text]) } else { text }
     expect parse_body_line(sent) is some(read) and read == text
+  }
+}
+
+fn chars_with(property: Str) -> List<Char> {
+  ranges = unicode.property_ranges(property) else panic("Unicode has that property")
+  var chars = List<Char>()
+  for range in ranges.chunks(2) {
+    for code in range[0]..=range[1] {
+      chars.push(Char.of(u32(code)) else panic("it isn't a surrogate"))
+    }
+  }
+
+  chars
+}
+
+test "no character that shows nothing makes a report or a comment, alone or among others" {
+  for c in chars_with("White_Space") + chars_with("Default_Ignorable_Code_Point") {
+    for text in ["{c}", " {c}\u{200b}\t{c}"] {
+      expect parse_reviewer_command("REPORT p", "{text}\n{text}") fails :text
+      expect parse_reviewer_command("COMMENT p {text}", "") fails :text
+    }
+  }
+}
+
+test "one character that shows is enough, and those that don't are kept with it" {
+  for text in ["?", "否", "\u{feff}No.", "\u{200f}לא", "نمی\u{200c}دانم", "❤\u{fe0f}"] {
+    expect parse_reviewer_command("REPORT p", text) is :report(_, body) and body == text
+    expect parse_reviewer_command("COMMENT p {text}", "") is :comment(_, body) and body == text
   }
 }
