@@ -33,4 +33,6 @@
   an editor's, or is partway through a reviewer's command. Otherwise a reviewer can wait for ever.
 - Text can't hold Unicode's line separators or direction overrides. The three plain direction marks
   are allowed.
+- Text is blank if it has only white space and characters that Unicode lists as invisible, such as
+  a byte order mark or a zero-width space.
 - Nothing is ever deleted. When the disk or memory is full, changes get `ERR try_later`.

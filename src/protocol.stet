@@ -1,4 +1,5 @@
 // Parses lines into commands, and writes the server's lines. README.md describes both.
+import unicode
 import ./messages { Body, max_comment_size, Message, Number }
 import ./names { Name, PaperId }
 import ./papers { Seat }
@@ -77,8 +78,12 @@ fn parse_number(word: Str) -> Size {
 
 fn parse_body(bytes: [u8]) -> Body {
   text = bytes.utf8() else fail Rejection.text
+  if not text.chars.any(is_visible) { fail Rejection.text }
   Body.of(text) else fail Rejection.text
 }
+
+// This isn't part of Body's own rule, which every message that's already saved has to meet.
+fn is_visible(c: Char) -> Bool { not c.is_space() and not unicode.is_default_ignorable(c) }
 
 pub fn error_line(reason: Rejection) -> Text { "ERR {reason.name}\n" }
 
