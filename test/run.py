@@ -13,10 +13,10 @@ EDITOR_SECRET = secrets.token_hex(16)
 LONGEST_COMMENT = "x" * (16 << 10)
 
 
-def start():
+def start(**settings):
     server = subprocess.Popen(
         [os.environ["PROGRAM"], "--listen", f"127.0.0.1:{PORT}"],
-        env={**os.environ, "EDITORS": f"eve:{EDITOR_SECRET}"},
+        env={**os.environ, "EDITORS": f"eve:{EDITOR_SECRET}", **settings},
         stdout=subprocess.PIPE,
     )
     assert server.stdout.readline().startswith(b"listening"), "the server didn't start"
@@ -114,6 +114,19 @@ def replay_is_the_same(earlier):
     assert client.await_messages(1002) == earlier.messages
 
 
+def replay_works_once_memory_is_full(editor, earlier):
+    papers = [f"filler{i}" for i in range(10)]
+    filler = join(editor, "filler", papers)
+    for paper in papers:
+        filler.ask(f"REPORT {paper}\nAccept.\n.")
+    for i in range(10_000):
+        filler.send(f"COMMENT {papers[i % 10]} {LONGEST_COMMENT}")
+        if not (reply := filler.reply()).startswith("OK"):
+            break
+    assert reply == "ERR try_later\n"
+    replay_is_the_same(earlier)
+
+
 def timed(check, *arguments):
     began = time.monotonic()
     result = check(*arguments)
@@ -130,8 +143,9 @@ try:
 
     server.kill()
     server.wait()
-    server = start()
+    server = start(STET_MEMORY="128M")
     timed(replay_is_the_same, reader)
+    timed(replay_works_once_memory_is_full, Client("EDITOR", EDITOR_SECRET), reader)
 
     listener = Client("REVIEWER", reader.secret)
     server.terminate()
