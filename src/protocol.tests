@@ -1,4 +1,6 @@
+import tasks
 import unicode
+import ./talk
 
 test "no line makes a parser panic" (arguments: List<u8>, body: List<u8>) {
   for start in [
@@ -18,6 +20,15 @@ test "a client can recover any text from its delivery" (lines: List<Text>) {
   expect sent[0] == "MESSAGE p 7 teal-wren report {sent.size - 1}"
   expect sent[1..].all(line => line.starts_with("| "))
   expect sent[1..].map(line => line[2..]).join("\n") == text
+}
+
+// A server that's short of memory stops a connection that needs much more than its budget.
+test "the largest message is made within a connection's memory, however long its lines are" {
+  line = "x".repeat(each(0, 1, 2, 7, 80, 4_096, messages.max_report_size)) + "\n"
+  text = "x{line.repeat(messages.max_report_size / line.size + 1)}"
+  message = Message { author: "teal-wren", kind: :report, body: text[..messages.max_report_size] }
+  limits = tasks.Limits { memory: talk.options.memory_per_connection }
+  expect tasks.isolated(limits, () => delivery("p", 7, message).size) > messages.max_report_size
 }
 
 test "a line whose first dot was doubled reads back as it was" (line: List<u8>) {
