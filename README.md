@@ -11,7 +11,8 @@ colleagues wrote about a paper until their own report on it is final and on disk
     tmp/main --listen 127.0.0.1:7000 --data data
 
 `EDITORS` holds `name:secret` pairs, separated by commas. Everything is saved in the `--data` folder
-and also kept in memory. Connections aren't encrypted, so use a TLS proxy or a tunnel to reach the
+and also kept in memory. Give the server at least 128 MB, or it may be unable to replay the largest
+reports once it's full. Connections aren't encrypted, so use a TLS proxy or a tunnel to reach the
 server from another machine.
 
 Connect with any line client, such as `nc 127.0.0.1 7000`. Here `>` marks what you type, and your

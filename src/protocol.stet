@@ -102,6 +102,10 @@ pub fn listing(seats: [(Text, Seat)]) -> Text {
 // no text can pass for a line of the server's.
 pub fn delivery(paper: PaperId, number: Number, message: Message) -> Text {
   line_count = message.body.count("\n") + 1
-  header = "MESSAGE {paper} {number} {message.author} {message.kind.name} {line_count}"
-  "{header}\n| {message.body.replace("\n", "\n| ")}\n"
+  var text = "MESSAGE {paper} {number} {message.author} {message.kind.name} {line_count}\n"
+
+  // Growing or copying the largest message would take more than a connection's memory budget.
+  text.reserve(message.body.size + 2 * line_count + 1)
+  for line in message.body.split('\n') { text.add("| {line}\n") }
+  text
 }
