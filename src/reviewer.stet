@@ -22,6 +22,10 @@ pub fn serve(edit connection: listener.Connection, fingerprint: Fingerprint) {
   // Everything that's read or written is done with the secret that signed in.
   claim before Session.reviewer(session, _) { session.fingerprint == fingerprint }
 
+  // Only the client can skip or repeat messages, or stop following a paper.
+  claim never uses Session.follow except [answer]
+  claim Session.new.calls.size <= 1
+
   // Nothing is sent but what these functions made, so a new kind of line has to be added here, and
   // to blindness.stet if it reads the state.
   claim before listener.Connection.send(_, bytes) {
@@ -172,7 +176,9 @@ spec fn is_saved(reply: Text) -> Bool { saved_state.Database<State>.change<Text>
 // Runs a command and returns its reply, or none if the client is leaving.
 fn answer(edit session: Session, command: ReviewerCommand) -> Text? {
   claim before Session.list_papers(_, state) { is_synced(state) }
-  claim before Session.follow(_, state, _, _) { is_synced(state) }
+  claim before Session.follow(_, state, paper, after) {
+    is_synced(state) and command == :follow(paper, after)
+  }
 
   // The reply is the session's own, for what was asked, and a change is on disk before its "OK".
   claim if succeeds and result is some(reply) {
@@ -187,7 +193,18 @@ fn answer(edit session: Session, command: ReviewerCommand) -> Text? {
     }
   }
 
-  // What has been saved is never refused.
+  claim if succeeds { (result is none) == (command is :quit) }
+
+  // Only the session or the store can refuse a command, and what has been saved is never refused.
+  claim if fails {
+    match command {
+      :papers => Session.list_papers failed
+      :report(_, _) | :comment(_, _) => saved_state.Database<State>.change failed
+      :follow(_, _) => Session.follow failed
+      :quit => false
+    }
+  }
+
   claim if fails { not has_saved() }
 
   match command {
