@@ -7,6 +7,18 @@
   reviewer out of all their papers, by replacing their secret.
 - **What counts as a report?** Any text that isn't blank does. A reviewer can unlock a discussion
   with one word, but that word is then their final report, and their colleagues see it.
+- **Should one reviewer's connections be limited?** They aren't, so one secret can take every
+  connection, and everyone else gets `BYE busy`. An editor who isn't already connected then has to
+  have the server restarted, and get in first to replace that secret.
+- **Should one reviewer's total text be limited?** Only each paper's is, to about 16 MB. Someone
+  with enough papers can fill the memory, and then no report is accepted until the server has more.
+- **Can an editor also be a reviewer?** Editors are trusted: any editor can manage any paper, and
+  sees the secrets that they issue. So one can get round rule 1 by enrolling a second name, or
+  commit a report as someone else by replacing their secret.
+- **May a blind reviewer notice that the server is busy?** A refused `COMMENT` waits for other
+  people's saves, so its delay shows that someone is writing, though not what or on which paper.
+- **Should a comment be safe to send again?** It has no id, so one that's repeated after a lost reply
+  is posted twice, for good.
 
 ## Rules that must always hold
 1. Until my own report on a paper is safely stored, nothing that colleagues wrote about it reaches
@@ -20,8 +32,6 @@
 7. Only my current secret can act as me, and only an editor can enroll and assign reviewers.
 
 ## Other rules
-- Editors are trusted. Any editor can manage any paper, and sees the secrets that they issue. So an
-  editor who also reviews could get round rule 1, by signing in as someone else.
 - A reviewer who is assigned late is blind like any other, and gets the whole discussion on committing.
 - The same pseudonym can turn up on two papers by chance, and says nothing about who has it there.
 - Reviewers aren't told who else is assigned, who is connected, or when a message was written.

@@ -10,10 +10,13 @@ colleagues wrote about a paper until their own report on it is final and on disk
     echo "$EDITORS"
     tmp/main --listen 127.0.0.1:7000 --data data
 
-`EDITORS` holds `name:secret` pairs, separated by commas. Everything is saved in the `--data` folder
-and also kept in memory. Give the server at least 128 MB, or it may be unable to replay the largest
-reports once it's full. Connections aren't encrypted, so use a TLS proxy or a tunnel to reach the
-server from another machine.
+`EDITORS` holds `name:secret` pairs, separated by commas. Use random ones, since guesses that come
+through a proxy aren't slowed down. Connections aren't encrypted, so use a TLS proxy or a tunnel to
+reach the server from another machine.
+
+Everything is saved in the `--data` folder and also kept in memory. Give the server at least 128 MB,
+or it may be unable to replay the largest reports once it's full. After the first start, set
+`DATA_THERE=1`, so that a missing folder stops the server instead of starting it empty.
 
 Connect with any line client, such as `nc 127.0.0.1 7000`. Here `>` marks what you type, and your
 secrets and pseudonyms will differ. An editor sets up a paper:
@@ -85,9 +88,9 @@ paper, with the number of the last message that arrived whole.
 A report may have 256 KiB, and a comment 16 KiB. After `uncertain` or a lost reply, it's safe to send
 the same report again. A comment would be posted twice, so look at the replay first.
 
-A slow client delays nobody else and misses nothing, but one that reads nothing for a minute while
-the server is sending is dropped. The server may also end a session with `BYE idle`, `BYE busy` or
-`BYE shutdown`.
+A slow client delays nobody else and misses nothing. But one that's far behind may be dropped if it
+reads less than about 360 KB in a minute, and then has to reconnect and ask for the rest. The server
+may also end a session with `BYE idle`, `BYE busy` or `BYE shutdown`.
 
 ## What's proved
 
@@ -109,8 +112,9 @@ command ends, or that it doesn't panic.
   when others have filled the disk. It doesn't hide what a reviewer gives away in their own text.
 
 **Reports and comments (2, 3).**
-- An assigned reviewer's first report is accepted and stored, disk permitting. After that the same
-  text is confirmed again, and any other is refused. They can then comment until they reach their quota.
+- An assigned reviewer's first report is accepted and stored, disk and memory permitting. After that
+  the same text is confirmed again, and any other is refused. They can then comment until they reach
+  their quota.
 - The `OK` for a report, a comment or an editor's change is only sent once the store has saved it.
   A command that the store has confirmed is never refused.
 - No change can replace a report, or alter or remove any message.
@@ -128,8 +132,9 @@ command ends, or that it doesn't panic.
 - A reviewer who has committed can follow from 0 or from any message that exists. Committing follows
   from 0, unless that connection already follows the paper.
 - Each round of sending writes all that was waiting when it began, once and in order, unless the
-  connection ends. A session counts as having news whenever a message is waiting. That the store then
-  wakes it for another round is only tested.
+  connection ends. Only the client's own `FOLLOW` can skip or repeat a message. A session counts as
+  having news whenever a message is waiting. That the store then wakes it for another round is only
+  tested.
 
 **Secrets (7).**
 - A reviewer's connection reads and writes only as the reviewer whose account has the hash of the
@@ -145,7 +150,9 @@ was altered.
 
 ## What's only tested
 
-- Parsing and formatting, including that a message's lines are the stored ones.
+- Parsing and formatting, including that blank text is refused, and that a message's lines are the
+  stored ones.
+- That each command gets exactly one reply, in order.
 - The editor's replies.
 - That a change which may have been saved gets `uncertain`, and not `try_later`.
 - That live messages arrive without being asked for, including to slow clients, and that a reset
@@ -153,7 +160,7 @@ was altered.
 - That what was confirmed or shown survives crashes, power cuts and a failing disk.
 
 src/model.tests compares the whole server with a plain model, and test/run.py runs the built one with
-100 clients and the largest messages.
+100 clients, the largest messages and a full memory.
 
 ## The code
 

@@ -6,9 +6,9 @@ import ./names { Name, PaperId }
 import ./pseudonyms { Pseudonym }
 import ./rejection { Rejection }
 
-// These quotas are far above what a journal needs. They keep each listing small, and stop one
-// reviewer from filling the store. The last is for each seat and not each paper, so that nobody can
-// use up a colleague's share.
+// These quotas are far above what a journal needs. They keep each listing small, and hold a
+// reviewer to about 16 MB on each of their papers. The last is for each seat and not each paper, so
+// that nobody can use up a colleague's share.
 const max_reviewers_per_paper = 100
 const max_papers_per_reviewer = 1_000
 const max_comments_per_seat = 1_000
