@@ -5,6 +5,7 @@ import os
 import secrets
 import socket
 import subprocess
+import threading
 import time
 from concurrent.futures import ThreadPoolExecutor
 
@@ -24,12 +25,13 @@ def start(**settings):
 
 
 class Client:
-    def __init__(self, role, secret):
+    def __init__(self, role=None, secret=None):
         self.secret = secret
         self.socket = socket.create_connection(("127.0.0.1", PORT), timeout=60)
         self.input = self.socket.makefile(encoding="utf-8", newline="\n")
         self.messages = []  # Each is (paper, number, author, kind, text).
-        self.ask(f"{role} {secret}")
+        if role:
+            self.ask(f"{role} {secret}")
 
     def send(self, request):
         self.socket.sendall(f"{request}\n".encode())
@@ -55,6 +57,12 @@ class Client:
         reply = self.reply()
         assert reply.startswith("OK"), f"{request[:40]!r} got {reply!r}"
         return reply[2:].strip()
+
+    def is_closed(self):
+        try:
+            return self.input.readline() == ""
+        except ConnectionResetError:
+            return True
 
     def await_messages(self, count):
         while len(self.messages) < count:
@@ -127,6 +135,31 @@ def replay_works_once_memory_is_full(editor, earlier):
     replay_is_the_same(earlier)
 
 
+def one_secret_leaves_room_for_others(editor):
+    ann, bob = editor.ask("ENROLL ann"), editor.ask("ENROLL bob")
+    together = threading.Barrier(200)
+
+    def sign_in(_):
+        together.wait()
+        client = Client()
+        try:
+            client.send(f"REVIEWER {ann}")
+            return client, client.reply()
+        except ConnectionError:  # The listener resets some of a flood that it has no room for.
+            return client, None
+
+    with ThreadPoolExecutor(200) as pool:
+        attempts = list(pool.map(sign_in, range(200)))
+    admitted = [client for client, reply in attempts if reply == "OK ann\n"]
+    assert len(admitted) == 8, f"{len(admitted)} got in"
+    Client("REVIEWER", bob)
+    Client("EDITOR", EDITOR_SECRET)
+    assert all(client.ask("PAPERS") == "0" for client in admitted)
+    for client, reply in attempts:
+        if reply not in ["OK ann\n", None]:
+            assert reply in ["ERR quota\n", "BYE busy\n"] and client.is_closed(), reply
+
+
 def timed(check, *arguments):
     began = time.monotonic()
     result = check(*arguments)
@@ -145,6 +178,7 @@ try:
     server.wait()
     server = start(STET_MEMORY="128M")
     timed(replay_is_the_same, reader)
+    timed(one_secret_leaves_room_for_others, Client("EDITOR", EDITOR_SECRET))
     timed(replay_works_once_memory_is_full, Client("EDITOR", EDITOR_SECRET), reader)
 
     listener = Client("REVIEWER", reader.secret)
