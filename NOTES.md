@@ -7,9 +7,6 @@
   reviewer out of all their papers, by replacing their secret.
 - **What counts as a report?** Any text that isn't blank does. A reviewer can unlock a discussion
   with one word, but that word is then their final report, and their colleagues see it.
-- **Should one reviewer's connections be limited?** They aren't, so one secret can take every
-  connection, and everyone else gets `BYE busy`. An editor who isn't already connected then has to
-  have the server restarted, and get in first to replace that secret.
 - **Should one reviewer's total text be limited?** Only each paper's is, to about 16 MB. Someone
   with enough papers can fill the memory, and then no report is accepted until the server has more.
 - **Can an editor also be a reviewer?** Editors are trusted: any editor can manage any paper, and
@@ -30,13 +27,17 @@
 5. Colleagues never see my name, and my pseudonym gives no clue to who I am on another paper.
 6. When I ask for everything after a message, I get all of it, in order, with no gaps or repeats.
 7. Only my current secret can act as me, and only an editor can enroll and assign reviewers.
+8. No secret of a reviewer ever has more than 8 connections signed in, and a connection that has
+   ended never counts against it.
+9. While I'm within my limits, I'm never refused with `ERR quota`.
 
 ## Other rules
 - A reviewer who is assigned late is blind like any other, and gets the whole discussion on committing.
 - The same pseudonym can turn up on two papers by chance, and says nothing about who has it there.
 - Reviewers aren't told who else is assigned, who is connected, or when a message was written.
-- A reviewer can be connected several times at once. Each connection follows its own papers, and a
-  new one follows none.
+- Each of a reviewer's connections follows its own papers, and a new one follows none.
+- A connection keeps its place until the server sees it end. If the client vanishes without closing
+  it, that takes a few minutes.
 - A report counts as the same one only if every byte of its text matches. One that's cut off before
   its closing dot is discarded. While a report is arriving, that connection's messages wait.
 - A silent connection is dropped after a minute if it hasn't signed in, and after 30 minutes if it's

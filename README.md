@@ -56,6 +56,10 @@ Lines are UTF-8, and end in LF or CR LF. The first is `EDITOR secret` or `REVIEW
 command gets `OK …` or `ERR word`, in order, and a change is on disk before its `OK`. `QUIT` ends a
 session. Names and paper ids have 1 to 64 characters from `a-z 0-9 - _ . @`.
 
+Up to 8 connections can be signed in with one reviewer's secret. Another gets `ERR quota` in place of
+`OK name`, and is closed. After `RESET`, the new secret has all 8 places at once. Editors have no such
+limit.
+
 | Editor's command | Reply | |
 |-|-|-|
 | `ENROLL name` | `OK secret` | The secret is shown only this once. |
@@ -82,7 +86,7 @@ paper, with the number of the last message that arrived whole.
 | `exists`, `missing` | That reviewer is already enrolled, or isn't. |
 | `unassigned`, `blind` | It isn't your paper, or you haven't committed your report on it. |
 | `final`, `ahead` | You've committed a different report, or there's no such message yet. |
-| `quota` | Over 100 reviewers on a paper, 1,000 papers for a reviewer, or 1,000 comments by one reviewer on one paper. |
+| `quota` | Over 8 connections for a secret, 100 reviewers on a paper, 1,000 papers for a reviewer, or 1,000 comments by one reviewer on one paper. |
 | `try_later`, `uncertain` | The change wasn't saved, or may not have been. |
 
 A report may have 256 KiB, and a comment 16 KiB. After `uncertain` or a lost reply, it's safe to send
@@ -143,6 +147,11 @@ command ends, or that it doesn't panic.
   the hash of 16 new random bytes, in hex. That the hash is SHA-256 is only tested.
 - An editor's session only starts once the library has accepted its secret as one of the editors'.
 
+**Connections (8).**
+- A reviewer is only served inside a call that asks the library for one of 8 places, which are kept
+  under the hash of their secret. A wrong or replaced secret never asks for one. That the library
+  counts them rightly, and frees one however its connection ends, is only tested.
+
 The compiler also checks that only the editor's module can enroll, reset, assign or read a roster, and
 that the code for a reviewer's connection can't call papers.stet or move a feed except by way of
 session.stet. The store checks again, as it saves each change, that no pseudonym, report or message
@@ -160,7 +169,7 @@ was altered.
 - That what was confirmed or shown survives crashes, power cuts and a failing disk.
 
 src/model.tests compares the whole server with a plain model, and test/run.py runs the built one with
-100 clients, the largest messages and a full memory.
+100 clients, a flood of sign-ins, the largest messages and a full memory.
 
 ## The code
 

@@ -9,6 +9,7 @@ import tasks
 import server/config
 import server/listener
 import server/saved_state
+import server/slots
 import ./blindness
 import ./editor
 import ./papers
@@ -25,6 +26,10 @@ claim never uses papers.Papers.assign except [editor.assign]
 // Neither role's commands can be reached without signing in for it.
 claim never uses editor.serve except [talk.run_session]
 claim never uses reviewer.serve except [talk.run_session]
+
+// A reviewer is only served while their connection holds a place.
+claim never uses reviewer.serve except [talk.admit_reviewer]
+claim before reviewer.serve inside slots.try_run { true }
 
 data Options is cli.Cli {
   listen: net.Address,  // where clients connect

@@ -1,16 +1,23 @@
 // The start and the end of a connection. Its first line has to sign in, and decides which commands
 // it can use from then on.
+import codec
 import net
 import server/auth_throttle
 import server/config
 import server/listener
+import server/slots
 import ./accounts
 import ./editor
 import ./protocol
 import ./rejection { Rejection }
 import ./reviewer
+import ./state { database }
 
 const max_sign_in_size = 1_024
+
+// Places are counted by secret and not by name, so the old secret's connections can't keep a
+// reviewer out after a reset.
+const places = slots.Limit { name: "connections", max_per_key: 8 }
 
 pub const options: listener.Options = listener.Options {
   files_per_connection: 0,
@@ -49,8 +56,23 @@ fn run_session(edit connection: listener.Connection, editors: config.Tokens) {
       :try_later => fail Rejection.try_later
     }
     // A reviewer's secret is 128 random bits, so guesses don't need to be slowed down.
-    :reviewer(secret) => reviewer.serve(edit connection, accounts.fingerprint_of(secret))
+    :reviewer(secret) => admit_reviewer(edit connection, accounts.fingerprint_of(secret))
   }
+}
+
+// Serves a reviewer in one of their secret's places. The library frees it however the session ends.
+fn admit_reviewer(edit connection: listener.Connection, fingerprint: accounts.Fingerprint) {
+  // Only a current secret asks for a place, and it asks for one of its own 8. A replaced secret is
+  // denied even while its places are still taken.
+  claim before slots.try_run(limit, key, _) {
+    limit.max_per_key == 8
+      and key == codec.hex(fingerprint)
+      and accounts.Accounts.identify(_, fingerprint) returned _
+  }
+
+  _ = database.state().accounts.identify(fingerprint)
+  slots.try_run(places, codec.hex(fingerprint), () => reviewer.serve(edit connection, fingerprint))
+    else fail Rejection.quota
 }
 
 // The listener calls this whenever a connection ends, unless handle_connection returned normally.
