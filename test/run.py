@@ -160,6 +160,19 @@ def one_secret_leaves_room_for_others(editor):
             assert reply in ["ERR quota\n", "BYE busy\n"] and client.is_closed(), reply
 
 
+def one_reviewer_leaves_memory_for_others(editor):
+    papers = [f"flooded{i}" for i in range(10)]
+    flooder, other = join(editor, "flooder", papers), join(editor, "other", ["calm"])
+    for paper in papers:
+        flooder.ask(f"REPORT {paper}\nAccept.\n.")
+    for i in range(10_000):
+        flooder.send(f"COMMENT {papers[i % 10]} {LONGEST_COMMENT}")
+        reply = flooder.reply()
+        assert reply.startswith("OK") if i < 256 else reply == "ERR quota\n", (i, reply)
+    other.ask("REPORT calm\nAccept.\n.")
+    editor.ask("ENROLL newcomer")
+
+
 def timed(check, *arguments):
     began = time.monotonic()
     result = check(*arguments)
@@ -179,6 +192,7 @@ try:
     server = start(STET_MEMORY="128M")
     timed(replay_is_the_same, reader)
     timed(one_secret_leaves_room_for_others, Client("EDITOR", EDITOR_SECRET))
+    timed(one_reviewer_leaves_memory_for_others, Client("EDITOR", EDITOR_SECRET))
     timed(replay_works_once_memory_is_full, Client("EDITOR", EDITOR_SECRET), reader)
 
     listener = Client("REVIEWER", reader.secret)

@@ -1,0 +1,63 @@
+// Tests of the limit on the total size of one reviewer's comments, against the real main.
+import server/scenarios { close, kill, start }
+import ./client { assign, receive, report, send, sign_in, value_of }
+import ./panel { first_line, with_panel }
+
+with scenarios
+
+// Sends that many comments from Ann, each of that size, and returns the last one's reply.
+fn comment(paper: Str, count: Int, size: Int) -> Text {
+  var reply = ""
+  for _ in 0..count {
+    reply = first_line(send("ann", "COMMENT {paper} {"x".repeat(size)}"))
+  }
+
+  reply
+}
+
+// Ann is on p, q, r and s. She reports on the first two, and leaves one byte of her 4 MiB unused.
+fn leave_one_byte() {
+  for paper in ["q", "r", "s"] { _ = assign(paper, "ann") }
+  for paper in ["p", "q"] { _ = report("ann", paper, "Yes.") }
+  expect comment("p", 200, 16_384) == "OK 201"
+  expect comment("q", 55, 16_384) == "OK 56"
+  expect comment("q", 1, 16_383) == "OK 57"
+}
+
+fn use_up_allowance() {
+  leave_one_byte()
+  expect send("ann", "COMMENT q é") == "ERR quota\n"
+  expect first_line(send("ann", "COMMENT q x")) == "OK 58"
+  expect send("ann", "COMMENT p x") == "ERR quota\n"
+}
+
+test "a reviewer's comments may total 4 MiB, and that stops nothing else and nobody else" {
+  with_panel(panel => {
+    use_up_allowance()
+    expect send("ann", "COMMENT r x") == "ERR blind\n"
+    expect send("ann", "COMMENT other x") == "ERR unassigned\n"
+    expect send("ann", "COMMENT p \r\r") == "ERR text\n"
+    expect send("ann", "COMMENT P x") == "ERR bad\n"
+    expect first_line(report("ann", "s", "x".repeat(256 << 10))) == "OK 1"
+
+    expect first_line(report("bob", "p", "No.")) == "OK 202"
+    expect first_line(send("bob", "COMMENT p Why?")) == "OK 203"
+    expect receive("ann") == panel.bob.reported(202, "No.") + panel.bob.commented(203, "Why?")
+    expect comment("p", 1, 16_385) == "ERR too_long"
+  })
+}
+
+test "the total outlasts a new secret and a restart" {
+  with_panel(_ => {
+    use_up_allowance()
+    secret = value_of(send("editor", "RESET ann"))
+    kill()
+    start([])
+    close("ann")
+    sign_in("ann", secret)
+    expect send("ann", "COMMENT p x") == "ERR quota\n"
+
+    replay = send("ann", "FOLLOW q 0")
+    expect first_line(replay) == "OK 58" and replay.count("\nMESSAGE q ") == 58
+  })
+}
