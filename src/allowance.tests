@@ -1,5 +1,6 @@
 // Tests of the limit on the total size of one reviewer's comments, against the real main.
-import server/scenarios { close, kill, start }
+import tasks
+import server/scenarios { close, kill, power_loss, set_disk_fault, start }
 import ./client { assign, receive, report, send, sign_in, value_of }
 import ./panel { first_line, with_panel }
 
@@ -59,5 +60,36 @@ test "the total outlasts a new secret and a restart" {
 
     replay = send("ann", "FOLLOW q 0")
     expect first_line(replay) == "OK 58" and replay.count("\nMESSAGE q ") == 58
+  })
+}
+
+test "a comment that doesn't fit on the disk uses nothing up" {
+  with_panel(_ => {
+    leave_one_byte()
+    set_disk_fault(:full)
+    expect send("ann", "COMMENT q x") == "ERR try_later\n"
+    set_disk_fault(:ok)
+    expect comment("q", 1, 1) == "OK 58"
+  })
+}
+
+test "whatever fails, two comments can't share the last byte, and it's only gone if one is saved" {
+  set_time_limit(120s)
+  with_panel(panel => {
+    leave_one_byte()
+    expect send("laptop", "REVIEWER {panel.ann.secret}") == "OK ann\n"
+    replies = simulate(() => tasks.map(["ann", "laptop"], on => send(on, "COMMENT q x")))
+
+    power_loss()
+    start([])
+    close("ann")
+    sign_in("ann", panel.ann.secret)
+    expect send("ann", "FOLLOW q 59") == "ERR ahead\n"
+    if send("ann", "FOLLOW q 58") == "OK 58\n" {
+      expect send("ann", "COMMENT p x") == "ERR quota\n"
+    } else {
+      expect replies.all(reply => not reply.contains("OK") and not reply.contains("ERR quota"))
+      expect send("ann", "COMMENT p x") == "OK 202\n"
+    }
   })
 }

@@ -6,8 +6,15 @@ import ./main
 
 type Person = ann | bob | cy
 type Paper = p | q
-type Words = yes | no
+type Words = yes | no | accent
 type Position = Int where 0 <= it <= 4
+type Spare = Int where 0 <= it <= 8
+
+table text_of(words: Words) -> Str {
+  :yes    => "yes"
+  :no     => "no"
+  :accent => "é"
+}
 
 type Action =
   | assign(Person, Paper)
@@ -20,7 +27,8 @@ type Action =
 
 type Actions = List<Action> where it.size <= 24
 
-data Post { person: Person, paper: Paper, kind: Text, words: Words }
+// The text is frozen so that megabytes of it aren't copied with each list of posts.
+data Post { person: Person, paper: Paper, kind: Text, text: Frozen<Text> }
 
 type Model {
   secrets: Map<Person, Text> = Map(),
@@ -42,21 +50,28 @@ fn Model.refusal(self, person: Person, paper: Paper) -> Text? {
   if @report_of(person, paper) is none { "ERR blind\n" } else { none }
 }
 
-fn Model.report(edit self, person: Person, paper: Paper, words: Words) -> Text {
+// How many more bytes of comments the person may write.
+fn Model.allowance(self, person: Person) -> Int {
+  comments = @posts.filter(post => post.person == person and post.kind == "comment")
+  4_194_304 - comments.sum(post => post.text.value.size)
+}
+
+fn Model.report(edit self, person: Person, paper: Paper, text: Str) -> Text {
   if not @pseudonyms.has((person, paper)) { return "ERR unassigned\n" }
   if @report_of(person, paper) is none {
-    @posts.push(Post { person, paper, kind: "report", words })
+    @posts.push(Post { person, paper, kind: "report", text: Frozen.of(Text(text)) })
   }
 
   at = @report_of(person, paper) else panic("it was just added")
-  if @discussion(paper)[at].words != words { return "ERR final\n" }
+  if @discussion(paper)[at].text.value != text { return "ERR final\n" }
   if not @seen.has((person, paper)) { @seen[(person, paper)] = 0 }
   "OK {at + 1}\n"
 }
 
-fn Model.comment(edit self, person: Person, paper: Paper, words: Words) -> Text {
+fn Model.comment(edit self, person: Person, paper: Paper, text: Str) -> Text {
   if @refusal(person, paper) is some(reply) { return reply }
-  @posts.push(Post { person, paper, kind: "comment", words })
+  if text.size > @allowance(person) { return "ERR quota\n" }
+  @posts.push(Post { person, paper, kind: "comment", text: Frozen.of(Text(text)) })
   "OK {@discussion(paper).size}\n"
 }
 
@@ -95,7 +110,7 @@ fn Model.take_unseen(edit self, person: Person) -> Text {
     for at in seen..discussion.size {
       post = discussion[at]
       author = @pseudonyms[(post.person, paper)]
-      text.add("MESSAGE {paper.name} {at + 1} {author} {post.kind} 1\n| {post.words.name}\n")
+      text.add("MESSAGE {paper.name} {at + 1} {author} {post.kind} 1\n| {post.text.value}\n")
     }
 
     @seen[(person, paper)] = discussion.size
@@ -106,6 +121,19 @@ fn Model.take_unseen(edit self, person: Person) -> Text {
 
 fn expect_reply(edit model: Model, person: Person, request: Str, reply: Str) {
   expect send(person.name, request) == "{reply}{model.take_unseen(person)}"
+}
+
+fn comment(edit model: Model, person: Person, paper: Paper, text: Str) {
+  reply = model.comment(person, paper, text)
+  expect_reply(edit model, person, "COMMENT {paper.name} {text}", reply)
+}
+
+// Has Ann comment on q until only that many bytes of her allowance are left.
+fn spend_all_but(edit model: Model, spare: Spare) {
+  perform(edit model, :report(:ann, :q, :yes))
+  while model.allowance(:ann) > spare {
+    comment(edit model, :ann, :q, "x".repeat(min(16_384, model.allowance(:ann) - spare)))
+  }
 }
 
 fn reconnect(edit model: Model, person: Person) {
@@ -125,13 +153,10 @@ fn perform(edit model: Model, action: Action) {
       expect model.pseudonyms.get_or_insert((person, paper), pseudonym) == pseudonym
     }
     :report(person, paper, words) => {
-      reply = model.report(person, paper, words)
-      expect_reply(edit model, person, "REPORT {paper.name}\n{words.name}\n.", reply)
+      reply = model.report(person, paper, text_of(words))
+      expect_reply(edit model, person, "REPORT {paper.name}\n{text_of(words)}\n.", reply)
     }
-    :comment(person, paper, words) => {
-      reply = model.comment(person, paper, words)
-      expect_reply(edit model, person, "COMMENT {paper.name} {words.name}", reply)
-    }
+    :comment(person, paper, words) => comment(edit model, person, paper, text_of(words))
     :follow(person, paper, after) => {
       reply = model.follow(person, paper, after)
       expect_reply(edit model, person, "FOLLOW {paper.name} {after}", reply)
@@ -163,7 +188,17 @@ const opening: List<Action> = [
   :report(:ann, :p, :yes),
 ]
 
-fn compare_with_model(actions: [Action]) {
+fn take_turns(edit model: Model, actions: [Action]) {
+  for action in actions {
+    perform(edit model, action)
+    for person in Person.all {
+      expect receive(person.name) == model.take_unseen(person)
+      expect send(person.name, "PAPERS") == model.papers(person)
+    }
+  }
+}
+
+fn compare_with_model(actions: [Action], spare: Spare? = none) {
   scenarios.run(main.main, settings: client.settings, () => {
     sign_in_editor()
     var model = Model {}
@@ -172,13 +207,9 @@ fn compare_with_model(actions: [Action]) {
       connect(edit model, person)
     }
 
-    for action in opening + actions {
-      perform(edit model, action)
-      for person in Person.all {
-        expect receive(person.name) == model.take_unseen(person)
-        expect send(person.name, "PAPERS") == model.papers(person)
-      }
-    }
+    take_turns(edit model, opening)
+    if spare is some(bytes) { spend_all_but(edit model, bytes) }
+    take_turns(edit model, actions)
 
     for paper in Paper.all {
       expect send("editor", "ROSTER {paper.name}") == model.roster(paper)
@@ -193,6 +224,20 @@ fn compare_with_model(actions: [Action]) {
 test "the server agrees with a plain list of posts" (actions: Actions) with scenarios {
   set_time_limit(120s)
   compare_with_model(actions)
+}
+
+// Each run ends with comments that find out how much Ann really has left.
+test "it still agrees when a reviewer has nearly used up their allowance" (
+  spare: Spare,
+  actions: Actions,
+) with scenarios {
+  set_time_limit(120s)
+  start: List<Action> = [:report(:bob, :p, :no)]
+  end: List<Action> = [:comment(:bob, :p, :yes), :comment(:ann, :q, :yes)]
+  compare_with_model(
+    start + actions + end + List.filled(4, Action.comment(:ann, :p, :accent)),
+    spare,
+  )
 }
 
 // Generated runs seldom get past a paper's first few messages.
