@@ -7,8 +7,6 @@
   reviewer out of all their papers, by replacing their secret.
 - **What counts as a report?** Any text that isn't blank does. A reviewer can unlock a discussion
   with one word, but that word is then their final report, and their colleagues see it.
-- **Should one reviewer's total text be limited?** Only each paper's is, to about 16 MB. Someone
-  with enough papers can fill the memory, and then no report is accepted until the server has more.
 - **Can an editor also be a reviewer?** Editors are trusted: any editor can manage any paper, and
   sees the secrets that they issue. So one can get round rule 1 by enrolling a second name, or
   commit a report as someone else by replacing their secret.
@@ -29,7 +27,8 @@
 7. Only my current secret can act as me, and only an editor can enroll and assign reviewers.
 8. No secret of a reviewer ever has more than 8 connections signed in, and a connection that has
    ended never counts against it.
-9. While I'm within my limits, I'm never refused with `ERR quota`.
+9. My comments never go over my allowance, and nothing that anyone else writes uses any of it.
+10. While I'm within my limits, I'm never refused with `ERR quota`.
 
 ## Other rules
 - A reviewer who is assigned late is blind like any other, and gets the whole discussion on committing.
@@ -46,4 +45,8 @@
   are allowed.
 - Text is blank if it has only white space and characters that Unicode lists as invisible, such as
   a byte order mark or a zero-width space.
+- Comments that were saved before there were allowances don't count towards one. They do count
+  towards the 1,000 on their paper.
+- Every other fault in a comment is reported before `ERR quota`. But one that's over the allowance
+  isn't offered to the disk, so it gets `ERR quota` even when the disk or memory is full.
 - Nothing is ever deleted. When the disk or memory is full, changes get `ERR try_later`.

@@ -86,11 +86,15 @@ paper, with the number of the last message that arrived whole.
 | `exists`, `missing` | That reviewer is already enrolled, or isn't. |
 | `unassigned`, `blind` | It isn't your paper, or you haven't committed your report on it. |
 | `final`, `ahead` | You've committed a different report, or there's no such message yet. |
-| `quota` | Over 8 connections for a secret, 100 reviewers on a paper, 1,000 papers for a reviewer, or 1,000 comments by one reviewer on one paper. |
+| `quota` | Over 8 connections for a secret, 100 reviewers on a paper, 1,000 papers for a reviewer, 1,000 comments by one reviewer on one paper, or a reviewer's allowance. |
 | `try_later`, `uncertain` | The change wasn't saved, or may not have been. |
 
 A report may have 256 KiB, and a comment 16 KiB. After `uncertain` or a lost reply, it's safe to send
 the same report again. A comment would be posted twice, so look at the replay first.
+
+One reviewer's comments, over all their papers, may total 4 MiB (4,194,304 bytes of UTF-8 text). One
+that would go over that allowance gets `ERR quota` and uses none of it, so a shorter one may still
+fit. The total survives restarts and `RESET`. Reports don't count, and reading is never limited.
 
 A slow client delays nobody else and misses nothing. But one that's far behind may be dropped if it
 reads less than about 360 KB in a minute, and then has to reconnect and ask for the rest. The server
@@ -106,7 +110,7 @@ command ends, or that it doesn't panic.
 - A connection is only sent a message if what's on disk has both that message and a report on that
   paper by the reviewer whose current secret it signed in with.
 - A reviewer's replies, the rules' refusals and the messages that they get depend only on their own
-  assignments, and on the discussions of the papers that they've reported on. So they don't depend
+  assignments and allowance, and on the discussions of the papers that they've reported on. So they don't depend
   on colleagues' names, or on anything in another discussion, and a colleague's writing in another
   discussion changes none of that. The one exception is the number in the `OK` for a first report,
   which is sent once that report is on disk.
@@ -117,8 +121,8 @@ command ends, or that it doesn't panic.
 
 **Reports and comments (2, 3).**
 - An assigned reviewer's first report is accepted and stored, disk and memory permitting. After that
-  the same text is confirmed again, and any other is refused. They can then comment until they reach
-  their quota.
+  the same text is confirmed again, and any other is refused. They can then comment, and the rules
+  only refuse a comment that would be their 1,001st on that paper or go over their allowance.
 - The `OK` for a report, a comment or an editor's change is only sent once the store has saved it.
   A command that the store has confirmed is never refused.
 - No change can replace a report, or alter or remove any message.

@@ -9,10 +9,10 @@ import ./rejection { Rejection }
 import ./session { Session }
 import ./state { State }
 
-// Whether two stores agree on all that the reviewer may know: their own seats, and the discussion
-// of each paper that they've reported on. Anything else may differ, in any way.
+// Whether two stores agree on all that the reviewer may know: their own seats and allowance, and
+// the discussion of each paper that they've reported on. Anything else may differ, in any way.
 spec fn look_alike(here: Papers, there: Papers, reviewer: Name) -> Bool {
-  every paper: PaperId {
+  here.spent(reviewer) == there.spent(reviewer) and every paper: PaperId {
     seat = here.seat_row(paper, reviewer)
     there.seat_row(paper, reviewer) == seat
       and (seat?.report is none or have_same_discussion(here, there, paper))

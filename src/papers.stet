@@ -6,12 +6,12 @@ import ./names { Name, PaperId }
 import ./pseudonyms { Pseudonym }
 import ./rejection { Rejection }
 
-// These quotas are far above what a journal needs. They keep each listing small, and hold a
-// reviewer to about 16 MB on each of their papers. The last is for each seat and not each paper, so
-// that nobody can use up a colleague's share.
+// These quotas are far above what a journal needs. The first two keep each listing small. Those on
+// comments are for each reviewer and not each paper, so that nobody can use up a colleague's share.
 const max_reviewers_per_paper = 100
 const max_papers_per_reviewer = 1_000
 const max_comments_per_seat = 1_000
+const max_comment_bytes_per_reviewer = 4 << 20
 
 // One reviewer's place on one paper.
 pub data Seat {
@@ -31,6 +31,9 @@ pub type Papers {
   seats: store.Table<SeatKey, Seat, store.InMemory, SeatIndexes> = store.Table(),
   messages: store.Table<(PaperId, Number), Message> = store.Table(),
   latest_numbers: store.Table<PaperId, Size> = store.Table(),  // There's no row for 0.
+
+  // The total size of each reviewer's comments, apart from any saved before this table was added.
+  comment_bytes: store.Table<Name, Size> = store.Table(),
 }
 
 pub Papers is store.Tables
@@ -218,13 +221,17 @@ pub fn Papers.commit_report(edit self, paper: PaperId, reviewer: Name, body: Bod
   number
 }
 
+// How much of their allowance for comments the reviewer has used.
+pub spec fn Papers.spent(self, reviewer: Name) -> Int { @comment_bytes.row(reviewer) else 0 }
+
 // Returns the comment's number.
 pub fn Papers.add_comment(edit self, paper: PaperId, reviewer: Name, body: Body) -> Number {
   claim if (old self).blinds(paper, reviewer) is some(reason) { fails e and e == reason }
 
-  // A reviewer who has committed can always comment, until they've done so 1,000 times.
+  // A reviewer who has committed can always comment, until they've done so 1,000 times on that
+  // paper, or this comment would take them over 4 MiB in all.
   claim if (old self).seats.row((paper, reviewer)) is some(seat) and seat.report is not none {
-    if seat.comment_count >= 1_000 {
+    if seat.comment_count >= 1_000 or (old self).spent(reviewer) + body.size > 4_194_304 {
       fails :quota
     } else {
       succeeds
@@ -241,6 +248,10 @@ pub fn Papers.add_comment(edit self, paper: PaperId, reviewer: Name, body: Body)
 
   seat = @committed_seat(paper, reviewer)
   if seat.comment_count >= max_comments_per_seat { fail Rejection.quota }
+  total = (@comment_bytes.get(reviewer) else 0) + body.size
+  if total > max_comment_bytes_per_reviewer { fail Rejection.quota }
+
+  @comment_bytes.put(reviewer, total)
   @seats.put((paper, reviewer), Seat { ..seat, comment_count: seat.comment_count + 1 })
   @append(paper, Message { author: seat.pseudonym, kind: :comment, body })
 }

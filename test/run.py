@@ -5,18 +5,20 @@ import os
 import secrets
 import socket
 import subprocess
+import tarfile
 import threading
 import time
 from concurrent.futures import ThreadPoolExecutor
+from pathlib import Path
 
 PORT = int(os.environ["PORT"])
 EDITOR_SECRET = secrets.token_hex(16)
 LONGEST_COMMENT = "x" * (16 << 10)
 
 
-def start(**settings):
+def start(data="data", **settings):
     server = subprocess.Popen(
-        [os.environ["PROGRAM"], "--listen", f"127.0.0.1:{PORT}"],
+        [os.environ["PROGRAM"], "--listen", f"127.0.0.1:{PORT}", "--data", data],
         env={**os.environ, "EDITORS": f"eve:{EDITOR_SECRET}", **settings},
         stdout=subprocess.PIPE,
     )
@@ -103,13 +105,14 @@ def one_connection_follows_1000_papers(editor):
 
 
 def longest_discussion_reaches_a_stalled_client(editor):
-    writer, stalled = join(editor, "writer", ["long"]), join(editor, "stalled", ["long"])
-    reports = ["x" * (256 << 10), "x" + "\n" * ((256 << 10) - 1)]
-    stalled.ask(f"REPORT long\n{reports[0]}\n.")
-    writer.ask(f"REPORT long\n{reports[1]}\n.")
-    for _ in range(1000):
-        writer.ask(f"COMMENT long {LONGEST_COMMENT}")
-    messages = stalled.await_messages(1002)
+    stalled = join(editor, "stalled", ["long"])
+    writers = [join(editor, f"writer{i}", ["long"]) for i in range(4)]
+    reports = ["x" * (256 << 10), "x" + "\n" * ((256 << 10) - 1)] + ["Accept."] * 3
+    for client, report in zip([stalled] + writers, reports):
+        client.ask(f"REPORT long\n{report}\n.")
+    for i in range(1000):
+        writers[i % 4].ask(f"COMMENT long {LONGEST_COMMENT}")
+    messages = stalled.await_messages(1005)
     assert [message[4] for message in messages] == reports + [LONGEST_COMMENT] * 1000
     return stalled
 
@@ -118,17 +121,17 @@ def replay_is_the_same(earlier):
     client = Client("REVIEWER", earlier.secret)
     client.send("FOLLOW long 0")
     client.socket.shutdown(socket.SHUT_WR)  # A client that has finished sending still gets it all.
-    assert client.reply() == "OK 1002\n"
-    assert client.await_messages(1002) == earlier.messages
+    assert client.reply() == "OK 1005\n"
+    assert client.await_messages(1005) == earlier.messages
 
 
 def replay_works_once_memory_is_full(editor, earlier):
-    papers = [f"filler{i}" for i in range(10)]
-    filler = join(editor, "filler", papers)
-    for paper in papers:
-        filler.ask(f"REPORT {paper}\nAccept.\n.")
+    fillers = [join(editor, f"filler{i}", [f"filled{i}"]) for i in range(40)]
+    for i, filler in enumerate(fillers):
+        filler.ask(f"REPORT filled{i}\nAccept.\n.")
     for i in range(10_000):
-        filler.send(f"COMMENT {papers[i % 10]} {LONGEST_COMMENT}")
+        filler = fillers[i % 40]
+        filler.send(f"COMMENT filled{i % 40} {LONGEST_COMMENT}")
         if not (reply := filler.reply()).startswith("OK"):
             break
     assert reply == "ERR try_later\n"
@@ -173,6 +176,26 @@ def one_reviewer_leaves_memory_for_others(editor):
     editor.ask("ENROLL newcomer")
 
 
+# The last build that had no allowances wrote this. Ann has a report and 16 MB of comments on p1.
+def unpack_old_data():
+    with tarfile.open(Path(__file__).with_name("data-before-allowances.tar.xz")) as archive:
+        archive.extractall("old")
+    return "old/data"
+
+
+def old_comments_stay_and_use_no_allowance(editor):
+    ann = Client("REVIEWER", editor.ask("RESET ann"))
+    assert ann.ask("FOLLOW p1 0") == "1001"
+    texts = [message[4] for message in ann.await_messages(1001)]
+    assert texts == ["Accept."] + [LONGEST_COMMENT] * 1000
+    ann.send("COMMENT p1 x")
+    assert ann.reply() == "ERR quota\n"  # They still count towards that paper's 1,000.
+
+    editor.ask("ASSIGN p2 ann")
+    ann.ask("REPORT p2\nAccept.\n.")
+    assert ann.ask(f"COMMENT p2 {LONGEST_COMMENT}") == "2"
+
+
 def timed(check, *arguments):
     began = time.monotonic()
     result = check(*arguments)
@@ -199,5 +222,8 @@ try:
     server.terminate()
     assert listener.reply() == "BYE shutdown\n"
     assert server.wait(timeout=20) == 0
+
+    server = start(unpack_old_data(), STET_MEMORY="128M", DATA_THERE="1")
+    timed(old_comments_stay_and_use_no_allowance, Client("EDITOR", EDITOR_SECRET))
 finally:
     server.kill()
