@@ -119,7 +119,7 @@ command ends, or that it doesn't panic.
 - This stops at timing, and at which `ERR` the connection's own code chooses, such as `try_later`
   when others have filled the disk. It doesn't hide what a reviewer gives away in their own text.
 
-**Reports and comments (2, 3).**
+**Reports and comments (2, 3, 10).**
 - An assigned reviewer's first report is accepted and stored, disk and memory permitting. After that
   the same text is confirmed again, and any other is refused. They can then comment, and the rules
   only refuse a comment that would be their 1,001st on that paper or go over their allowance.
@@ -156,6 +156,11 @@ command ends, or that it doesn't panic.
   under the hash of their secret. A wrong or replaced secret never asks for one. That the library
   counts them rightly, and frees one however its connection ends, is only tested.
 
+**Allowances (9).**
+- Every change that adds a comment adds its size in bytes to its author's total, and nothing else
+  changes a total. No total goes over 4 MiB. Like the numbering, that's proved of a new store and of
+  every change, and isn't checked on data that's loaded.
+
 The compiler also checks that only the editor's module can enroll, reset, assign or read a roster, and
 that the code for a reviewer's connection can't call papers.stet or move a feed except by way of
 session.stet. The store checks again, as it saves each change, that no pseudonym, report or message
@@ -167,6 +172,7 @@ was altered.
   stored ones.
 - That each command gets exactly one reply, in order.
 - The editor's replies.
+- That a sign-in only gets `ERR quota` when its secret's 8 places are taken.
 - That a change which may have been saved gets `uncertain`, and not `try_later`.
 - That live messages arrive without being asked for, including to slow clients, and that a reset
   closes a connection that's idle or partway through a command.

@@ -311,3 +311,35 @@ pub spec fn Papers.has_distinct_pseudonyms(self) -> Bool {
     }
   }
 }
+
+pub spec fn Papers.is_within_allowances(self) -> Bool {
+  every reviewer: Name { @spent(reviewer) <= 4_194_304 }
+}
+
+// The size of that message if it's a comment by the reviewer that `before` didn't have, or else 0.
+spec fn Papers.added_by(
+  self,
+  before: Papers,
+  reviewer: Name,
+  paper: PaperId,
+  number: Number,
+) -> Int {
+  message = @stored(paper, number) else return 0
+  is_theirs = @seats.row((paper, reviewer))?.pseudonym == message.author
+  is_new = before.stored(paper, number) is none
+  if is_theirs and is_new and message.kind is :comment { message.body.size } else { 0 }
+}
+
+// A reviewer's total grows by the size of the comment that they've added, and in no other way. A
+// change adds at most one message, so none can go in free beside another.
+pub spec fn Papers.charges_for_comments(self, before: Papers) -> Bool {
+  (every reviewer: Name, paper: PaperId, number: Number {
+    size = @added_by(before, reviewer, paper, number)
+    size == 0 or @spent(reviewer) == before.spent(reviewer) + size
+  })
+    and (every reviewer: Name {
+      @spent(reviewer) == before.spent(reviewer)
+        or any paper: PaperId { @added_by(before, reviewer, paper, @latest(paper)) > 0 }
+    })
+    and @messages.count_in(:all) <= before.messages.count_in(:all) + 1
+}

@@ -28,12 +28,16 @@ pub State is saved_state.Stored {
 
     if not tx.skips_proof {
       proved require if before.is_valid() { after.is_valid() }
+      proved require if before.is_valid() { after.papers.charges_for_comments(before.papers) }
     }
   }
 }
 
 spec fn State.is_valid(self) -> Bool {
-  @papers.has_no_gaps() and @papers.has_every_report() and @papers.has_distinct_pseudonyms()
+  @papers.has_no_gaps()
+    and @papers.has_every_report()
+    and @papers.has_distinct_pseudonyms()
+    and @papers.is_within_allowances()
 }
 
 pub proof fn new_state_is_valid() { claim State {}.is_valid() }
