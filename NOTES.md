@@ -1,19 +1,11 @@
 # Notes
 
 ## Open questions
-- **Should an editor be able to read the reports?** The spec only has editors assign reviewers, so
-  there's no command for it. An editor sees who has committed, and nothing that they wrote.
-- **Can an assignment be taken back?** The spec doesn't say, so it can't. An editor can only shut a
-  reviewer out of all their papers, by replacing their secret.
-- **What counts as a report?** Any text that isn't blank does. A reviewer can unlock a discussion
-  with one word, but that word is then their final report, and their colleagues see it.
-- **Can an editor also be a reviewer?** Editors are trusted: any editor can manage any paper, and
-  sees the secrets that they issue. So one can get round rule 1 by enrolling a second name, or
-  commit a report as someone else by replacing their secret.
-- **May a blind reviewer notice that the server is busy?** A refused `COMMENT` waits for other
-  people's saves, so its delay shows that someone is writing, though not what or on which paper.
-- **Should a comment be safe to send again?** It has no id, so one that's repeated after a lost reply
-  is posted twice, for good.
+- **Should connections that aren't signed in be limited too?** One that's refused still takes up room
+  for up to 8 seconds if its client keeps sending. So a client that opens dozens a second, and writes
+  to them all, gets others `BYE busy` for as long as it goes on. It needs no secret for that.
+- **Should a reviewer with hundreds of papers be limited?** Reports have no allowance, so about 370
+  of the largest fill 128 MB. Only an editor can give someone that many papers.
 
 ## Rules that must always hold
 1. Until my own report on a paper is safely stored, nothing that colleagues wrote about it reaches
@@ -31,6 +23,12 @@
 10. While I'm within my limits, I'm never refused with `ERR quota`.
 
 ## Other rules
+- Any text that isn't blank is a report. Judging its worth is the editor's job.
+- Editors are trusted, and any editor can manage any paper. Rules 1 and 7 don't hold against someone
+  who has an editor's secret.
+- For now, editors don't read reports, and an assignment isn't taken back.
+- A blind reviewer may notice from timing that the server is busy.
+- A comment that's sent twice is posted twice.
 - A reviewer who is assigned late is blind like any other, and gets the whole discussion on committing.
 - The same pseudonym can turn up on two papers by chance, and says nothing about who has it there.
 - Reviewers aren't told who else is assigned, who is connected, or when a message was written.

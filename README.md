@@ -14,9 +14,25 @@ colleagues wrote about a paper until their own report on it is final and on disk
 through a proxy aren't slowed down. Connections aren't encrypted, so use a TLS proxy or a tunnel to
 reach the server from another machine.
 
-Everything is saved in the `--data` folder and also kept in memory. Give the server at least 128 MB,
-or it may be unable to replay the largest reports once it's full. After the first start, set
+Editors are trusted, so someone who reviews a paper shouldn't hold an editor's secret. With one, they
+could enroll a second name to read the discussion early, or replace a colleague's secret.
+
+Everything is saved in the `--data` folder and also kept in memory. After the first start, set
 `DATA_THERE=1`, so that a missing folder stops the server instead of starting it empty.
+
+`STET_MEMORY` sets the memory limit, which is otherwise the container's or the machine's. Give the
+server at least 128 MB, or it may be unable to replay the largest reports once it's full. An ordinary
+paper here has three reports of 5 KB and six comments of 500 bytes.
+
+| `STET_MEMORY` | Connections, counting editors' | Ordinary papers |
+|-|-|-|
+| `128M` | 64 | about 4,300 |
+| `256M` | 128 | about 9,000 |
+
+Beyond those, new connections get `BYE busy`, and changes get `ERR try_later`. Nothing is ever
+deleted, so for more of either, restart on the same folder with a higher `STET_MEMORY`. Each further
+128 MB holds about as much again. The log warns when half of the memory is used. For many hundreds of
+connections, raise the limit on open files too.
 
 Connect with any line client, such as `nc 127.0.0.1 7000`. Here `>` marks what you type, and your
 secrets and pseudonyms will differ. An editor sets up a paper:
@@ -183,8 +199,8 @@ src/model.tests compares the whole server with a plain model, and test/run.py ru
 
 ## The code
 
-talk.stet signs a connection in, and hands it to editor.stet or reviewer.stet, which use
-protocol.stet for the lines. session.stet works out what a reviewer is told, from the rules in
-papers.stet, accounts.stet and feed.stet, and none of those four waits for anything. state.stet saves
-the data, and checks every change. blindness.stet never runs: it's the proof that replies hide what
-they should.
+talk.stet signs a connection in, limits each secret's connections, and hands the connection to
+editor.stet or reviewer.stet, which use protocol.stet for the lines. session.stet works out what a
+reviewer is told, from the rules in papers.stet, accounts.stet and feed.stet, and none of those four
+waits for anything. state.stet saves the data, and checks every change. blindness.stet never runs:
+it's the proof that replies hide what they should.
