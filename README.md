@@ -126,10 +126,10 @@ command ends, or that it doesn't panic.
 - A connection is only sent a message if what's on disk has both that message and a report on that
   paper by the reviewer whose current secret it signed in with.
 - A reviewer's replies, the rules' refusals and the messages that they get depend only on their own
-  assignments and allowance, and on the discussions of the papers that they've reported on. So they don't depend
-  on colleagues' names, or on anything in another discussion, and a colleague's writing in another
-  discussion changes none of that. The one exception is the number in the `OK` for a first report,
-  which is sent once that report is on disk.
+  assignments and allowance, and on the discussions of the papers that they've reported on. So they
+  don't depend on colleagues' names, or on anything in another discussion, and a colleague's writing
+  in another discussion changes none of that. The one exception is the number in the `OK` for a first
+  report, which is sent once that report is on disk.
 - During a session they're sent nothing but such replies and messages, `ERR` lines and `BYE quit`.
   The line that ends a session in any other way is only tested.
 - This stops at timing, and at which `ERR` the connection's own code chooses, such as `try_later`
@@ -169,8 +169,8 @@ command ends, or that it doesn't panic.
 
 **Connections (8).**
 - A reviewer is only served inside a call that asks the library for one of 8 places, which are kept
-  under the hash of their secret. A wrong or replaced secret never asks for one. That the library
-  counts them rightly, and frees one however its connection ends, is only tested.
+  under the hash of their secret. That the library counts them rightly, and frees one however its
+  connection ends, is only tested.
 
 **Allowances (9).**
 - Every change that adds a comment adds its size in bytes to its author's total, and nothing else
@@ -188,7 +188,7 @@ was altered.
   stored ones.
 - That each command gets exactly one reply, in order.
 - The editor's replies.
-- That a sign-in only gets `ERR quota` when its secret's 8 places are taken.
+- That a sign-in only gets `ERR quota` when its secret is current and its 8 places are taken.
 - That a change which may have been saved gets `uncertain`, and not `try_later`.
 - That live messages arrive without being asked for, including to slow clients, and that a reset
   closes a connection that's idle or partway through a command.

@@ -70,6 +70,8 @@ fn admit_reviewer(edit connection: listener.Connection, fingerprint: accounts.Fi
       and accounts.Accounts.identify(_, fingerprint) returned _
   }
 
+  claim before reviewer.serve(_, served) { served == fingerprint }
+
   _ = database.state().accounts.identify(fingerprint)
   slots.try_run(places, codec.hex(fingerprint), () => reviewer.serve(edit connection, fingerprint))
     else fail Rejection.quota
