@@ -1,18 +1,14 @@
 # Notes
 
 ## Open questions
-- **Should connections that aren't signed in be limited too?** One that's refused still takes up room
-  for up to 8 seconds if its client keeps sending. So a client that opens dozens a second, and writes
-  to them all, gets others `BYE busy` for as long as it goes on. It needs no secret for that.
-- **Should a reviewer with hundreds of papers be limited?** Reports have no allowance, so about 370
-  of the largest fill 128 MB. Only an editor can give someone that many papers.
+None.
 
 ## Rules that must always hold
 1. Until my own report on a paper is safely stored, nothing that colleagues wrote about it reaches
    me: not live, not in a replay, and not through an error.
 2. My report is final. Nobody can change it or remove it, and I can't commit a second one.
-3. A report or comment that the server confirmed, or showed to anyone, is never lost. One that it
-   refused wasn't saved, unless the reply was `ERR uncertain`.
+3. A report, comment or decision that the server confirmed, or showed to anyone, is never lost. One
+   that it refused wasn't saved, unless the reply was `ERR uncertain`.
 4. My pseudonym on a paper is mine alone, and stays the same across reconnections and restarts.
 5. Colleagues never see my name, and my pseudonym gives no clue to who I am on another paper.
 6. When I ask for everything after a message, I get all of it, in order, with no gaps or repeats.
@@ -21,24 +17,38 @@
    ended never counts against it.
 9. My comments never go over my allowance, and nothing that anyone else writes uses any of it.
 10. While I'm within my limits, I'm never refused with `ERR quota`.
+11. A decision is final. It comes directly after the message that its editor named, and nothing ever
+    follows it, even when commands race.
+12. Until my own report is stored, all that I can learn of an editor's comments and decision is that
+    the paper is closed.
+13. Nothing that a reviewer sends can appear as the editor's, or close a paper.
 
 ## Other rules
 - Any text that isn't blank is a report. Judging its worth is the editor's job.
-- Editors are trusted, and any editor can manage any paper. Rules 1 and 7 don't hold against someone
-  who has an editor's secret.
-- For now, editors don't read reports, and an assignment isn't taken back.
+- Editors are trusted, and any editor can manage, read, join and decide any paper. Rules 1, 7, 12 and
+  13 don't hold against someone who has an editor's secret.
+- For now, an assignment isn't taken back.
+- Reports need no allowance, since an editor chooses who gets papers.
+- An editor's `PAPERS` lists every open paper, however many there are, as they all stood at one moment.
+- Only `FOLLOW` starts an editor following a paper.
+- Editors share 1,000 comments on each paper, and use nobody's allowance.
+- A decision closes its paper for good, to comments, first reports and new assignments. `ERR closed`
+  comes after `bad`, `text`, `missing`, `unassigned` and `blind`, and before `quota`.
+- A paper can be decided before anyone has reported, and any editor can repeat another's decision.
+- A decision's `last` is read like the number in `FOLLOW`, so one over 2^56 gets `ERR bad`.
+- An editor's line may have 1,024 bytes, unless it's a comment or part of a letter.
 - A blind reviewer may notice from timing that the server is busy.
 - A comment that's sent twice is posted twice.
 - A reviewer who is assigned late is blind like any other, and gets the whole discussion on committing.
 - The same pseudonym can turn up on two papers by chance, and says nothing about who has it there.
 - Reviewers aren't told who else is assigned, who is connected, or when a message was written.
-- Each of a reviewer's connections follows its own papers, and a new one follows none.
+- Each connection follows its own papers, and a new one follows none.
 - A connection keeps its place until the server sees it end. If the client vanishes without closing
   it, that takes a few minutes.
-- A report counts as the same one only if every byte of its text matches. One that's cut off before
-  its closing dot is discarded. While a report is arriving, that connection's messages wait.
+- A report or a letter counts as the same one only if every byte of its text matches. One that's cut
+  off before its closing dot is discarded. While one is arriving, that connection's messages wait.
 - A silent connection is dropped after a minute if it hasn't signed in, and after 30 minutes if it's
-  an editor's, or is partway through a reviewer's command. Otherwise a reviewer can wait for ever.
+  partway through a command, or is an editor's that follows no paper. Otherwise it can wait for ever.
 - Text can't hold Unicode's line separators or direction overrides. The three plain direction marks
   are allowed.
 - Text is blank if it has only white space and characters that Unicode lists as invisible, such as
