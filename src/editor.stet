@@ -9,6 +9,7 @@ import ./rejection { Rejection }
 import ./state { database, has_saved, save }
 
 const max_line_size = 1_024
+const listing_part_size = 32 << 10
 
 pub fn serve(edit connection: listener.Connection) {
   connection.idle_timeout = 30m
@@ -18,7 +19,7 @@ pub fn serve(edit connection: listener.Connection) {
     line = connection.read_line(max_line_size)
     reply = {
       command = protocol.parse_editor_command(line)
-      answer(command) else return connection.send("BYE quit\n")
+      answer(edit connection, command) else return connection.send("BYE quit\n")
     } catch Rejection(reason) {
       if reason.ends_connection { fail reason }
       protocol.error_line(reason)
@@ -29,7 +30,7 @@ pub fn serve(edit connection: listener.Connection) {
 }
 
 // Runs a command and returns its reply, or none if the client is leaving.
-fn answer(command: EditorCommand) -> Text? {
+fn answer(edit connection: listener.Connection, command: EditorCommand) -> Text? {
   // A change is on disk before its "OK", and what has been saved is never refused.
   claim if succeeds and command is :enroll(_) | :reset(_) | :assign(_, _) { has_saved() }
   claim if fails { not has_saved() }
@@ -39,8 +40,28 @@ fn answer(command: EditorCommand) -> Text? {
     :reset(name) => reset(name)
     :assign(paper, name) => assign(paper, name)
     :roster(paper) => protocol.listing(database.state().papers.roster(paper))
+    :papers => list_papers(edit connection)
     :quit => none
   }
+}
+
+// The whole listing may not fit in a connection's memory, so this sends it in parts, and returns
+// the last one. They all come from one state, so that the count is right however long that takes.
+fn list_papers(edit connection: listener.Connection) -> Text {
+  state = database.state()
+  var count = 0
+  state.papers.each_open(_ => { count += 1 })
+
+  var part = "OK {count}\n"
+  state.papers.each_open(progress => {
+    part.add(protocol.progress_line(progress))
+    if part.size >= listing_part_size {
+      connection.send(part)
+      part.clear()
+    }
+  })
+
+  part
 }
 
 // Whether that's the hash of a secret which was drawn at random for this command.

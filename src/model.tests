@@ -102,6 +102,20 @@ fn Model.roster(self, paper: Paper) -> Text {
   @listing(Person.all.map(person => (Text(person.name), person, paper)))
 }
 
+fn Model.open_papers(self) -> Text {
+  var lines = List<Text>()
+  for paper in Paper.all {
+    reviewers = Person.all.count(person => @pseudonyms.has((person, paper)))
+    posts = @discussion(paper)
+    reports = posts.count(post => post.kind == "report")
+    if reviewers > 0 {
+      lines.push("| {paper.name} {reviewers} {reports} {posts.size}\n")
+    }
+  }
+
+  "OK {lines.size}\n{lines.join("")}"
+}
+
 fn Model.take_unseen(edit self, person: Person) -> Text {
   var text = ""
   for paper in Paper.all {
@@ -195,6 +209,8 @@ fn take_turns(edit model: Model, actions: [Action]) {
       expect receive(person.name) == model.take_unseen(person)
       expect send(person.name, "PAPERS") == model.papers(person)
     }
+
+    expect send("editor", "PAPERS") == model.open_papers()
   }
 }
 

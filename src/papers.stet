@@ -135,6 +135,30 @@ pub fn Papers.seats_of(self, reviewer: Name) -> List<(Text, Seat)> {
   @seats.all_with_key(it => it.reviewer, reviewer).to_list().map(row => (row.0.0, row.1))
 }
 
+// How far a paper's review has got.
+pub data Progress { paper: PaperId, reviewers: Size, reports: Size, latest: Size }
+
+// Visits each paper in order of id. There may be too many to put in a list. A blind reviewer
+// mustn't know how much has been written, so it's only for editors.
+pub inline fn Papers.each_open<E>(self, visit: fn(Progress) fails E) {
+  var previous: PaperId? = none
+  while @paper_after(previous) is some(paper) {
+    visit(@progress(paper))
+    previous = paper
+  }
+}
+
+fn Papers.paper_after(self, previous: PaperId?) -> PaperId? {
+  row = try @seats.all().after(previous).first()
+  row.key().0
+}
+
+fn Papers.progress(self, paper: PaperId) -> Progress {
+  seats = @seats.all().under(paper).values()
+  reports = seats.count(seat => seat.report is not none)
+  Progress { paper, reviewers: seats.size, reports, latest: @latest_number(paper) }
+}
+
 pub spec fn Papers.seat_row(self, paper: PaperId, reviewer: Name) -> Seat? {
   @seats.row((paper, reviewer))
 }

@@ -2,13 +2,19 @@
 import unicode
 import ./messages { Body, max_comment_size, Message, Number }
 import ./names { Name, PaperId }
-import ./papers { Seat }
+import ./papers { Progress, Seat }
 import ./rejection { Rejection }
 
 // The first line of a connection.
 pub type SignIn = editor(secret: Text) | reviewer(secret: Text)
 
-pub type EditorCommand = enroll(Name) | reset(Name) | assign(PaperId, Name) | roster(PaperId) | quit
+pub type EditorCommand =
+  | enroll(Name)
+  | reset(Name)
+  | assign(PaperId, Name)
+  | roster(PaperId)
+  | papers
+  | quit
 
 pub type ReviewerCommand =
   | papers
@@ -31,8 +37,9 @@ pub fn parse_editor_command(line: [u8]) -> EditorCommand {
     ["RESET", name] => :reset(parse_name(name))
     ["ASSIGN", paper, name] => :assign(parse_paper(paper), parse_name(name))
     ["ROSTER", paper] => :roster(parse_paper(paper))
+    ["PAPERS"] => :papers
     ["QUIT"] => :quit
-    ["ENROLL" | "RESET" | "ASSIGN" | "ROSTER" | "QUIT", ..] => fail Rejection.bad
+    ["ENROLL" | "RESET" | "ASSIGN" | "ROSTER" | "PAPERS" | "QUIT", ..] => fail Rejection.bad
     else => fail Rejection.unknown
   }
 }
@@ -96,6 +103,10 @@ pub fn listing(seats: [(Text, Seat)]) -> Text {
   }
 
   reply
+}
+
+pub fn progress_line(progress: Progress) -> Text {
+  "| {progress.paper} {progress.reviewers} {progress.reports} {progress.latest}\n"
 }
 
 // The count of lines tells a client when it has the whole message. Each begins with a bar, so that

@@ -176,6 +176,21 @@ def one_reviewer_leaves_memory_for_others(editor):
     editor.ask("ENROLL newcomer")
 
 
+def editor_lists_20001_papers(editor):
+    def fill(i):
+        own = Client("EDITOR", EDITOR_SECRET)
+        own.ask(f"ENROLL many{i}")
+        for paper in papers[i::20]:
+            own.ask(f"ASSIGN {paper} many{i}")
+
+    join(editor, "ann", ["p1"])
+    papers = [f"q{i:063}" for i in range(20_000)]
+    with ThreadPoolExecutor(20) as pool:
+        list(pool.map(fill, range(20)))
+    assert editor.ask("PAPERS") == "20001"
+    assert editor.read_lines(20_001) == ["p1 1 0 0"] + [f"{paper} 1 0 0" for paper in papers]
+
+
 # The last build that had no allowances wrote this. Ann has a report and 16 MB of comments on p1.
 def unpack_old_data():
     with tarfile.open(Path(__file__).with_name("data-before-allowances.tar.xz")) as archive:
@@ -225,5 +240,10 @@ try:
 
     server = start(unpack_old_data(), STET_MEMORY="128M", DATA_THERE="1")
     timed(old_comments_stay_and_use_no_allowance, Client("EDITOR", EDITOR_SECRET))
+
+    server.kill()
+    server.wait()
+    server = start("many", STET_MEMORY="128M")
+    timed(editor_lists_20001_papers, Client("EDITOR", EDITOR_SECRET))
 finally:
     server.kill()
