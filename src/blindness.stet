@@ -110,10 +110,10 @@ pub proof fn backlog_is_blind(session: Session, reviewer: Name, here: State, the
   claim session.has_news(here) == session.has_news(there)
   claim if session.backlog(here) returns waiting { session.backlog(there) == waiting }
 
-  prove session.feed.is_unlocked(here.papers, reviewer)
-    == session.feed.is_unlocked(there.papers, reviewer)
+  prove session.feed.is_unlocked(here.papers, :reviewer(reviewer))
+    == session.feed.is_unlocked(there.papers, :reviewer(reviewer))
 
-  if session.feed.is_unlocked(here.papers, reviewer) {
+  if session.feed.is_unlocked(here.papers, :reviewer(reviewer)) {
     session.feed.waiting_is_local(here.papers, there.papers)
   }
 }

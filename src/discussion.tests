@@ -1,6 +1,6 @@
 // Tests of how an editor reads and joins a discussion, against the real main.
-import server/scenarios { set_disk_fault, wait }
-import ./client { assign, receive, report, send, sign_in_editor }
+import server/scenarios { send_sigterm, set_disk_fault, wait }
+import ./client { assign, receive, report, send, send_raw, sign_in_editor }
 import ./panel { with_panel }
 
 with scenarios
@@ -34,5 +34,46 @@ test "a listing that's read slowly shows the papers as they were when it began" 
     _ = assign("z", "cy")
     lines = "| p 3 0 0\n" + ids.map(id => "| {id} 1 0 0\n").join("")
     expect receive("slow").cut('\n').1 == "OK 2001\n{lines}OK 2002\n{lines}| z 1 0 0\n"
+  })
+}
+
+test "an editor follows a paper without reporting, and gets what its reviewers get" {
+  with_panel(panel => {
+    (first, second) = (panel.ann.reported(1, "Yes."), panel.bob.reported(2, "No."))
+    expect send("editor", "FOLLOW p 0") == "OK 0\n"
+    _ = report("ann", "p", "Yes.")
+    expect receive("editor") == first
+
+    sign_in_editor("other")
+    _ = report("bob", "p", "No.")
+    expect receive("editor") == second and receive("other") == ""
+    expect send("other", "FOLLOW p 3") == "ERR ahead\n"
+    expect send("other", "FOLLOW p 1") == "OK 2\n{second}"
+    expect send("other", "FOLLOW p9 0") == "ERR missing\n"
+    expect send("other", "FOLLOW p") == "ERR bad\n"
+  })
+}
+
+test "a silent editor is dropped after 30 minutes, unless they follow a paper between commands" {
+  with_panel(_ => {
+    for on in ["refused", "partway"] { sign_in_editor(on) }
+    expect send("editor", "FOLLOW p 0") == "OK 0\n"
+    expect send("refused", "FOLLOW p 1") == "ERR ahead\n"
+    expect send_raw("partway", "FOLLOW p 0\nPAP") == "OK 0\n"
+
+    wait(29m, jumps: 2)
+    for on in ["refused", "partway"] { expect receive(on) == "" }
+    wait(2m, jumps: 2)
+    for on in ["refused", "partway"] { expect receive(on) == "BYE idle\n[closed]" }
+    wait(48h)
+    send_sigterm()
+    expect receive("editor") == "BYE shutdown\n[closed]"
+  })
+}
+
+test "an editor's command may have 1,024 bytes" {
+  with_panel(_ => {
+    expect send("editor", "ROSTER q".pad_end(1_024)) == "OK 0\n"
+    expect send("editor", "ROSTER q".pad_end(1_025)) == "ERR too_long\n[closed]"
   })
 }

@@ -6,20 +6,26 @@ import ./papers
 import ./protocol { EditorCommand }
 import ./pseudonyms
 import ./rejection { Rejection }
+import ./session { Session }
 import ./state { database, has_saved, save }
+import ./traffic { send_backlog, wait_for_line }
 
-const max_line_size = 1_024
 const listing_part_size = 32 << 10
 
 pub fn serve(edit connection: listener.Connection) {
-  connection.idle_timeout = 30m
+  // Only the editor's own FOLLOW starts a feed, or can skip or repeat messages.
+  claim never uses Session.follow except [follow]
+  claim Session.start_feed never called
+  claim Session.for_editor.calls.size <= 1
+
+  var session = Session.for_editor()
   connection.send("OK\n")
   loop {
-    connection.mark_idle()
-    line = connection.read_line(max_line_size)
+    send_backlog(edit session, edit connection)
+    line = wait_for_line(session, edit connection) else continue
     reply = {
       command = protocol.parse_editor_command(line)
-      answer(edit connection, command) else return connection.send("BYE quit\n")
+      answer(edit session, edit connection, command) else return connection.send("BYE quit\n")
     } catch Rejection(reason) {
       if reason.ends_connection { fail reason }
       protocol.error_line(reason)
@@ -30,10 +36,15 @@ pub fn serve(edit connection: listener.Connection) {
 }
 
 // Runs a command and returns its reply, or none if the client is leaving.
-fn answer(edit connection: listener.Connection, command: EditorCommand) -> Text? {
+fn answer(
+  edit session: Session,
+  edit connection: listener.Connection,
+  command: EditorCommand,
+) -> Text? {
   // A change is on disk before its "OK", and what has been saved is never refused.
   claim if succeeds and command is :enroll(_) | :reset(_) | :assign(_, _) { has_saved() }
   claim if fails { not has_saved() }
+  claim before follow(_, paper, after) { command == :follow(paper, after) }
 
   match command {
     :enroll(name) => enroll(name)
@@ -41,6 +52,7 @@ fn answer(edit connection: listener.Connection, command: EditorCommand) -> Text?
     :assign(paper, name) => assign(paper, name)
     :roster(paper) => protocol.listing(database.state().papers.roster(paper))
     :papers => list_papers(edit connection)
+    :follow(paper, after) => follow(edit session, paper, after)
     :quit => none
   }
 }
@@ -62,6 +74,12 @@ fn list_papers(edit connection: listener.Connection) -> Text {
   })
 
   part
+}
+
+fn follow(edit session: Session, paper: PaperId, after: Size) -> Text {
+  state = database.state()
+  state.papers.check_exists(paper)
+  session.follow(state, paper, after)
 }
 
 // Whether that's the hash of a secret which was drawn at random for this command.

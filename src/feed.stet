@@ -2,8 +2,8 @@
 // message are the same thing here: the next one in the store. So there's no switch between them at
 // which one could be lost, and a slow client needs no queue.
 import ./messages { Message, Number }
-import ./names { Name, PaperId }
-import ./papers { Papers }
+import ./names { PaperId }
+import ./papers { Papers, Reader }
 import ./rejection { Rejection }
 
 pub type Feed { last_sent: Map<PaperId, Size> = Map() }
@@ -13,13 +13,15 @@ pub fn Feed.new() -> Feed { Feed {} }
 // The number of the last message that was sent, or none if the paper isn't being followed.
 pub spec fn Feed.position(self, paper: PaperId) -> Size? { @last_sent.get(paper) }
 
-// Whether the reviewer may see every paper that they follow. A paper is only added once they've
+// Whether the reader may see every paper that they follow. A reviewer's is only added once they've
 // reported on it, and the store never takes a report back.
-pub spec fn Feed.is_unlocked(self, papers: Papers, reviewer: Name) -> Bool {
+pub spec fn Feed.is_unlocked(self, papers: Papers, reader: Reader) -> Bool {
   every paper: PaperId {
-    @position(paper) is none or papers.blinds(paper, reviewer) is none
+    @position(paper) is none or papers.bars(paper, reader) is none
   }
 }
+
+pub fn Feed.is_empty(self) -> Bool { @last_sent.is_empty() }
 
 pub fn Feed.is_following(self, paper: PaperId) -> Bool { @last_sent.has(paper) }
 
@@ -30,12 +32,12 @@ pub fn Feed.start(edit self, paper: PaperId) {
 }
 
 // Starts or restarts a paper's feed after the given message, and returns its latest number.
-pub fn Feed.follow(edit self, papers: Papers, reviewer: Name, paper: PaperId, after: Size) -> Size {
-  // Before they commit, the error depends only on the reviewer's own seat, whatever they ask for.
-  claim if papers.blinds(paper, reviewer) is some(reason) { fails e and e == reason }
+pub fn Feed.follow(edit self, papers: Papers, reader: Reader, paper: PaperId, after: Size) -> Size {
+  // Before a reviewer commits, the error depends only on their own seat, whatever they ask for.
+  claim if papers.bars(paper, reader) is some(reason) { fails e and e == reason }
 
-  // Once they have, they can ask for what follows any message that exists.
-  claim if papers.blinds(paper, reviewer) is none {
+  // Anyone else can ask for what follows any message that exists.
+  claim if papers.bars(paper, reader) is none {
     if after > papers.latest(paper) {
       fails :ahead
     } else {
@@ -48,7 +50,7 @@ pub fn Feed.follow(edit self, papers: Papers, reviewer: Name, paper: PaperId, af
     other == paper or @position(other) == (old self).position(other)
   }
 
-  latest = papers.latest_for(paper, reviewer)
+  latest = papers.latest_for(paper, reader)
   if after > latest { fail Rejection.ahead }
   @last_sent[paper] = after
   latest
@@ -62,8 +64,8 @@ spec fn Feed.waiting(self, papers: Papers) -> List<(PaperId, Int)> {
 }
 
 // Returns each paper that has messages to send, and how many.
-pub fn Feed.backlog(self, papers: Papers, reviewer: Name) -> List<(PaperId, Int)> {
-  claim if @is_unlocked(papers, reviewer) { succeeds and result == @waiting(papers) } else { fails }
+pub fn Feed.backlog(self, papers: Papers, reader: Reader) -> List<(PaperId, Int)> {
+  claim if @is_unlocked(papers, reader) { succeeds and result == @waiting(papers) } else { fails }
 
   // It has all that's waiting and nothing else, and no paper twice.
   claim if succeeds {
@@ -86,7 +88,7 @@ pub fn Feed.backlog(self, papers: Papers, reviewer: Name) -> List<(PaperId, Int)
 
   var backlog = List<(PaperId, Int)>()
   for paper, last_sent in @last_sent {
-    latest = papers.latest_for(paper, reviewer)
+    latest = papers.latest_for(paper, reader)
     if latest > last_sent { backlog.push((paper, latest - last_sent)) }
   }
 
@@ -97,12 +99,12 @@ pub fn Feed.backlog(self, papers: Papers, reviewer: Name) -> List<(PaperId, Int)
 pub fn Feed.advance(
   edit self,
   papers: Papers,
-  reviewer: Name,
+  reader: Reader,
   paper: PaperId,
 ) -> (Number, Message) {
   require @is_following(paper)
 
-  claim succeeds == (papers.blinds(paper, reviewer) is none)
+  claim succeeds == (papers.bars(paper, reader) is none)
 
   // It's the stored message that comes straight after the last one, and no other paper's feed
   // moves.
@@ -117,7 +119,7 @@ pub fn Feed.advance(
   }
 
   number = @last_sent[paper] + 1
-  message = papers.message_for(paper, reviewer, number)
+  message = papers.message_for(paper, reader, number)
   @last_sent[paper] = number
   (number, message)
 }

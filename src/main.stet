@@ -14,6 +14,7 @@ import ./blindness
 import ./editor
 import ./papers
 import ./reviewer
+import ./session
 import ./state { database }
 import ./talk
 import ./traffic
@@ -27,6 +28,7 @@ claim never uses papers.Papers.assign except [editor.assign]
 // Neither role's commands can be reached without signing in for it.
 claim never uses editor.serve except [talk.run_session]
 claim never uses reviewer.serve except [talk.run_session]
+claim never uses session.Session.for_editor except [editor.serve]
 
 // A reviewer is only served while their connection holds a place.
 claim never uses reviewer.serve except [talk.admit_reviewer]

@@ -1,5 +1,5 @@
 // Runs generated actions on the real main and on a plain model, which is written from the spec and
-// the README, and compares every byte that each reviewer is sent.
+// the README, and compares every byte that each reviewer and the editor is sent.
 import server/scenarios { close, power_loss, start }
 import ./client { assign, enroll, receive, send, sign_in, sign_in_editor, value_of }
 import ./main
@@ -21,6 +21,7 @@ type Action =
   | report(Person, Paper, Words)
   | comment(Person, Paper, Words)
   | follow(Person, Paper, Position)
+  | editor_follows(Paper, Position)
   | reconnect(Person)
   | reset(Person)
   | lose_power
@@ -36,6 +37,7 @@ type Model {
   pseudonyms: Map<(Person, Paper), Text> = Map(),
   posts: List<Post> = [],
   seen: Map<(Person, Paper), Int> = Map(),  // For each paper that a person is following.
+  seen_by_editor: Map<Paper, Int> = Map(),
 }
 
 fn Model.discussion(self, paper: Paper) -> List<Post> { @posts.filter(post => post.paper == paper) }
@@ -82,6 +84,15 @@ fn Model.follow(edit self, person: Person, paper: Paper, after: Int) -> Text {
   "OK {@discussion(paper).size}\n"
 }
 
+fn Model.exists(self, paper: Paper) -> Bool { @pseudonyms.any((key, _) => key.1 == paper) }
+
+fn Model.follow_as_editor(edit self, paper: Paper, after: Int) -> Text {
+  if not @exists(paper) { return "ERR missing\n" }
+  if after > @discussion(paper).size { return "ERR ahead\n" }
+  @seen_by_editor[paper] = after
+  "OK {@discussion(paper).size}\n"
+}
+
 // Lists those of the seats that exist, each under its label.
 fn Model.listing(self, seats: [(Text, Person, Paper)]) -> Text {
   var lines = List<Text>()
@@ -116,21 +127,42 @@ fn Model.open_papers(self) -> Text {
   "OK {lines.size}\n{lines.join("")}"
 }
 
+fn Model.messages_after(self, paper: Paper, seen: Int) -> Text {
+  var text = ""
+  discussion = @discussion(paper)
+  for at in seen..discussion.size {
+    post = discussion[at]
+    author = @pseudonyms[(post.person, paper)]
+    text.add("MESSAGE {paper.name} {at + 1} {author} {post.kind} 1\n| {post.text.value}\n")
+  }
+
+  text
+}
+
 fn Model.take_unseen(edit self, person: Person) -> Text {
   var text = ""
   for paper in Paper.all {
     seen = @seen.get((person, paper)) else continue
-    discussion = @discussion(paper)
-    for at in seen..discussion.size {
-      post = discussion[at]
-      author = @pseudonyms[(post.person, paper)]
-      text.add("MESSAGE {paper.name} {at + 1} {author} {post.kind} 1\n| {post.text.value}\n")
-    }
-
-    @seen[(person, paper)] = discussion.size
+    text.add(@messages_after(paper, seen))
+    @seen[(person, paper)] = @discussion(paper).size
   }
 
   text
+}
+
+fn Model.take_unseen_by_editor(edit self) -> Text {
+  var text = ""
+  for paper in Paper.all {
+    seen = @seen_by_editor.get(paper) else continue
+    text.add(@messages_after(paper, seen))
+    @seen_by_editor[paper] = @discussion(paper).size
+  }
+
+  text
+}
+
+fn expect_editor_reply(edit model: Model, request: Str, reply: Str) {
+  expect send("editor", request) == "{reply}{model.take_unseen_by_editor()}"
 }
 
 fn expect_reply(edit model: Model, person: Person, request: Str, reply: Str) {
@@ -175,6 +207,10 @@ fn perform(edit model: Model, action: Action) {
       reply = model.follow(person, paper, after)
       expect_reply(edit model, person, "FOLLOW {paper.name} {after}", reply)
     }
+    :editor_follows(paper, after) => {
+      reply = model.follow_as_editor(paper, after)
+      expect_editor_reply(edit model, "FOLLOW {paper.name} {after}", reply)
+    }
     :reconnect(person) => reconnect(edit model, person)
     :reset(person) => {
       model.replaced_secrets.push(model.secrets[person])
@@ -187,6 +223,7 @@ fn perform(edit model: Model, action: Action) {
       start([])
       close("editor")
       sign_in_editor()
+      model.seen_by_editor.clear()
       for person in Person.all { reconnect(edit model, person) }
     }
   }
@@ -210,6 +247,7 @@ fn take_turns(edit model: Model, actions: [Action]) {
       expect send(person.name, "PAPERS") == model.papers(person)
     }
 
+    expect receive("editor") == model.take_unseen_by_editor()
     expect send("editor", "PAPERS") == model.open_papers()
   }
 }

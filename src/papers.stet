@@ -167,13 +167,31 @@ fn Papers.seat(self, paper: PaperId, reviewer: Name) -> Seat {
   @seats.get((paper, reviewer)) else fail Rejection.unassigned
 }
 
+pub spec fn Papers.has_reviewers(self, paper: PaperId) -> Bool {
+  @seats.count_in(:under(paper)) > 0
+}
+
+// A reviewer mustn't learn which other papers exist, so this is only for editors.
+pub fn Papers.check_exists(self, paper: PaperId) {
+  claim if @has_reviewers(paper) { succeeds } else { fails :missing }
+
+  if @seats.count_under(paper) == 0 { fail Rejection.missing }
+}
+
 // ## Reading
+
+pub type Reader = editor | reviewer(Name)
 
 // Why the reviewer may not see the paper's discussion, or none if they may. Nothing that a
 // colleague does has any part in it.
 pub spec fn Papers.blinds(self, paper: PaperId, reviewer: Name) -> Rejection? {
   seat = @seats.row((paper, reviewer)) else return :unassigned
   if seat.report is none { :blind } else { none }
+}
+
+// The same for any reader. Nothing is hidden from an editor.
+pub spec fn Papers.bars(self, paper: PaperId, reader: Reader) -> Rejection? {
+  if reader is :reviewer(name) { @blinds(paper, name) } else { none }
 }
 
 pub spec fn Papers.stored(self, paper: PaperId, number: Number) -> Message? {
@@ -188,25 +206,29 @@ fn Papers.committed_seat(self, paper: PaperId, reviewer: Name) -> Seat {
   seat
 }
 
+fn Papers.check_may_read(self, paper: PaperId, reader: Reader) {
+  if reader is :reviewer(name) { _ = @committed_seat(paper, name) }
+}
+
 // Returns the number of the paper's latest message.
-pub fn Papers.latest_for(self, paper: PaperId, reviewer: Name) -> Size {
-  claim match @blinds(paper, reviewer) {
+pub fn Papers.latest_for(self, paper: PaperId, reader: Reader) -> Size {
+  claim match @bars(paper, reader) {
     some(reason) => fails e and e == reason
     none => succeeds and result == @latest(paper)
   }
 
-  _ = @committed_seat(paper, reviewer)
+  @check_may_read(paper, reader)
   @latest_number(paper)
 }
 
 // The number has to be from 1 to what `latest_for` returned.
-pub fn Papers.message_for(self, paper: PaperId, reviewer: Name, number: Number) -> Message {
-  claim match @blinds(paper, reviewer) {
+pub fn Papers.message_for(self, paper: PaperId, reader: Reader, number: Number) -> Message {
+  claim match @bars(paper, reader) {
     some(reason) => fails e and e == reason
     none => succeeds and @stored(paper, number) == result
   }
 
-  _ = @committed_seat(paper, reviewer)
+  @check_may_read(paper, reader)
   @message(paper, number)
 }
 

@@ -5,6 +5,8 @@ import ./names { Name, PaperId }
 import ./papers { Progress, Seat }
 import ./rejection { Rejection }
 
+const max_editor_line_size = 1_024
+
 // The first line of a connection.
 pub type SignIn = editor(secret: Text) | reviewer(secret: Text)
 
@@ -14,6 +16,7 @@ pub type EditorCommand =
   | assign(PaperId, Name)
   | roster(PaperId)
   | papers
+  | follow(PaperId, after: Size)
   | quit
 
 pub type ReviewerCommand =
@@ -32,14 +35,17 @@ pub fn parse_sign_in(line: [u8]) -> SignIn {
 }
 
 pub fn parse_editor_command(line: [u8]) -> EditorCommand {
+  if line.size > max_editor_line_size { fail Rejection.too_long }
   match line.utf8_lossy().words().list() {
     ["ENROLL", name] => :enroll(parse_name(name))
     ["RESET", name] => :reset(parse_name(name))
     ["ASSIGN", paper, name] => :assign(parse_paper(paper), parse_name(name))
     ["ROSTER", paper] => :roster(parse_paper(paper))
     ["PAPERS"] => :papers
+    ["FOLLOW", paper, after] => :follow(parse_paper(paper), parse_number(after))
     ["QUIT"] => :quit
-    ["ENROLL" | "RESET" | "ASSIGN" | "ROSTER" | "PAPERS" | "QUIT", ..] => fail Rejection.bad
+    ["ENROLL" | "RESET" | "ASSIGN" | "ROSTER" | "PAPERS" | "FOLLOW" | "QUIT", ..] =>
+      fail Rejection.bad
     else => fail Rejection.unknown
   }
 }

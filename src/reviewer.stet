@@ -8,15 +8,16 @@ import ./protocol { ReviewerCommand }
 import ./rejection { Rejection }
 import ./session { Session }
 import ./state { database, has_saved, save, State }
-import ./traffic { is_synced, max_pause_in_command, read_body, send_backlog, wait_for_line }
+import ./traffic { is_synced, read_body, send_backlog, wait_for_line }
 
 pub fn serve(edit connection: listener.Connection, fingerprint: Fingerprint) {
   // Everything that's read or written is done with the secret that signed in.
-  claim before Session.reviewer(session, _) { session.fingerprint == fingerprint }
+  claim before Session.reviewer(session, _) { session.role == :reviewer(fingerprint) }
+  claim before Session.reader(session, _) { session.role == :reviewer(fingerprint) }
 
   // Only the client can skip or repeat messages, or stop following a paper.
   claim never uses Session.follow except [answer]
-  claim Session.new.calls.size <= 1
+  claim Session.for_reviewer.calls.size <= 1
 
   // Nothing is sent but what these functions made, so a new kind of line has to be added here, and
   // to blindness.stet if it reads the state.
@@ -31,10 +32,9 @@ pub fn serve(edit connection: listener.Connection, fingerprint: Fingerprint) {
   // There's no plain `read_line`, which would go on waiting after the secret had been replaced.
   claim never uses network except [listener.Connection.send, listener.Connection.read_line_or]
 
-  var session = Session(fingerprint)
+  var session = Session.for_reviewer(fingerprint)
   connection.send(session.greeting(database.state()))
 
-  connection.read_timeout = max_pause_in_command
   loop {
     send_backlog(edit session, edit connection)
     line = wait_for_line(session, edit connection) else continue

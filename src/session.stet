@@ -1,29 +1,47 @@
-// What a reviewer is told, worked out from the state that's passed in. Nothing here waits. A
-// session keeps no name: each step asks that same state whose secret this is, so it can't act as
-// anyone else, and it ends as soon as the secret is replaced.
+// What a reviewer is told, and the messages that anyone follows, worked out from the state that's
+// passed in. Nothing here waits. A reviewer's session keeps no name: each step asks that same state
+// whose secret this is, so it can't act as anyone else, and it ends as soon as the secret is
+// replaced.
 import ./accounts { Fingerprint }
 import ./feed { Feed }
 import ./messages { Body, Message, Number }
 import ./names { Name, PaperId }
-import ./papers { Papers }
+import ./papers { Papers, Reader }
 import ./protocol
+import ./rejection { Rejection }
 import ./state { State }
 
-pub type Session { pub readonly fingerprint: Fingerprint, pub readonly feed: Feed = Feed() }
+pub type Role = editor | reviewer(Fingerprint)
+pub type Session { pub readonly role: Role, pub readonly feed: Feed = Feed() }
 
-pub fn Session.new(fingerprint: Fingerprint) -> Session { Session { fingerprint } }
+pub fn Session.for_editor() -> Session { Session { role: :editor } }
+
+pub fn Session.for_reviewer(fingerprint: Fingerprint) -> Session {
+  Session { role: :reviewer(fingerprint) }
+}
 
 // Whether the session has that reviewer's current secret.
 pub spec fn Session.is_for(self, state: State, reviewer: Name) -> Bool {
-  state.accounts.has_secret(reviewer, @fingerprint)
+  @role is :reviewer(fingerprint) and state.accounts.has_secret(reviewer, fingerprint)
 }
 
-fn Session.reviewer(self, state: State) -> Name { state.accounts.identify(@fingerprint) }
+pub spec fn Session.reads_as(self, state: State, reader: Reader) -> Bool {
+  if reader is :reviewer(name) { @is_for(state, name) } else { @role is :editor }
+}
+
+fn Session.reviewer(self, state: State) -> Name {
+  :reviewer(fingerprint) = @role else fail Rejection.unknown
+  state.accounts.identify(fingerprint)
+}
+
+fn Session.reader(self, state: State) -> Reader {
+  if @role is :editor { :editor } else { :reviewer(@reviewer(state)) }
+}
 
 pub fn Session.is_revoked(self, state: State) -> Bool {
-  claim result == not any reviewer: Name { @is_for(state, reviewer) }
+  claim result == not any reader: Reader { @reads_as(state, reader) }
 
-  _ = @reviewer(state) catch _ { return true }
+  _ = @reader(state) catch _ { return true }
   false
 }
 
@@ -75,10 +93,11 @@ pub fn Session.add_comment(self, edit state: State, paper: PaperId, body: Body) 
 }
 
 pub fn Session.follow(edit self, state: State, paper: PaperId, after: Size) -> Text {
-  // A reviewer who has committed can start after any message, and the feed then starts just there.
-  claim every reviewer: Name {
-    if @is_for(state, reviewer)
-        and state.papers.blinds(paper, reviewer) is none
+  // An editor, or a reviewer who has committed, can start after any message, and the feed then
+  // starts just there.
+  claim every reader: Reader {
+    if @reads_as(state, reader)
+        and state.papers.bars(paper, reader) is none
         and after <= state.papers.latest(paper) {
       succeeds
         and @feed.position(paper) == after
@@ -86,7 +105,7 @@ pub fn Session.follow(edit self, state: State, paper: PaperId, after: Size) -> T
     }
   }
 
-  "OK {@feed.follow(state.papers, @reviewer(state), paper, after)}\n"
+  "OK {@feed.follow(state.papers, @reader(state), paper, after)}\n"
 }
 
 // ## Messages
@@ -95,11 +114,11 @@ pub fn Session.follow(edit self, state: State, paper: PaperId, after: Size) -> T
 pub fn Session.start_feed(edit self, paper: PaperId) { @feed.start(paper) }
 
 pub fn Session.backlog(self, state: State) -> List<(PaperId, Int)> {
-  claim every reviewer: Name {
-    if @is_for(state, reviewer) { succeeds == @feed.is_unlocked(state.papers, reviewer) }
+  claim every reader: Reader {
+    if @reads_as(state, reader) { succeeds == @feed.is_unlocked(state.papers, reader) }
   }
 
-  @feed.backlog(state.papers, @reviewer(state))
+  @feed.backlog(state.papers, @reader(state))
 }
 
 // A rejection counts as news, since sending the backlog has to report it.
@@ -110,11 +129,11 @@ pub fn Session.has_news(self, state: State) -> Bool {
   }
 
   // Nor does one whose secret has been replaced.
-  claim result or any reviewer: Name { @is_for(state, reviewer) }
+  claim result or any reader: Reader { @reads_as(state, reader) }
 
   // Any other connection does, and isn't kept busy.
-  claim every reviewer: Name {
-    if @is_for(state, reviewer) and @feed.is_unlocked(state.papers, reviewer) and result {
+  claim every reader: Reader {
+    if @reads_as(state, reader) and @feed.is_unlocked(state.papers, reader) and result {
       any paper: PaperId {
         @feed.position(paper) is some(sent) and sent < state.papers.latest(paper)
       }
@@ -125,9 +144,9 @@ pub fn Session.has_news(self, state: State) -> Bool {
 }
 
 pub fn Session.advance(edit self, state: State, paper: PaperId) -> (Number, Message) {
-  claim every reviewer: Name {
-    if @is_for(state, reviewer) { succeeds == (state.papers.blinds(paper, reviewer) is none) }
+  claim every reader: Reader {
+    if @reads_as(state, reader) { succeeds == (state.papers.bars(paper, reader) is none) }
   }
 
-  @feed.advance(state.papers, @reviewer(state), paper)
+  @feed.advance(state.papers, @reader(state), paper)
 }

@@ -9,7 +9,7 @@ import ./state { database, State }
 import ./names { Name, PaperId }
 
 const max_line_size = max_comment_size + 1_024
-pub const max_pause_in_command = 30m
+const max_silence = 30m
 
 // Whether that's the latest state that was read from the disk. It has only what's been synced, so a
 // report that's still being written unlocks nothing.
@@ -22,14 +22,16 @@ pub spec fn is_synced(state: State) -> Bool {
 // Sends the messages that are waiting now. Later ones are left for the next call, so that a busy
 // paper can't keep this client's commands from being read.
 pub fn send_backlog(edit session: Session, edit connection: listener.Connection) {
-  // **Blind review.** A message only goes out if what's on disk has both it and a report on the
-  // same paper by the reviewer whose current secret this session has.
+  // **Blind review.** A message only goes out if it's on disk. Unless the session is an editor's,
+  // so is a report on the same paper by the reviewer whose current secret it has.
   claim before protocol.delivery(paper, number, message) {
     last saved_state.Database<State>.state(_) returned saved
       and saved.papers.stored(paper, number) == message
-      and any reviewer: Name {
-        saved.accounts.has_secret(reviewer, old session.fingerprint)
-          and saved.papers.blinds(paper, reviewer) is none
+      and if old session.role is :reviewer(fingerprint) {
+        any reviewer: Name {
+          saved.accounts.has_secret(reviewer, fingerprint)
+            and saved.papers.blinds(paper, reviewer) is none
+        }
       }
   }
 
@@ -100,14 +102,18 @@ fn watch(test: pure fn(State) -> Bool) -> saved_state.Watch {
 // Returns the next line, or none if there's something to send first.
 pub fn wait_for_line(session: Session, edit connection: listener.Connection) -> List<u8>? {
   news = watch(state => session.has_news(state))
-  connection.idle_timeout = forever  // A reviewer may only listen. TCP keepalive drops a dead one.
+
+  // A reviewer, or an editor who follows a paper, may only listen. TCP keepalive drops a dead one.
+  is_listening = session.role is :reviewer(_) or not session.feed.is_empty()
+  connection.idle_timeout = if is_listening { forever } else { max_silence }
+  connection.read_timeout = max_silence
   connection.mark_idle()
   connection.read_line_or(max_line_size, news.key, () => news.is_due())
 }
 
 // Messages wait until the report has arrived, but a reset doesn't.
 pub fn read_body(session: Session, edit connection: listener.Connection) -> List<u8> {
-  connection.idle_timeout = max_pause_in_command  // `read_line_or` applies this between lines.
+  connection.idle_timeout = max_silence  // `read_line_or` applies this between lines.
   var body = List<u8>(), reset = watch(state => session.is_revoked(state))
   loop {
     // The line may have a doubled dot.
