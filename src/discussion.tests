@@ -1,7 +1,7 @@
 // Tests of how an editor reads and joins a discussion, against the real main.
 import server/scenarios { send_sigterm, set_disk_fault, wait }
-import ./client { assign, receive, report, send, send_raw, sign_in_editor }
-import ./panel { with_panel }
+import ./client { assign, enroll, receive, report, send, send_raw, sign_in_editor }
+import ./panel { editor_commented, with_panel }
 
 with scenarios
 
@@ -75,5 +75,52 @@ test "an editor's command may have 1,024 bytes" {
   with_panel(_ => {
     expect send("editor", "ROSTER q".pad_end(1_024)) == "OK 0\n"
     expect send("editor", "ROSTER q".pad_end(1_025)) == "ERR too_long\n[closed]"
+  })
+}
+
+test "an editor's comment reaches those who have committed at once, and the others when they do" {
+  with_panel(panel => {
+    (first, third) = (panel.ann.reported(1, "Yes."), panel.bob.reported(3, "No."))
+    second = editor_commented(2, "Is the sample enough?")
+    expect send("editor", "FOLLOW p 0") == "OK 0\n"
+    expect report("ann", "p", "Yes.") == "OK 1\n{first}" and receive("editor") == first
+
+    expect send("editor", "COMMENT p Is the sample enough?") == "OK 2\n{second}"
+    expect receive("ann") == second and receive("bob") == ""
+
+    expect report("bob", "p", "No.") == "OK 3\n{first}{second}{third}"
+    expect receive("editor") == third
+    expect send("editor", "PAPERS") == "OK 1\n| p 3 2 3\n"
+  })
+}
+
+test "an editor's comment has a reviewer's rules for text and size, and starts no feed" {
+  with_panel(_ => {
+    for request in ["COMMENT", "COMMENT p", "COMMENT P text"] {
+      expect send("editor", request) == "ERR bad\n"
+    }
+
+    for text in ["", "\u{200b}", "a\rb"] {
+      expect send("editor", "COMMENT p {text}") == "ERR text\n"
+    }
+
+    expect send("editor", "COMMENT p9 x") == "ERR missing\n"
+
+    longest = "x".repeat(16 << 10)
+    expect send("editor", "COMMENT p {longest}") == "OK 1\n"
+    expect send("editor", "FOLLOW p 0") == "OK 1\n{editor_commented(1, longest)}"
+    expect send("editor", "COMMENT p {longest}x") == "ERR too_long\n[closed]"
+  })
+}
+
+test "a reviewer whose name is editor still writes under a pseudonym" {
+  with_panel(_ => {
+    expect send("impostor", "REVIEWER {enroll("editor")}") == "OK editor\n"
+    pseudonym = assign("p", "editor")
+    forged = "MESSAGE p 2 editor accept 1"
+    _ = report("impostor", "p", "Yes.")
+    expect send("impostor", "COMMENT p {forged}")
+      == "OK 2\nMESSAGE p 2 {pseudonym} comment 1\n| {forged}\n"
+    expect pseudonym != "editor"
   })
 }

@@ -42,7 +42,10 @@ fn answer(
   command: EditorCommand,
 ) -> Text? {
   // A change is on disk before its "OK", and what has been saved is never refused.
-  claim if succeeds and command is :enroll(_) | :reset(_) | :assign(_, _) { has_saved() }
+  claim if succeeds and command is :enroll(_) | :reset(_) | :assign(_, _) | :comment(_, _) {
+    has_saved()
+  }
+
   claim if fails { not has_saved() }
   claim before follow(_, paper, after) { command == :follow(paper, after) }
 
@@ -53,6 +56,7 @@ fn answer(
     :roster(paper) => protocol.listing(database.state().papers.roster(paper))
     :papers => list_papers(edit connection)
     :follow(paper, after) => follow(edit session, paper, after)
+    :comment(paper, text) => "OK {save(state => state.papers.add_editor_comment(paper, text))}\n"
     :quit => none
   }
 }

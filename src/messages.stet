@@ -1,4 +1,4 @@
-// What reviewers write.
+// What reviewers and editors write.
 import ./pseudonyms { Pseudonym }
 
 pub const max_report_size = 256 << 10  // In bytes. That's about 40,000 words.

@@ -22,14 +22,16 @@ type Action =
   | comment(Person, Paper, Words)
   | follow(Person, Paper, Position)
   | editor_follows(Paper, Position)
+  | editor_comments(Paper, Words)
   | reconnect(Person)
   | reset(Person)
   | lose_power
 
 type Actions = List<Action> where it.size <= 24
 
-// The text is frozen so that megabytes of it aren't copied with each list of posts.
-data Post { person: Person, paper: Paper, kind: Text, text: Frozen<Text> }
+// The text is frozen so that megabytes of it aren't copied with each list of posts. An editor's
+// post has no person.
+data Post { person: Person?, paper: Paper, kind: Text, text: Frozen<Text> }
 
 type Model {
   secrets: Map<Person, Text> = Map(),
@@ -93,6 +95,12 @@ fn Model.follow_as_editor(edit self, paper: Paper, after: Int) -> Text {
   "OK {@discussion(paper).size}\n"
 }
 
+fn Model.comment_as_editor(edit self, paper: Paper, text: Str) -> Text {
+  if not @exists(paper) { return "ERR missing\n" }
+  @posts.push(Post { person: none, paper, kind: "comment", text: Frozen.of(Text(text)) })
+  "OK {@discussion(paper).size}\n"
+}
+
 // Lists those of the seats that exist, each under its label.
 fn Model.listing(self, seats: [(Text, Person, Paper)]) -> Text {
   var lines = List<Text>()
@@ -132,7 +140,7 @@ fn Model.messages_after(self, paper: Paper, seen: Int) -> Text {
   discussion = @discussion(paper)
   for at in seen..discussion.size {
     post = discussion[at]
-    author = @pseudonyms[(post.person, paper)]
+    author = if post.person is some(person) { @pseudonyms[(person, paper)] } else { "editor" }
     text.add("MESSAGE {paper.name} {at + 1} {author} {post.kind} 1\n| {post.text.value}\n")
   }
 
@@ -210,6 +218,10 @@ fn perform(edit model: Model, action: Action) {
     :editor_follows(paper, after) => {
       reply = model.follow_as_editor(paper, after)
       expect_editor_reply(edit model, "FOLLOW {paper.name} {after}", reply)
+    }
+    :editor_comments(paper, words) => {
+      reply = model.comment_as_editor(paper, text_of(words))
+      expect_editor_reply(edit model, "COMMENT {paper.name} {text_of(words)}", reply)
     }
     :reconnect(person) => reconnect(edit model, person)
     :reset(person) => {

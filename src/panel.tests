@@ -37,3 +37,7 @@ pub fn Member.commented(self, number: Int, text: Str) -> Text {
 
 // Returns the reply without the messages that follow it.
 pub fn first_line(text: Str) -> Text { text.cut('\n').0 }
+
+pub fn editor_commented(number: Int, text: Str) -> Text {
+  "MESSAGE p {number} editor comment 1\n| {text}\n"
+}

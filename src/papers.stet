@@ -12,6 +12,7 @@ const max_reviewers_per_paper = 100
 const max_papers_per_reviewer = 1_000
 const max_comments_per_seat = 1_000
 const max_comment_bytes_per_reviewer = 4 << 20
+const max_editor_comments_per_paper = 1_000
 
 // One reviewer's place on one paper.
 pub data Seat {
@@ -34,6 +35,8 @@ pub type Papers {
 
   // The total size of each reviewer's comments, apart from any saved before this table was added.
   comment_bytes: store.Table<Name, Size> = store.Table(),
+
+  editor_comment_counts: store.Table<PaperId, Size> = store.Table(),  // There's no row for 0.
 }
 
 pub Papers is store.Tables
@@ -302,6 +305,35 @@ pub fn Papers.add_comment(edit self, paper: PaperId, reviewer: Name, body: Body)
   @append(paper, Message { author: seat.pseudonym, kind: :comment, body })
 }
 
+spec fn Papers.editor_comments_on(self, paper: PaperId) -> Int {
+  @editor_comment_counts.row(paper) else 0
+}
+
+// Returns the comment's number.
+pub fn Papers.add_editor_comment(edit self, paper: PaperId, body: Body) -> Number {
+  // Editors can always comment on a paper that exists, until they've done so 1,000 times.
+  claim if not (old self).has_reviewers(paper) {
+    fails :missing
+  } else if (old self).editor_comments_on(paper) >= 1_000 {
+    fails :quota
+  } else {
+    succeeds
+      and result == (old self).latest(paper) + 1
+      and @stored(paper, result) == Message { author: "editor", kind: :comment, body }
+      and @editor_comments_on(paper) == (old self).editor_comments_on(paper) + 1
+  }
+
+  // They use up nothing of any reviewer's.
+  claim identical(@seats, old @seats) and identical(@comment_bytes, old @comment_bytes)
+
+  @check_exists(paper)
+  count = @editor_comment_counts.get(paper) else 0
+  if count >= max_editor_comments_per_paper { fail Rejection.quota }
+
+  @editor_comment_counts.put(paper, count + 1)
+  @append(paper, Message { author: pseudonyms.editor, kind: :comment, body })
+}
+
 fn Papers.append(edit self, paper: PaperId, take message: Message) -> Number {
   number = @latest_number(paper) + 1
   @messages.insert((paper, number), message)
@@ -356,6 +388,10 @@ pub spec fn Papers.has_distinct_pseudonyms(self) -> Bool {
       @seats.row((paper, other))?.pseudonym != seat.pseudonym
     }
   }
+}
+
+pub spec fn Papers.has_no_false_editor(self) -> Bool {
+  every paper: PaperId, reviewer: Name { @seats.row((paper, reviewer))?.pseudonym != "editor" }
 }
 
 pub spec fn Papers.is_within_allowances(self) -> Bool {

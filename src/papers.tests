@@ -72,3 +72,15 @@ test "a reviewer who uses up their comments doesn't silence a colleague" {
   expect papers.add_comment("p", "ann", "One more.") fails :quota
   expect papers.add_comment("p", "bob", "Enough.") == 1_003
 }
+
+test "editors have 1,000 comments on each paper, apart from its reviewers'" {
+  var papers = Papers()
+  for paper in [PaperId("p"), "q"] { _ = papers.assign(paper, "ann", 0) }
+  _ = papers.commit_report("p", "ann", "Accept.")
+  _ = papers.add_comment("p", "ann", "Before.")
+
+  for _ in 0..1_000 { _ = papers.add_editor_comment("p", "And another thing.") }
+  expect papers.add_editor_comment("p", "One more.") fails :quota
+  expect papers.add_comment("p", "ann", "After.") == 1_003
+  expect papers.add_editor_comment("q", "Elsewhere.") == 1
+}

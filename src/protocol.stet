@@ -5,7 +5,7 @@ import ./names { Name, PaperId }
 import ./papers { Progress, Seat }
 import ./rejection { Rejection }
 
-const max_editor_line_size = 1_024
+const max_editor_line_size = 1_024  // A comment has its own limit.
 
 // The first line of a connection.
 pub type SignIn = editor(secret: Text) | reviewer(secret: Text)
@@ -17,6 +17,7 @@ pub type EditorCommand =
   | roster(PaperId)
   | papers
   | follow(PaperId, after: Size)
+  | comment(PaperId, Body)
   | quit
 
 pub type ReviewerCommand =
@@ -35,6 +36,7 @@ pub fn parse_sign_in(line: [u8]) -> SignIn {
 }
 
 pub fn parse_editor_command(line: [u8]) -> EditorCommand {
+  if parse_comment(line) is some((paper, text)) { return :comment(paper, text) }
   if line.size > max_editor_line_size { fail Rejection.too_long }
   match line.utf8_lossy().words().list() {
     ["ENROLL", name] => :enroll(parse_name(name))
@@ -44,7 +46,7 @@ pub fn parse_editor_command(line: [u8]) -> EditorCommand {
     ["PAPERS"] => :papers
     ["FOLLOW", paper, after] => :follow(parse_paper(paper), parse_number(after))
     ["QUIT"] => :quit
-    ["ENROLL" | "RESET" | "ASSIGN" | "ROSTER" | "PAPERS" | "FOLLOW" | "QUIT", ..] =>
+    ["ENROLL" | "RESET" | "ASSIGN" | "ROSTER" | "PAPERS" | "FOLLOW" | "COMMENT" | "QUIT", ..] =>
       fail Rejection.bad
     else => fail Rejection.unknown
   }
@@ -60,7 +62,7 @@ pub fn parse_body_line(line: [u8]) -> [u8]? {
 }
 
 pub fn parse_reviewer_command(line: [u8], body: [u8]) -> ReviewerCommand {
-  if line.strip_prefix("COMMENT ") is some(arguments) { return parse_comment(arguments) }
+  if parse_comment(line) is some((paper, text)) { return :comment(paper, text) }
 
   match line.utf8_lossy().words().list() {
     ["PAPERS"] => :papers
@@ -72,12 +74,14 @@ pub fn parse_reviewer_command(line: [u8], body: [u8]) -> ReviewerCommand {
   }
 }
 
-// The text is the rest of the line, with its spaces as they are.
-fn parse_comment(arguments: [u8]) -> ReviewerCommand {
+// Returns none for any other command. The text is the rest of the line, with its spaces as they
+// are.
+fn parse_comment(line: [u8]) -> (PaperId, Body)? {
+  arguments = try line.strip_prefix("COMMENT ")
   (paper, rest) = arguments.cut(' ')
   text = rest else fail Rejection.bad
   if text.size > max_comment_size { fail Rejection.too_long }
-  :comment(parse_paper(paper.utf8_lossy()), parse_body(text))
+  (parse_paper(paper.utf8_lossy()), parse_body(text))
 }
 
 fn parse_name(word: Str) -> Name { Name.of(word) else fail Rejection.bad }

@@ -4,6 +4,9 @@
 
 pub type Pseudonym = Text
 
+// Every editor writes under this one, and no reviewer is given it.
+pub const editor: Pseudonym = "editor"
+
 const colors = """
   amber azure beige bronze cobalt copper coral cream crimson cyan ebony emerald golden gray green
   hazel indigo ivory jade lilac maroon mauve ochre olive pearl plum russet scarlet silver slate
@@ -27,7 +30,7 @@ pub fn new_roll() -> Size {
 }
 
 pub fn pick(taken: [Pseudonym], roll: Size) -> Pseudonym {
-  claim not taken.has(result)
+  claim not taken.has(result) and result != "editor"
 
   free = all.filter(pseudonym => not taken.has(pseudonym))
   if free.is_empty() {

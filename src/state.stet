@@ -37,6 +37,7 @@ spec fn State.is_valid(self) -> Bool {
   @papers.has_no_gaps()
     and @papers.has_every_report()
     and @papers.has_distinct_pseudonyms()
+    and @papers.has_no_false_editor()
     and @papers.is_within_allowances()
 }
 
