@@ -11,8 +11,8 @@ limits src/main.stet
   only src/editor may use src/papers.Papers.each_open, src/papers.Papers.check_exists
   only src/editor may use src/accounts.Accounts.enroll, src/accounts.Accounts.replace_secret
 
-  // Only editors may write as one.
-  only src/editor may use src/papers.Papers.add_editor_comment
+  // Only editors may write as one, or close a paper.
+  only src/editor may use src/papers.Papers.add_editor_comment, src/papers.Papers.decide
 
   // What a reviewer reads or writes goes through the module that checks their secret.
   only src/session may use src/papers.Papers.commit_report, src/papers.Papers.add_comment

@@ -37,3 +37,8 @@ pub fn assign(paper: Str, name: Str) -> Text { value_of(send("editor", "ASSIGN {
 pub fn report(connection: Str, paper: Str, text: Str) -> Text {
   send(connection, "REPORT {paper}\n{text}\n.")
 }
+
+// The arguments are the paper, the last message that was read and the verdict.
+pub fn decide(connection: Str, arguments: Str, letter: Str) -> Text {
+  send(connection, "DECIDE {arguments}\n{letter}\n.")
+}

@@ -56,15 +56,16 @@ test "an editor follows a paper without reporting, and gets what its reviewers g
 
 test "a silent editor is dropped after 30 minutes, unless they follow a paper between commands" {
   with_panel(_ => {
-    for on in ["refused", "partway"] { sign_in_editor(on) }
+    for on in ["refused", "partway", "writing"] { sign_in_editor(on) }
     expect send("editor", "FOLLOW p 0") == "OK 0\n"
     expect send("refused", "FOLLOW p 1") == "ERR ahead\n"
     expect send_raw("partway", "FOLLOW p 0\nPAP") == "OK 0\n"
+    expect send("writing", "FOLLOW p 0\nDECIDE p 0 accept\nDear author,") == "OK 0\n"
 
     wait(29m, jumps: 2)
-    for on in ["refused", "partway"] { expect receive(on) == "" }
+    for on in ["refused", "partway", "writing"] { expect receive(on) == "" }
     wait(2m, jumps: 2)
-    for on in ["refused", "partway"] { expect receive(on) == "BYE idle\n[closed]" }
+    for on in ["refused", "partway", "writing"] { expect receive(on) == "BYE idle\n[closed]" }
     wait(48h)
     send_sigterm()
     expect receive("editor") == "BYE shutdown\n[closed]"

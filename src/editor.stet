@@ -8,7 +8,7 @@ import ./pseudonyms
 import ./rejection { Rejection }
 import ./session { Session }
 import ./state { database, has_saved, save }
-import ./traffic { send_backlog, wait_for_line }
+import ./traffic { read_body, send_backlog, wait_for_line }
 
 const listing_part_size = 32 << 10
 
@@ -23,8 +23,14 @@ pub fn serve(edit connection: listener.Connection) {
   loop {
     send_backlog(edit session, edit connection)
     line = wait_for_line(session, edit connection) else continue
+    body: List<u8> = if protocol.starts_letter(line) {
+      read_body(session, edit connection)
+    } else {
+      []
+    }
+
     reply = {
-      command = protocol.parse_editor_command(line)
+      command = protocol.parse_editor_command(line, body)
       answer(edit session, edit connection, command) else return connection.send("BYE quit\n")
     } catch Rejection(reason) {
       if reason.ends_connection { fail reason }
@@ -42,7 +48,8 @@ fn answer(
   command: EditorCommand,
 ) -> Text? {
   // A change is on disk before its "OK", and what has been saved is never refused.
-  claim if succeeds and command is :enroll(_) | :reset(_) | :assign(_, _) | :comment(_, _) {
+  claim if succeeds
+      and command is :enroll(_) | :reset(_) | :assign(_, _) | :comment(_, _) | :decide(_, _, _, _) {
     has_saved()
   }
 
@@ -57,6 +64,8 @@ fn answer(
     :papers => list_papers(edit connection)
     :follow(paper, after) => follow(edit session, paper, after)
     :comment(paper, text) => "OK {save(state => state.papers.add_editor_comment(paper, text))}\n"
+    :decide(paper, last_read, verdict, letter) =>
+      "OK {save(state => state.papers.decide(paper, last_read, verdict, letter))}\n"
     :quit => none
   }
 }

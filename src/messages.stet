@@ -11,7 +11,8 @@ pub type Number = Int
 // One or more lines of text, with "\n" between them.
 pub type Body = Text where is_body(it)
 
-pub type Kind = report | comment
+pub type Verdict = accept | revise | reject
+pub type Kind = report | comment | decision(Verdict)
 
 // A message doesn't hold its author's name, so that can't be sent along with it.
 pub data Message { author: Pseudonym, kind: Kind, body: Body }

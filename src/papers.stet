@@ -1,7 +1,7 @@
 // Who reviews each paper, and what they've written. The tables are private, so the functions here
 // are the only way to a message.
 import server/store
-import ./messages { Body, Message, Number }
+import ./messages { Body, Message, Number, Verdict }
 import ./names { Name, PaperId }
 import ./pseudonyms { Pseudonym }
 import ./rejection { Rejection }
@@ -49,11 +49,16 @@ pub fn Papers.new() -> Papers { Papers {} }
 pub fn Papers.assign(edit self, paper: PaperId, reviewer: Name, roll: Size) -> Pseudonym {
   claim if succeeds { @seats.row((paper, reviewer))?.pseudonym == result }
 
-  // Only a newcomer is ever refused, and only over one of the two quotas.
+  // Only a newcomer is ever refused, and only from a closed paper or over one of the two quotas.
   claim if fails {
     (old @seats).row((paper, reviewer)) is none
-      and ((old @seats).count_in(:under(paper)) >= 100
+      and ((old self).is_decided(paper)
+        or (old @seats).count_in(:under(paper)) >= 100
         or (old @seats).rows_with(it => it.reviewer, reviewer).size() >= 1_000)
+  }
+
+  claim if (old @seats).row((paper, reviewer)) is none and (old self).is_decided(paper) {
+    fails :closed
   }
 
   // A newcomer never gets a colleague's pseudonym.
@@ -68,6 +73,7 @@ pub fn Papers.assign(edit self, paper: PaperId, reviewer: Name, roll: Size) -> P
 
   if @seats.get((paper, reviewer)) is some(seat) { return seat.pseudonym }
 
+  @check_open(paper)
   taken = @pseudonyms_on(paper)
   if taken.size >= max_reviewers_per_paper { fail Rejection.quota }
   if @seats.count_by(it => it.reviewer, reviewer) >= max_papers_per_reviewer {
@@ -141,12 +147,12 @@ pub fn Papers.seats_of(self, reviewer: Name) -> List<(Text, Seat)> {
 // How far a paper's review has got.
 pub data Progress { paper: PaperId, reviewers: Size, reports: Size, latest: Size }
 
-// Visits each paper in order of id. There may be too many to put in a list. A blind reviewer
+// Visits each open paper in order of id. There may be too many to put in a list. A blind reviewer
 // mustn't know how much has been written, so it's only for editors.
 pub inline fn Papers.each_open<E>(self, visit: fn(Progress) fails E) {
   var previous: PaperId? = none
   while @paper_after(previous) is some(paper) {
-    visit(@progress(paper))
+    if not @is_closed(paper) { visit(@progress(paper)) }
     previous = paper
   }
 }
@@ -239,13 +245,18 @@ pub fn Papers.message_for(self, paper: PaperId, reader: Reader, number: Number) 
 
 // Returns the report's number. The same report can be sent again, in case the reply was lost.
 pub fn Papers.commit_report(edit self, paper: PaperId, reviewer: Name, body: Body) -> Number {
-  // An assigned reviewer can always commit their first report, and it's stored as they wrote it.
+  // An assigned reviewer can commit their first report until the paper is closed, and it's stored
+  // as they wrote it.
   claim match (old self).seats.row((paper, reviewer)) {
     none => fails :unassigned
     some(seat) => if seat.report is none {
-      succeeds
-        and @messages.row((paper, result))
-          == Message { author: seat.pseudonym, kind: :report, body }
+      if (old self).is_decided(paper) {
+        fails :closed
+      } else {
+        succeeds
+          and @messages.row((paper, result))
+            == Message { author: seat.pseudonym, kind: :report, body }
+      }
     }
   }
 
@@ -265,6 +276,7 @@ pub fn Papers.commit_report(edit self, paper: PaperId, reviewer: Name, body: Bod
     return number
   }
 
+  @check_open(paper)
   number = @append(paper, Message { author: seat.pseudonym, kind: :report, body })
   @seats.put((paper, reviewer), Seat { ..seat, report: number })
   number
@@ -277,10 +289,12 @@ pub spec fn Papers.spent(self, reviewer: Name) -> Int { @comment_bytes.row(revie
 pub fn Papers.add_comment(edit self, paper: PaperId, reviewer: Name, body: Body) -> Number {
   claim if (old self).blinds(paper, reviewer) is some(reason) { fails e and e == reason }
 
-  // A reviewer who has committed can always comment, until they've done so 1,000 times on that
-  // paper, or this comment would take them over 4 MiB in all.
+  // A reviewer who has committed can always comment, until the paper is closed, they've done so
+  // 1,000 times on it, or this comment would take them over 4 MiB in all.
   claim if (old self).seats.row((paper, reviewer)) is some(seat) and seat.report is not none {
-    if seat.comment_count >= 1_000 or (old self).spent(reviewer) + body.size > 4_194_304 {
+    if (old self).is_decided(paper) {
+      fails :closed
+    } else if seat.comment_count >= 1_000 or (old self).spent(reviewer) + body.size > 4_194_304 {
       fails :quota
     } else {
       succeeds
@@ -296,6 +310,7 @@ pub fn Papers.add_comment(edit self, paper: PaperId, reviewer: Name, body: Body)
   }
 
   seat = @committed_seat(paper, reviewer)
+  @check_open(paper)
   if seat.comment_count >= max_comments_per_seat { fail Rejection.quota }
   total = (@comment_bytes.get(reviewer) else 0) + body.size
   if total > max_comment_bytes_per_reviewer { fail Rejection.quota }
@@ -311,9 +326,11 @@ spec fn Papers.editor_comments_on(self, paper: PaperId) -> Int {
 
 // Returns the comment's number.
 pub fn Papers.add_editor_comment(edit self, paper: PaperId, body: Body) -> Number {
-  // Editors can always comment on a paper that exists, until they've done so 1,000 times.
+  // Editors can always comment on a paper that's open, until they've done so 1,000 times.
   claim if not (old self).has_reviewers(paper) {
     fails :missing
+  } else if (old self).is_decided(paper) {
+    fails :closed
   } else if (old self).editor_comments_on(paper) >= 1_000 {
     fails :quota
   } else {
@@ -327,6 +344,7 @@ pub fn Papers.add_editor_comment(edit self, paper: PaperId, body: Body) -> Numbe
   claim identical(@seats, old @seats) and identical(@comment_bytes, old @comment_bytes)
 
   @check_exists(paper)
+  @check_open(paper)
   count = @editor_comment_counts.get(paper) else 0
   if count >= max_editor_comments_per_paper { fail Rejection.quota }
 
@@ -347,6 +365,74 @@ fn Papers.message(self, paper: PaperId, number: Number) -> Message {
   @messages.get((paper, number)) else panic("a number that was given out has a message")
 }
 
+// ## Deciding
+
+// Whether the paper's latest message is a decision. Nothing else records that it's closed.
+pub spec fn Papers.is_decided(self, paper: PaperId) -> Bool {
+  @stored(paper, @latest(paper)) is some(message) and message.kind is :decision(_)
+}
+
+fn Papers.is_closed(self, paper: PaperId) -> Bool {
+  claim result == @is_decided(paper)
+
+  @messages.read((paper, @latest_number(paper)), message => message.kind is :decision(_)) else false
+}
+
+fn Papers.check_open(self, paper: PaperId) {
+  if @is_closed(paper) { fail Rejection.closed }
+}
+
+// Returns the decision's number. `last_read` is the latest message that the editor has read. The
+// same decision can be sent again, in case the reply was lost.
+pub fn Papers.decide(
+  edit self,
+  paper: PaperId,
+  last_read: Size,
+  verdict: Verdict,
+  letter: Body,
+) -> Number {
+  spec latest = (old self).latest(paper)
+  spec wanted = Message { author: "editor", kind: :decision(verdict), body: letter }
+  claim if not (old self).has_reviewers(paper) { fails :missing }
+
+  // A first decision comes directly after the message that its editor named, or isn't made.
+  claim if (old self).has_reviewers(paper) and not (old self).is_decided(paper) {
+    if last_read < latest {
+      fails :stale
+    } else if last_read > latest {
+      fails :ahead
+    } else {
+      succeeds and result == last_read + 1
+    }
+  }
+
+  // After that, the same one is confirmed again and any other is refused.
+  claim if (old self).has_reviewers(paper) and (old self).is_decided(paper) {
+    if (old self).stored(paper, latest) == wanted {
+      succeeds and result == latest
+    } else {
+      fails :final
+    }
+  }
+
+  // Success is only ever reported for the decision that closes the paper.
+  claim if succeeds {
+    @stored(paper, result) == wanted and result == @latest(paper)
+  }
+
+  @check_exists(paper)
+  decision = Message { author: pseudonyms.editor, kind: :decision(verdict), body: letter }
+  number = @latest_number(paper)
+  if @is_closed(paper) {
+    if @message(paper, number) != decision { fail Rejection.final }
+    return number
+  }
+
+  if last_read < number { fail Rejection.stale }
+  if last_read > number { fail Rejection.ahead }
+  @append(paper, decision)
+}
+
 // ## Rules for every change
 
 pub inline fn Papers.keeps_pseudonyms(self, before: Papers) -> Bool {
@@ -362,6 +448,21 @@ pub inline fn Papers.keeps_reports(self, before: Papers) -> Bool {
 
 pub inline fn Papers.keeps_messages(self, before: Papers) -> Bool {
   @messages.all_old_rows(before.messages, _ => false)
+}
+
+// With its seats fixed too, whoever was blind on a closed paper stays blind.
+pub inline fn Papers.keeps_closed_papers(self, before: Papers) -> Bool {
+  @messages.all_changes(before.messages, (key, _, _) => not before.is_closed(key.0))
+    and @seats.all_changes(before.seats, (key, _, _) => not before.is_closed(key.0))
+}
+
+// A decision is an editor's, and is its paper's last message.
+pub spec fn Papers.ends_at_decisions(self) -> Bool {
+  every paper: PaperId, number: Number {
+    if @stored(paper, number) is some(message) and message.kind is :decision(_) {
+      message.author == "editor" and number == @latest(paper)
+    }
+  }
 }
 
 // Each paper's messages are numbered from 1 to its latest number, with none missing.

@@ -84,3 +84,38 @@ test "editors have 1,000 comments on each paper, apart from its reviewers'" {
   expect papers.add_comment("p", "ann", "After.") == 1_003
   expect papers.add_editor_comment("q", "Elsewhere.") == 1
 }
+
+test "a closed paper is refused as closed, whatever quota has been used up" {
+  var papers = Papers()
+  for i in 0..100 { _ = papers.assign("p", "r{i}", i) }
+  _ = papers.commit_report("p", "r0", "Accept.")
+  for _ in 0..1_000 {
+    _ = papers.add_comment("p", "r0", "And another thing.")
+    _ = papers.add_editor_comment("p", "Go on.")
+  }
+
+  expect papers.decide("p", 2_001, :accept, "Enough.") == 2_002
+  expect papers.assign("p", "one-more", 0) fails :closed
+  expect papers.add_comment("p", "r0", "One more.") fails :closed
+  expect papers.add_editor_comment("p", "One more.") fails :closed
+}
+
+test "the store refuses to add a message to a closed paper, or to change its seats" {
+  var before = State {}
+  _ = before.papers.assign("p", "ann", 0)
+  _ = before.papers.decide("p", 0, :reject, "Out of scope.")
+
+  var after = copy before, tx = saved_state.fake_tx("", Moment.epoch())
+  match each(0..3) {
+    0 => {
+      _ = after.papers.append("p", Message { author: "editor", kind: :comment, body: "PS" })
+    }
+    1 => after.papers.seats.insert(("p", "bob"), Seat { pseudonym: "teal-wren" })
+    else => {
+      _ = after.papers.seats.update(("p", "ann"), seat => { seat.report = 1 })
+    }
+  }
+
+  saved_state.run_rules(before, after, edit tx)
+  expect tx.broken_rule is some(failure) and "{failure}".contains("a closed paper never changes")
+}

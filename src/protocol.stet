@@ -1,6 +1,6 @@
 // Parses lines into commands, and writes the server's lines. README.md describes both.
 import unicode
-import ./messages { Body, max_comment_size, Message, Number }
+import ./messages { Body, max_comment_size, Message, Number, Verdict }
 import ./names { Name, PaperId }
 import ./papers { Progress, Seat }
 import ./rejection { Rejection }
@@ -18,6 +18,7 @@ pub type EditorCommand =
   | papers
   | follow(PaperId, after: Size)
   | comment(PaperId, Body)
+  | decide(PaperId, last_read: Size, Verdict, letter: Body)
   | quit
 
 pub type ReviewerCommand =
@@ -35,7 +36,7 @@ pub fn parse_sign_in(line: [u8]) -> SignIn {
   }
 }
 
-pub fn parse_editor_command(line: [u8]) -> EditorCommand {
+pub fn parse_editor_command(line: [u8], body: [u8]) -> EditorCommand {
   if parse_comment(line) is some((paper, text)) { return :comment(paper, text) }
   if line.size > max_editor_line_size { fail Rejection.too_long }
   match line.utf8_lossy().words().list() {
@@ -45,16 +46,23 @@ pub fn parse_editor_command(line: [u8]) -> EditorCommand {
     ["ROSTER", paper] => :roster(parse_paper(paper))
     ["PAPERS"] => :papers
     ["FOLLOW", paper, after] => :follow(parse_paper(paper), parse_number(after))
+    ["DECIDE", paper, last_read, verdict] =>
+      :decide(parse_paper(paper), parse_number(last_read), parse_verdict(verdict), parse_body(body))
     ["QUIT"] => :quit
-    ["ENROLL" | "RESET" | "ASSIGN" | "ROSTER" | "PAPERS" | "FOLLOW" | "COMMENT" | "QUIT", ..] =>
-      fail Rejection.bad
+    [
+      "ENROLL" | "RESET" | "ASSIGN" | "ROSTER" | "PAPERS" | "FOLLOW" | "COMMENT" | "DECIDE"
+        | "QUIT",
+      ..,
+    ] => fail Rejection.bad
     else => fail Rejection.unknown
   }
 }
 
-// Whether a body follows this line. That's so even if its arguments are wrong, because the lines of
-// a report must never be run as commands.
-pub fn has_body(line: [u8]) -> Bool { line.words().first() is some(word) and word == "REPORT" }
+// A body follows each of these lines. That's so even if its arguments are wrong, because the lines
+// of a report or a letter must never be run as commands.
+pub fn starts_report(line: [u8]) -> Bool { line.words().first() is some(word) and word == "REPORT" }
+
+pub fn starts_letter(line: [u8]) -> Bool { line.words().first() is some(word) and word == "DECIDE" }
 
 // Returns the text of one line of a body, or none for the lone dot that ends it.
 pub fn parse_body_line(line: [u8]) -> [u8]? {
@@ -93,6 +101,8 @@ fn parse_number(word: Str) -> Size {
   Size.of(number) else fail Rejection.bad
 }
 
+fn parse_verdict(word: Str) -> Verdict { Verdict.from_name(word) else fail Rejection.bad }
+
 fn parse_body(bytes: [u8]) -> Body {
   text = bytes.utf8() else fail Rejection.text
   if not text.chars.any(is_visible) { fail Rejection.text }
@@ -123,7 +133,13 @@ pub fn progress_line(progress: Progress) -> Text {
 // no text can pass for a line of the server's.
 pub fn delivery(paper: PaperId, number: Number, message: Message) -> Text {
   line_count = message.body.count("\n") + 1
-  var text = "MESSAGE {paper} {number} {message.author} {message.kind.name} {line_count}\n"
+  kind = match message.kind {
+    :report => "report"
+    :comment => "comment"
+    :decision(verdict) => verdict.name
+  }
+
+  var text = "MESSAGE {paper} {number} {message.author} {kind} {line_count}\n"
 
   // Growing or copying the largest message would take more than a connection's memory budget.
   text.reserve(message.body.size + 2 * line_count + 1)

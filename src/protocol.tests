@@ -5,10 +5,11 @@ import ./talk
 test "no line makes a parser panic" (arguments: List<u8>, body: List<u8>) {
   for start in [
     "", "EDITOR ", "ASSIGN p ", "REPORT ", "REPORT p", "COMMENT ", "COMMENT p ", "FOLLOW p ",
+    "DECIDE ", "DECIDE p 0 ", "DECIDE p 0 accept ",
   ] {
     line = concat([start, arguments])
     { _ = parse_sign_in(line) } catch _ {}
-    { _ = parse_editor_command(line) } catch _ {}
+    { _ = parse_editor_command(line, body) } catch _ {}
     { _ = parse_reviewer_command(line, body) } catch _ {}
   }
 }

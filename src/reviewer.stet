@@ -38,7 +38,12 @@ pub fn serve(edit connection: listener.Connection, fingerprint: Fingerprint) {
   loop {
     send_backlog(edit session, edit connection)
     line = wait_for_line(session, edit connection) else continue
-    body: List<u8> = if protocol.has_body(line) { read_body(session, edit connection) } else { [] }
+    body: List<u8> = if protocol.starts_report(line) {
+      read_body(session, edit connection)
+    } else {
+      []
+    }
+
     reply = {
       command = protocol.parse_reviewer_command(line, body)
       answer(edit session, command) else return connection.send("BYE quit\n")

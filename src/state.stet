@@ -26,6 +26,10 @@ pub State is saved_state.Stored {
       tx.keeps_rule("a message never changes", after.papers.keeps_messages(before.papers))
     proved require kept_messages
 
+    kept_closed =
+      tx.keeps_rule("a closed paper never changes", after.papers.keeps_closed_papers(before.papers))
+    proved require kept_closed
+
     if not tx.skips_proof {
       proved require if before.is_valid() { after.is_valid() }
       proved require if before.is_valid() { after.papers.charges_for_comments(before.papers) }
@@ -38,6 +42,7 @@ spec fn State.is_valid(self) -> Bool {
     and @papers.has_every_report()
     and @papers.has_distinct_pseudonyms()
     and @papers.has_no_false_editor()
+    and @papers.ends_at_decisions()
     and @papers.is_within_allowances()
 }
 

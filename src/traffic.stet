@@ -111,7 +111,7 @@ pub fn wait_for_line(session: Session, edit connection: listener.Connection) -> 
   connection.read_line_or(max_line_size, news.key, () => news.is_due())
 }
 
-// Messages wait until the report has arrived, but a reset doesn't.
+// Messages wait until the report or letter has arrived, but a reset doesn't.
 pub fn read_body(session: Session, edit connection: listener.Connection) -> List<u8> {
   connection.idle_timeout = max_silence  // `read_line_or` applies this between lines.
   var body = List<u8>(), reset = watch(state => session.is_revoked(state))
