@@ -3,26 +3,11 @@
 // out. Nothing calls this code.
 import ./messages { Number }
 import ./names { Name, PaperId }
-import ./papers { Papers }
+import ./papers { look_alike, Papers }
 import ./protocol { ReviewerCommand }
 import ./rejection { Rejection }
 import ./session { Session }
 import ./state { State }
-
-// Whether two stores agree on all that the reviewer may know: their own seats and allowance, and
-// the discussion of each paper that they've reported on. Anything else may differ, in any way.
-spec fn look_alike(here: Papers, there: Papers, reviewer: Name) -> Bool {
-  here.spent(reviewer) == there.spent(reviewer) and every paper: PaperId {
-    seat = here.seat_row(paper, reviewer)
-    there.seat_row(paper, reviewer) == seat
-      and (seat?.report is none or have_same_discussion(here, there, paper))
-  }
-}
-
-spec fn have_same_discussion(here: Papers, there: Papers, paper: PaperId) -> Bool {
-  here.latest(paper) == there.latest(paper)
-    and every number: Number { here.stored(paper, number) == there.stored(paper, number) }
-}
 
 // A refusal can give a secret away too, so it's compared like any reply.
 type Outcome<T> = replied(T) | refused(Rejection)
@@ -61,6 +46,24 @@ pub fn writing_is_hidden(
   proof_only(look_alike((old state).papers, state.papers, reviewer))
 }
 
+// No command of a reviewer's closes a paper, or adds a message that's an editor's or a decision.
+pub fn reviewer_is_never_editor(edit session: Session, edit state: State, command: ReviewerCommand)
+    fails nothing {
+  proved require state.papers.has_no_false_editor()
+  claim every paper: PaperId {
+    state.papers.is_decided(paper) == (old state).papers.is_decided(paper)
+  }
+
+  claim every paper: PaperId, number: Number {
+    if state.papers.stored(paper, number) is some(message)
+        and (old state).papers.stored(paper, number) != message {
+      message.author != "editor" and message.kind is :report | :comment
+    }
+  }
+
+  _ = outcome(() => reply_to(edit session, edit state, command))
+}
+
 pub fn replies_are_blind(
   session: Session,
   reviewer: Name,
@@ -72,10 +75,11 @@ pub fn replies_are_blind(
   proved require look_alike(here.papers, there.papers, reviewer)
   claim result
 
-  // A first report is always accepted. Its number counts the earlier messages, but it's only sent
-  // once the report is on disk.
-  spec is_first_report =
-    command is :report(paper, _) and here.papers.blinds(paper, reviewer) == :blind
+  // A first report on an open paper is always accepted. Its number counts the earlier messages, but
+  // it's only sent once the report is on disk.
+  spec is_first_report = command is :report(paper, _)
+    and here.papers.blinds(paper, reviewer) == :blind
+    and not here.papers.is_decided(paper)
 
   proof listing_is_blind(reviewer, here.papers, there.papers)
   var one = copy session, other = copy session

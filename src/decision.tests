@@ -71,6 +71,8 @@ test "a closed paper stays closed after a restart, and only repeats and replays 
     expect send("editor", "ASSIGN p di") == "ERR closed\n"
     expect assign("p", "cy") == panel.cy.pseudonym
 
+    expect send("ann", "PAPERS") == "OK 1\n| p {panel.ann.pseudonym} committed closed\n"
+
     (third, first) = (panel.bob.reported(3, "No."), panel.ann.reported(1, "Yes."))
     for on in ["ann", "editor"] { expect send(on, "FOLLOW p 2") == "OK 4\n{third}{decision}" }
     expect report("ann", "p", "Yes.") == "OK 1\n" and report("ann", "p", "No.") == "ERR final\n"
@@ -80,7 +82,9 @@ test "a closed paper stays closed after a restart, and only repeats and replays 
 }
 
 test "a reviewer who hadn't committed stays blind for good" {
-  with_closed_paper(_ => {
+  with_closed_paper(panel => {
+    expect send("cy", "PAPERS") == "OK 1\n| p {panel.cy.pseudonym} pending closed\n"
+    expect send("editor", "ROSTER p").ends_with("| cy {panel.cy.pseudonym} pending\n")
     expect report("cy", "p", "Maybe.") == "ERR closed\n"
     for request in ["FOLLOW p 0", "FOLLOW p 99", "COMMENT p x"] {
       expect send("cy", request) == "ERR blind\n"

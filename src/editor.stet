@@ -60,7 +60,7 @@ fn answer(
     :enroll(name) => enroll(name)
     :reset(name) => reset(name)
     :assign(paper, name) => assign(paper, name)
-    :roster(paper) => protocol.listing(database.state().papers.roster(paper))
+    :roster(paper) => protocol.roster(database.state().papers.roster(paper))
     :papers => list_papers(edit connection)
     :follow(paper, after) => follow(edit session, paper, after)
     :comment(paper, text) => "OK {save(state => state.papers.add_editor_comment(paper, text))}\n"

@@ -7,6 +7,8 @@ import ./main
 type Person = ann | bob | cy
 type Paper = p | q
 type Words = yes | no | accent
+type Outcome = accept | revise | reject
+type Offset = Int where -1 <= it <= 1
 type Position = Int where 0 <= it <= 4
 type Spare = Int where 0 <= it <= 8
 
@@ -23,6 +25,7 @@ type Action =
   | follow(Person, Paper, Position)
   | editor_follows(Paper, Position)
   | editor_comments(Paper, Words)
+  | decide(Paper, Offset, Outcome, Words)  // The offset is from the latest message's number.
   | reconnect(Person)
   | reset(Person)
   | lose_power
@@ -44,6 +47,12 @@ type Model {
 
 fn Model.discussion(self, paper: Paper) -> List<Post> { @posts.filter(post => post.paper == paper) }
 
+fn Model.decision_on(self, paper: Paper) -> Int? {
+  @discussion(paper).find_where(post => Outcome.from_name(post.kind) is not none)
+}
+
+fn Model.is_closed(self, paper: Paper) -> Bool { @decision_on(paper) is not none }
+
 // Returns the position of the person's report, if they've made one.
 fn Model.report_of(self, person: Person, paper: Paper) -> Int? {
   @discussion(paper).find_where(post => post.person == person and post.kind == "report")
@@ -63,6 +72,7 @@ fn Model.allowance(self, person: Person) -> Int {
 fn Model.report(edit self, person: Person, paper: Paper, text: Str) -> Text {
   if not @pseudonyms.has((person, paper)) { return "ERR unassigned\n" }
   if @report_of(person, paper) is none {
+    if @is_closed(paper) { return "ERR closed\n" }
     @posts.push(Post { person, paper, kind: "report", text: Frozen.of(Text(text)) })
   }
 
@@ -74,6 +84,7 @@ fn Model.report(edit self, person: Person, paper: Paper, text: Str) -> Text {
 
 fn Model.comment(edit self, person: Person, paper: Paper, text: Str) -> Text {
   if @refusal(person, paper) is some(reply) { return reply }
+  if @is_closed(paper) { return "ERR closed\n" }
   if text.size > @allowance(person) { return "ERR quota\n" }
   @posts.push(Post { person, paper, kind: "comment", text: Frozen.of(Text(text)) })
   "OK {@discussion(paper).size}\n"
@@ -97,28 +108,44 @@ fn Model.follow_as_editor(edit self, paper: Paper, after: Int) -> Text {
 
 fn Model.comment_as_editor(edit self, paper: Paper, text: Str) -> Text {
   if not @exists(paper) { return "ERR missing\n" }
+  if @is_closed(paper) { return "ERR closed\n" }
   @posts.push(Post { person: none, paper, kind: "comment", text: Frozen.of(Text(text)) })
   "OK {@discussion(paper).size}\n"
 }
 
+fn Model.decide(edit self, paper: Paper, last_read: Int, verdict: Str, letter: Str) -> Text {
+  if last_read < 0 { return "ERR bad\n" }
+  if not @exists(paper) { return "ERR missing\n" }
+  posts = @discussion(paper)
+  if @decision_on(paper) is some(at) {
+    is_same = posts[at].kind == verdict and posts[at].text.value == letter
+    return if is_same { "OK {at + 1}\n" } else { "ERR final\n" }
+  }
+
+  if posts.size > last_read { return "ERR stale\n" }
+  if last_read > posts.size { return "ERR ahead\n" }
+  @posts.push(Post { person: none, paper, kind: verdict, text: Frozen.of(Text(letter)) })
+  "OK {posts.size + 1}\n"
+}
+
 // Lists those of the seats that exist, each under its label.
-fn Model.listing(self, seats: [(Text, Person, Paper)]) -> Text {
+fn Model.listing(self, seats: [(Text, Person, Paper)], if_closed: Str) -> Text {
   var lines = List<Text>()
   for (label, person, paper) in seats {
     pseudonym = @pseudonyms.get((person, paper)) else continue
     status = if @report_of(person, paper) is none { "pending" } else { "committed" }
-    lines.push("| {label} {pseudonym} {status}\n")
+    lines.push("| {label} {pseudonym} {status}{if @is_closed(paper) { if_closed } else { "" }}\n")
   }
 
   "OK {lines.size}\n{lines.join("")}"
 }
 
 fn Model.papers(self, person: Person) -> Text {
-  @listing(Paper.all.map(paper => (Text(paper.name), person, paper)))
+  @listing(Paper.all.map(paper => (Text(paper.name), person, paper)), " closed")
 }
 
 fn Model.roster(self, paper: Paper) -> Text {
-  @listing(Person.all.map(person => (Text(person.name), person, paper)))
+  @listing(Person.all.map(person => (Text(person.name), person, paper)), "")
 }
 
 fn Model.open_papers(self) -> Text {
@@ -127,7 +154,7 @@ fn Model.open_papers(self) -> Text {
     reviewers = Person.all.count(person => @pseudonyms.has((person, paper)))
     posts = @discussion(paper)
     reports = posts.count(post => post.kind == "report")
-    if reviewers > 0 {
+    if reviewers > 0 and not @is_closed(paper) {
       lines.push("| {paper.name} {reviewers} {reports} {posts.size}\n")
     }
   }
@@ -202,6 +229,9 @@ fn connect(edit model: Model, person: Person) {
 
 fn perform(edit model: Model, action: Action) {
   match action {
+    :assign(person, paper)
+      if model.is_closed(paper) and not model.pseudonyms.has((person, paper)) =>
+        expect_editor_reply(edit model, "ASSIGN {paper.name} {person.name}", "ERR closed\n")
     :assign(person, paper) => {
       pseudonym = assign(paper.name, person.name)
       expect model.pseudonyms.get_or_insert((person, paper), pseudonym) == pseudonym
@@ -222,6 +252,12 @@ fn perform(edit model: Model, action: Action) {
     :editor_comments(paper, words) => {
       reply = model.comment_as_editor(paper, text_of(words))
       expect_editor_reply(edit model, "COMMENT {paper.name} {text_of(words)}", reply)
+    }
+    :decide(paper, offset, outcome, words) => {
+      last_read = model.discussion(paper).size + offset
+      reply = model.decide(paper, last_read, outcome.name, text_of(words))
+      request = "DECIDE {paper.name} {last_read} {outcome.name}\n{text_of(words)}\n."
+      expect_editor_reply(edit model, request, reply)
     }
     :reconnect(person) => reconnect(edit model, person)
     :reset(person) => {
@@ -320,4 +356,17 @@ test "it still agrees when a long discussion goes on without one reviewer" with 
   start: List<Action> = [:report(:bob, :p, :no), :report(:bob, :q, :no)]
   end: List<Action> = [:reset(:ann), :lose_power, :report(:cy, :p, :yes), :follow(:ann, :p, 4)]
   compare_with_model(start + List.filled(20, round).join([]) + end)
+}
+
+test "it still agrees once a paper is closed on a reviewer who hasn't reported" (actions: Actions)
+    with scenarios {
+  set_time_limit(120s)
+  start: List<Action> = [
+    :editor_follows(:p, 0),
+    :editor_comments(:p, :no),
+    :report(:bob, :p, :no),
+    :decide(:p, 0, :revise, :yes),
+  ]
+
+  compare_with_model(start + actions)
 }

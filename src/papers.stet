@@ -128,20 +128,23 @@ pub fn Papers.roster(self, paper: PaperId) -> List<(Text, Seat)> {
   @seats.all().under(paper).map(row => (row.key().1, row.value()))
 }
 
-// Returns the id of each of the reviewer's papers, and their seat on it.
-pub fn Papers.seats_of(self, reviewer: Name) -> List<(Text, Seat)> {
+// Returns the id of each of the reviewer's papers, their seat on it, and whether it's closed.
+pub fn Papers.seats_of(self, reviewer: Name) -> List<(PaperId, Seat, Bool)> {
   // It has just their own seats, and all of them, in order of id.
-  claim every (id, seat) in result {
-    PaperId.of(id) is some(paper) and @seats.row((paper, reviewer)) == seat
+  claim every (paper, seat, is_closed) in result {
+    @seats.row((paper, reviewer)) == seat and is_closed == @is_decided(paper)
   }
 
   claim every paper: PaperId {
-    if @seats.row((paper, reviewer)) is some(seat) { result.has((paper, seat)) }
+    if @seats.row((paper, reviewer)) is some(seat) { result.has((paper, seat, @is_decided(paper))) }
   }
 
   claim every i in 1..result.size { result[i - 1].0 < result[i].0 }
 
-  @seats.all_with_key(it => it.reviewer, reviewer).to_list().map(row => (row.0.0, row.1))
+  @seats
+    .all_with_key(it => it.reviewer, reviewer)
+    .to_list()
+    .map(row => (row.0.0, row.1, @is_closed(row.0.0)))
 }
 
 // How far a paper's review has got.
@@ -208,6 +211,23 @@ pub spec fn Papers.stored(self, paper: PaperId, number: Number) -> Message? {
 }
 
 pub spec fn Papers.latest(self, paper: PaperId) -> Int { @latest_numbers.row(paper) else 0 }
+
+// Whether two stores agree on all that the reviewer may know: their own seats and allowance, which
+// of their papers are closed, and the discussion of each paper that they've reported on. Anything
+// else may differ, in any way.
+pub spec fn look_alike(here: Papers, there: Papers, reviewer: Name) -> Bool {
+  here.spent(reviewer) == there.spent(reviewer) and every paper: PaperId {
+    seat = here.seat_row(paper, reviewer)
+    there.seat_row(paper, reviewer) == seat
+      and (seat is none or here.is_decided(paper) == there.is_decided(paper))
+      and (seat?.report is none or have_same_discussion(here, there, paper))
+  }
+}
+
+spec fn have_same_discussion(here: Papers, there: Papers, paper: PaperId) -> Bool {
+  here.latest(paper) == there.latest(paper)
+    and every number: Number { here.stored(paper, number) == there.stored(paper, number) }
+}
 
 fn Papers.committed_seat(self, paper: PaperId, reviewer: Name) -> Seat {
   seat = @seat(paper, reviewer)
@@ -340,7 +360,12 @@ pub fn Papers.add_editor_comment(edit self, paper: PaperId, body: Body) -> Numbe
       and @editor_comments_on(paper) == (old self).editor_comments_on(paper) + 1
   }
 
-  // They use up nothing of any reviewer's.
+  // Nothing changes for a reviewer who hasn't reported on the paper.
+  claim every reviewer: Name {
+    if (old self).blinds(paper, reviewer) is not none { look_alike(old self, self, reviewer) }
+  }
+
+  // Editors use up nothing of any reviewer's.
   claim identical(@seats, old @seats) and identical(@comment_bytes, old @comment_bytes)
 
   @check_exists(paper)
@@ -431,6 +456,24 @@ pub fn Papers.decide(
   if last_read < number { fail Rejection.stale }
   if last_read > number { fail Rejection.ahead }
   @append(paper, decision)
+}
+
+// Any two decisions look the same to a reviewer who hasn't reported on the paper, whatever the
+// verdicts, the letters and what came before. Nothing calls this: it's here to be proved.
+pub fn decision_is_hidden(
+  edit here: Papers,
+  edit there: Papers,
+  paper: PaperId,
+  one: (Size, Verdict, Body),
+  other: (Size, Verdict, Body),
+  reviewer: Name,
+) -> ProofOnly<Bool> fails Rejection {
+  proved require look_alike(here, there, reviewer) and here.blinds(paper, reviewer) is not none
+  claim if succeeds { result }
+
+  _ = here.decide(paper, one.0, one.1, one.2)
+  _ = there.decide(paper, other.0, other.1, other.2)
+  proof_only(look_alike(here, there, reviewer))
 }
 
 // ## Rules for every change

@@ -114,15 +114,24 @@ fn is_visible(c: Char) -> Bool { not c.is_space() and not unicode.is_default_ign
 
 pub fn error_line(reason: Rejection) -> Text { "ERR {reason.name}\n" }
 
-// Each seat is listed with its reviewer's name or its paper's id.
-pub fn listing(seats: [(Text, Seat)]) -> Text {
+pub fn roster(seats: [(Text, Seat)]) -> Text {
   var reply = "OK {seats.size}\n"
-  for (label, seat) in seats {
-    status = if seat.report is none { "pending" } else { "committed" }
-    reply.add("| {label} {seat.pseudonym} {status}\n")
+  for (name, seat) in seats { reply.add("| {name} {seat.pseudonym} {status(seat)}\n") }
+  reply
+}
+
+// A reviewer's own papers.
+pub fn listing(seats: [(PaperId, Seat, Bool)]) -> Text {
+  var reply = "OK {seats.size}\n"
+  for (paper, seat, is_closed) in seats {
+    reply.add("| {paper} {seat.pseudonym} {status(seat)}{if is_closed { " closed" } else { "" }}\n")
   }
 
   reply
+}
+
+fn status(seat: Seat) -> Str {
+  if seat.report is none { "pending" } else { "committed" }
 }
 
 pub fn progress_line(progress: Progress) -> Text {
