@@ -1,8 +1,8 @@
 // Tests of the real main with a bad disk, crashes, races and slow clients.
 import tasks
 import server/scenarios { checkpoint, close, power_loss, set_disk_fault, start, wait }
-import ./client { receive, report, send, send_raw, sign_in, sign_in_editor }
-import ./panel { first_line, has_committed, Member, with_panel }
+import ./client { decide, receive, report, send, send_raw, sign_in, sign_in_editor }
+import ./panel { editor_commented, first_line, has_committed, Member, with_panel }
 
 with scenarios
 
@@ -122,6 +122,99 @@ test "whatever fails, a report that's refused isn't committed, unless the reply 
       expect not has_committed("bob")
     }
   })
+}
+
+test "whatever fails, an editor's comment that was confirmed or shown is kept" {
+  with_panel(_ => {
+    _ = report("ann", "p", "Yes.")
+    seen = simulate(() => send("editor", "COMMENT p Why?") + receive("ann"))
+
+    lose_power()
+    replay = send("editor", "FOLLOW p 1")
+    if replay == "OK 1\n" {
+      expect not seen.contains("OK") and not seen.contains("MESSAGE")
+    } else {
+      expect replay == "OK 2\n{editor_commented(2, "Why?")}"
+    }
+  })
+}
+
+test "whatever fails, a paper that anyone was told is closed stays closed, with nothing after it" {
+  with_panel(panel => {
+    _ = report("ann", "p", "Yes.")
+    (reply, late, pushed) = simulate(
+      () => tasks.all(
+        () => decide("editor", "p 1 accept", "Well done."),
+        () => report("bob", "p", "No.") + send("bob", "PAPERS"),
+        () => receive("ann"),
+      )
+    )
+
+    lose_power()
+    replay = send("editor", "FOLLOW p 1")
+    if replay == "OK 2\nMESSAGE p 2 editor accept 1\n| Well done.\n" {
+      expect not reply.starts_with("ERR") or reply.starts_with("ERR uncertain\n")
+      expect not has_committed("bob") and not late.contains("MESSAGE")
+    } else {
+      expect replay == "OK 1\n" or replay == "OK 2\n{panel.bob.reported(2, "No.")}"
+      expect not reply.contains("OK") and not pushed.contains("editor")
+      expect not late.contains("ERR closed") and not late.contains(" closed\n")
+    }
+  })
+}
+
+test "a decision that's still being synced isn't confirmed, shown or given as a reason" {
+  with_panel(panel => {
+    _ = report("ann", "p", "Yes.")
+    for on in ["same", "other"] { sign_in_editor(on) }
+
+    set_disk_fault(:slow(30s))
+    for on in ["editor", "same"] { expect decide(on, "p 1 accept", "Well done.") == "" }
+    expect decide("other", "p 1 reject", "No.") == "" and report("bob", "p", "No.") == ""
+    expect send("cy", "PAPERS") == "OK 1\n| p {panel.cy.pseudonym} pending\n"
+    expect receive("ann") == ""
+
+    set_disk_fault(:ok)
+    wait(1m)
+    for on in ["editor", "same"] { expect receive(on) == "OK 2\n" }
+    expect receive("other") == "ERR final\n" and receive("bob") == "ERR closed\n"
+    expect receive("ann") == "MESSAGE p 2 editor accept 1\n| Well done.\n"
+  })
+}
+
+test "a decision that doesn't fit on the disk closes nothing" {
+  with_panel(_ => {
+    set_disk_fault(:full)
+    expect decide("editor", "p 0 reject", "No.") == "ERR try_later\n"
+    set_disk_fault(:ok)
+    expect first_line(report("ann", "p", "Yes.")) == "OK 1"
+  })
+}
+
+test "of two decisions, a report and a comment that race, a decision only wins alone" {
+  with_panel(_ => {
+    _ = report("ann", "p", "Yes.")
+    sign_in_editor("other")
+    (one, other, late, comment) = simulate(
+      only: [],
+      () => tasks.all(
+        () => first_line(decide("editor", "p 1 accept", "Yes.")),
+        () => first_line(decide("other", "p 1 reject", "No.")),
+        () => first_line(report("bob", "p", "No.")),
+        () => without_messages(send("ann", "COMMENT p Wait.")),
+      ),
+    )
+
+    (decisions, posts) = ([one, other].sorted(), [late, comment].sorted())
+    expect (decisions == ["ERR final", "OK 2"] and posts == ["ERR closed", "ERR closed"])
+      or (decisions == ["ERR stale", "ERR stale"] and posts == ["OK 2", "OK 3"])
+  })
+}
+
+fn without_messages(text: Str) -> Text {
+  text.lines()
+    .filter(line => not line.starts_with("MESSAGE ") and not line.starts_with("| "))
+    .join("\n")
 }
 
 test "a change whose sync fails is `uncertain`" {

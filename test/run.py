@@ -13,13 +13,15 @@ from pathlib import Path
 
 PORT = int(os.environ["PORT"])
 EDITOR_SECRET = secrets.token_hex(16)
+OTHER_EDITOR_SECRET = secrets.token_hex(16)
+EDITORS = f"eve:{EDITOR_SECRET},ed:{OTHER_EDITOR_SECRET}"
 LONGEST_COMMENT = "x" * (16 << 10)
 
 
 def start(data="data", **settings):
     server = subprocess.Popen(
         [os.environ["PROGRAM"], "--listen", f"127.0.0.1:{PORT}", "--data", data],
-        env={**os.environ, "EDITORS": f"eve:{EDITOR_SECRET}", **settings},
+        env={**os.environ, "EDITORS": EDITORS, **settings},
         stdout=subprocess.PIPE,
     )
     assert server.stdout.readline().startswith(b"listening"), "the server didn't start"
@@ -176,6 +178,45 @@ def one_reviewer_leaves_memory_for_others(editor):
     editor.ask("ENROLL newcomer")
 
 
+def decisions_race_reports(editor):
+    papers = [f"raced{i}" for i in range(200)]
+    ann, bob = join(editor, "racer-ann", papers), join(editor, "racer-bob", papers)
+    reported = []
+    for i, paper in enumerate(papers):
+        ann.ask(f"REPORT {paper}\nAccept.\n.")
+        requests = [(bob, f"REPORT {paper}\nReject.\n."), (editor, f"DECIDE {paper} 1 accept\nYes.\n.")]
+        for client, request in requests[:: 1 if i % 2 else -1]:
+            client.send(request)
+        replies = (bob.reply(), editor.reply())
+        assert replies in [("OK 2\n", "ERR stale\n"), ("ERR closed\n", "OK 2\n")], replies
+        if replies[0] == "OK 2\n":
+            reported.append(paper)
+    bob.read_lines(bob.ask("PAPERS"))
+    assert [message[:2] for message in bob.messages] == [(p, n) for p in reported for n in [1, 2]]
+
+
+def two_editors_share_1000_comments(editor):
+    def comment(client):
+        return [int(client.ask(f"COMMENT asked {LONGEST_COMMENT}")) for _ in range(500)]
+
+    ann = join(editor, "asked-ann", ["asked"])
+    with ThreadPoolExecutor(2) as pool:
+        numbers = sum(pool.map(comment, [editor, Client("EDITOR", OTHER_EDITOR_SECRET)]), [])
+    assert sorted(numbers) == list(range(1, 1001))
+    editor.send("COMMENT asked x")
+    assert editor.reply() == "ERR quota\n"
+
+    assert ann.ask("REPORT asked\nAccept.\n.") == "1001"
+    assert ann.ask("COMMENT asked x") == "1002"
+    letter = "x" + "\n" * ((256 << 10) - 1)
+    assert editor.ask(f"DECIDE asked 1002 accept\n{letter}\n.") == "1003"
+    editor.send("COMMENT asked x")
+    assert editor.reply() == "ERR closed\n"
+    assert ann.await_messages(1003)[-1] == ("asked", 1003, "editor", "accept", letter)
+    assert editor.ask("FOLLOW asked 0") == "1003"
+    assert editor.await_messages(1003) == ann.messages
+
+
 def editor_lists_20001_papers(editor):
     def fill(i):
         own = Client("EDITOR", EDITOR_SECRET)
@@ -211,6 +252,11 @@ def old_comments_stay_and_use_no_allowance(editor):
     assert ann.ask(f"COMMENT p2 {LONGEST_COMMENT}") == "2"
 
 
+def old_paper_is_open(editor):
+    assert "p1 1 1 1001" in editor.read_lines(editor.ask("PAPERS"))
+    assert editor.ask("DECIDE p1 1001 accept\nYes.\n.") == "1002"
+
+
 def timed(check, *arguments):
     began = time.monotonic()
     result = check(*arguments)
@@ -240,6 +286,9 @@ try:
 
     server = start(unpack_old_data(), STET_MEMORY="128M", DATA_THERE="1")
     timed(old_comments_stay_and_use_no_allowance, Client("EDITOR", EDITOR_SECRET))
+    timed(old_paper_is_open, Client("EDITOR", EDITOR_SECRET))
+    timed(decisions_race_reports, Client("EDITOR", EDITOR_SECRET))
+    timed(two_editors_share_1000_comments, Client("EDITOR", EDITOR_SECRET))
 
     server.kill()
     server.wait()
