@@ -54,7 +54,13 @@ fn answer(
   }
 
   claim if fails { not has_saved() }
+
+  // What's followed, written or decided is just what the editor sent.
   claim before follow(_, paper, after) { command == :follow(paper, after) }
+  claim before papers.Papers.add_editor_comment(_, paper, text) { command == :comment(paper, text) }
+  claim before papers.Papers.decide(_, paper, last_read, verdict, letter) {
+    command == :decide(paper, last_read, verdict, letter)
+  }
 
   match command {
     :enroll(name) => enroll(name)

@@ -19,7 +19,9 @@ const birds = """
   wren
   """
 
-const all: List<Pseudonym> =
+type ForReviewer = Pseudonym where it != editor
+
+const all: List<ForReviewer> =
   colors.words().list().flat_map(color => birds.words().map(bird => "{color}-{bird}"))
 
 // The chance that goes into one pick. Its range is so wide that no pseudonym is favored.
