@@ -30,10 +30,7 @@ None.
 - For now, an assignment isn't taken back.
 - Reports need no allowance, since an editor chooses who gets papers.
 - An editor's `PAPERS` lists every open paper, however many there are, as they all stood at one moment.
-- Only `FOLLOW` starts an editor following a paper.
-- Editors share 1,000 comments on each paper, and use nobody's allowance.
-- A decision closes its paper for good, to comments, first reports and new assignments. `ERR closed`
-  comes after `bad`, `text`, `missing`, `unassigned` and `blind`, and before `quota`.
+- `ERR closed` comes after `bad`, `text`, `missing`, `unassigned` and `blind`, and before `quota`.
 - A paper can be decided before anyone has reported, and any editor can repeat another's decision.
 - A decision's `last` is read like the number in `FOLLOW`, so one over 2^56 gets `ERR bad`.
 - An editor's line may have 1,024 bytes, unless it's a comment or part of a letter.

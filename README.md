@@ -1,7 +1,8 @@
 # Blind reviewer discussion relay
 
 A TCP server where a manuscript's reviewers talk under pseudonyms. A reviewer sees nothing that
-colleagues wrote about a paper until their own report on it is final and on disk.
+colleagues wrote about a paper until their own report on it is final and on disk. An editor can read
+and join the discussion, and closes it with a decision.
 
 ## Running it
 
@@ -14,8 +15,11 @@ colleagues wrote about a paper until their own report on it is final and on disk
 through a proxy aren't slowed down. Connections aren't encrypted, so use a TLS proxy or a tunnel to
 reach the server from another machine.
 
+Limiting connections that haven't signed in is a job for a proxy or firewall. Without one, a client
+that has no secret can open enough of them to get others `BYE busy`.
+
 Editors are trusted, so someone who reviews a paper shouldn't hold an editor's secret. With one, they
-could enroll a second name to read the discussion early, or replace a colleague's secret.
+could read the discussion early, decide the paper, or replace a colleague's secret.
 
 Everything is saved in the `--data` folder and also kept in memory. After the first start, set
 `DATA_THERE=1`, so that a missing folder stops the server instead of starting it empty.
@@ -66,6 +70,31 @@ connects:
     MESSAGE ms-101 3 amber-heron comment 1
     | Which sample?
 
+The editor catches up, joins in and decides. Ann and Bob get messages 4 and 5 too.
+
+    > PAPERS
+    OK 1
+    | ms-101 2 2 3
+    > FOLLOW ms-101 0
+    OK 3
+    MESSAGE ms-101 1 teal-wren report 1
+    | The sample is too small.
+    MESSAGE ms-101 2 amber-heron report 2
+    | The method is sound.
+    | Accept.
+    MESSAGE ms-101 3 amber-heron comment 1
+    | Which sample?
+    > COMMENT ms-101 The one in table 2.
+    OK 4
+    MESSAGE ms-101 4 editor comment 1
+    | The one in table 2.
+    > DECIDE ms-101 4 revise
+    > Please enlarge the sample.
+    > .
+    OK 5
+    MESSAGE ms-101 5 editor revise 1
+    | Please enlarge the sample.
+
 ## The protocol
 
 Lines are UTF-8, and end in LF or CR LF. The first is `EDITOR secret` or `REVIEWER secret`. Each
@@ -82,35 +111,49 @@ limit.
 | `RESET name` | `OK secret` | Replaces a lost or leaked secret, and ends the sessions that used it. |
 | `ASSIGN paper name` | `OK pseudonym` | A paper exists once it has a reviewer. It's safe to repeat. |
 | `ROSTER paper` | `OK n` | Then n lines: `\| name pseudonym pending` or `… committed`. |
+| `PAPERS` | `OK n` | Then a line for each open paper, in order of id: `\| paper reviewers reports latest`. Those are two counts, and the latest message's number or 0. |
+| `FOLLOW paper after` | `OK latest` | As for a reviewer, but it needs no report. Nothing else starts an editor following. |
+| `COMMENT paper text` | `OK number` | As for a reviewer. Its author is shown as `editor`. |
+| `DECIDE paper last verdict` | `OK number` | A letter follows, in a report's form. The verdict is `accept`, `revise` or `reject`. `last` is the latest message that you've read, or 0, and has to be the paper's latest. |
 
 | Reviewer's command | Reply | |
 |-|-|-|
-| `PAPERS` | `OK n` | Then n lines: `\| paper pseudonym pending` or `… committed`. |
+| `PAPERS` | `OK n` | Then n lines: `\| paper pseudonym pending` or `… committed`, with ` closed` at the end once it's decided. |
 | `REPORT paper` | `OK number` | The report's lines follow, and a lone `.` commits it. A line that begins with two dots loses one. The connection then follows the paper from its start, if it wasn't following it. |
 | `COMMENT paper text` | `OK number` | The text is the rest of the line. |
 | `FOLLOW paper after` | `OK latest` | Sends every message numbered above `after`, and then live ones. Use 0 for all. |
 
-A message is `MESSAGE paper number pseudonym report|comment n`, and then n lines that each begin with
-a bar and a space. Each paper's messages are numbered from 1, and you get your own too. They can
-arrive before or after any reply, but never inside one. After reconnecting, send `FOLLOW` for each
-paper, with the number of the last message that arrived whole.
+A message is `MESSAGE paper number author kind n`, and then n lines that each begin with a bar and a
+space. The author is a pseudonym or `editor`, and the kind is `report`, `comment` or a verdict. Each
+paper's messages are numbered from 1, and you get your own too. They can arrive before or after any
+reply, but never inside one. After reconnecting, send `FOLLOW` for each paper, with the number of the
+last message that arrived whole.
+
+A decision closes its paper for good, so a revised manuscript needs a new id. Editors, and reviewers
+who committed, can still replay everything. A reviewer who hadn't committed stays blind, and gets
+neither the editor's comments nor the decision. A report or an assignment that's repeated is answered
+as before, and the same verdict and letter get the same `OK`, whatever `last` is.
 
 | `ERR` | Meaning |
 |-|-|
 | `unknown`, `denied`, `too_long` | Not a command of yours, a wrong secret, or over a size limit. The connection ends. |
 | `bad`, `text` | A malformed argument, or text that's blank, isn't UTF-8 or has a control character other than a tab. |
-| `exists`, `missing` | That reviewer is already enrolled, or isn't. |
+| `exists`, `missing` | That reviewer is already enrolled, or isn't. To an editor, `missing` also means a paper with no reviewers. |
 | `unassigned`, `blind` | It isn't your paper, or you haven't committed your report on it. |
-| `final`, `ahead` | You've committed a different report, or there's no such message yet. |
-| `quota` | Over 8 connections for a secret, 100 reviewers on a paper, 1,000 papers for a reviewer, 1,000 comments by one reviewer on one paper, or a reviewer's allowance. |
+| `final` | You've committed a different report, or the paper has a different decision. |
+| `ahead`, `stale` | There's no such message yet, or there's a later one than the decision's `last`. |
+| `closed` | The paper is decided, and takes no comment, first report or new assignment. |
+| `quota` | Over 8 connections for a secret, 100 reviewers on a paper, 1,000 papers for a reviewer, 1,000 comments on one paper by one reviewer or by all the editors together, or a reviewer's allowance. |
 | `try_later`, `uncertain` | The change wasn't saved, or may not have been. |
 
-A report may have 256 KiB, and a comment 16 KiB. After `uncertain` or a lost reply, it's safe to send
-the same report again. A comment would be posted twice, so look at the replay first.
+A report or a letter may have 256 KiB, and a comment 16 KiB. After `uncertain` or a lost reply, it's
+safe to send the same report or decision again. A comment would be posted twice, so look at the replay
+first.
 
 One reviewer's comments, over all their papers, may total 4 MiB (4,194,304 bytes of UTF-8 text). One
 that would go over that allowance gets `ERR quota` and uses none of it, so a shorter one may still
-fit. The total survives restarts and `RESET`. Reports don't count, and reading is never limited.
+fit. The total survives restarts and `RESET`. Reports don't count, editors have no allowance, and
+reading is never limited.
 
 A slow client delays nobody else and misses nothing. But one that's far behind may be dropped if it
 reads less than about 360 KB in a minute, and then has to reconnect and ask for the rest. The server
@@ -122,30 +165,44 @@ The numbers are those of the rules in NOTES.md. Each proof is about commands as 
 relies on the library's store to keep rows and to show only what it has synced. None says that a
 command ends, or that it doesn't panic.
 
-**Blind review (1, 5).**
-- A connection is only sent a message if what's on disk has both that message and a report on that
-  paper by the reviewer whose current secret it signed in with.
+**Blind review (1, 5, 12).**
+- A connection is only sent a message that's on disk. A reviewer's also needs a report on that paper
+  to be there, by the reviewer whose current secret it signed in with.
 - A reviewer's replies, the rules' refusals and the messages that they get depend only on their own
-  assignments and allowance, and on the discussions of the papers that they've reported on. So they
-  don't depend on colleagues' names, or on anything in another discussion, and a colleague's writing
-  in another discussion changes none of that. The one exception is the number in the `OK` for a first
-  report, which is sent once that report is on disk.
+  assignments and allowance, on which of their papers are closed, and on the discussions of those that
+  they've reported on. So they don't depend on colleagues' names, or on anything in another
+  discussion. The one exception is the number in the `OK` for a first report, which is sent once that
+  report is on disk.
+- A colleague's writing or an editor's comment in another discussion changes none of that. Any two
+  decisions there look the same, whatever their verdicts and letters.
 - During a session they're sent nothing but such replies and messages, `ERR` lines and `BYE quit`.
   The line that ends a session in any other way is only tested.
 - This stops at timing, and at which `ERR` the connection's own code chooses, such as `try_later`
   when others have filled the disk. It doesn't hide what a reviewer gives away in their own text.
 
 **Reports and comments (2, 3, 10).**
-- An assigned reviewer's first report is accepted and stored, disk and memory permitting. After that
-  the same text is confirmed again, and any other is refused. They can then comment, and the rules
-  only refuse a comment that would be their 1,001st on that paper or go over their allowance.
+- An assigned reviewer's first report on an open paper is accepted and stored, disk and memory
+  permitting. After that the same text is confirmed again, and any other is refused. They can then
+  comment, and the rules only refuse a comment that's on a closed paper, or would be their 1,001st on
+  that paper or go over their allowance.
+- An editor's comment on an open paper is stored as `editor`'s, unless editors have made 1,000 there.
+  It uses nothing of any reviewer's.
 - The `OK` for a report, a comment or an editor's change is only sent once the store has saved it.
   A command that the store has confirmed is never refused.
 - No change can replace a report, or alter or remove any message.
 
+**Decisions (11, 13).**
+- An open paper's decision is stored directly after the message that its editor named, if that's the
+  latest, and otherwise gets `stale` or `ahead`. After that the same verdict and letter are confirmed
+  again, and any other is refused.
+- No change can add a message to a closed paper, assign anyone to it or commit a report on it.
+- No command of a reviewer's closes a paper, or stores a decision or a message by `editor`. That
+  relies on no pseudonym being `editor`, which is proved of a new store and of every change, and isn't
+  checked on data that's loaded.
+
 **Pseudonyms (4, 5).**
-- A pseudonym never changes, and no two reviewers of a paper share one. Each report and comment is
-  stored under its author's.
+- A pseudonym never changes, and no two reviewers of a paper share one. Each reviewer's report and
+  comment is stored under theirs.
 - A new one depends only on a random number that's drawn for that assignment, and on which ones are
   taken on that paper. The reviewer's name, the paper's id and their other papers have no part in it.
   That each free one is equally likely is only tested.
@@ -154,7 +211,7 @@ command ends, or that it doesn't panic.
 - A paper's messages are numbered without gaps. That's proved of a new store and of every change,
   and isn't checked on data that's loaded.
 - A reviewer who has committed can follow from 0 or from any message that exists. Committing follows
-  from 0, unless that connection already follows the paper.
+  from 0, unless that connection already follows the paper. Only `FOLLOW` starts an editor's feed.
 - Each round of sending writes all that was waiting when it began, once and in order, unless the
   connection ends. Only the client's own `FOLLOW` can skip or repeat a message. A session counts as
   having news whenever a message is waiting. That the store then wakes it for another round is only
@@ -173,21 +230,22 @@ command ends, or that it doesn't panic.
   connection ends, is only tested.
 
 **Allowances (9).**
-- Every change that adds a comment adds its size in bytes to its author's total, and nothing else
+- Every change that adds a reviewer's comment adds its size in bytes to their total, and nothing else
   changes a total. No total goes over 4 MiB. Like the numbering, that's proved of a new store and of
   every change, and isn't checked on data that's loaded.
 
-The compiler also checks that only the editor's module can enroll, reset, assign or read a roster, and
-that the code for a reviewer's connection can't call papers.stet or move a feed except by way of
-session.stet. The store checks again, as it saves each change, that no pseudonym, report or message
-was altered.
+The compiler also checks that only the editor's module can enroll, reset, assign, read a roster, list
+all papers, comment as `editor` or decide, and that the code for a reviewer's connection can't call
+papers.stet or move a feed except by way of session.stet. The store checks again, as it saves each
+change, that no pseudonym, report, message or closed paper was altered.
 
 ## What's only tested
 
 - Parsing and formatting, including that blank text is refused, and that a message's lines are the
   stored ones.
 - That each command gets exactly one reply, in order.
-- The editor's replies.
+- The editor's replies, including the list of open papers, and when a silent editor is dropped.
+- That a refusal such as `closed` or `final` waits until the change that caused it is on disk.
 - That a sign-in only gets `ERR quota` when its secret is current and its 8 places are taken.
 - That a change which may have been saved gets `uncertain`, and not `try_later`.
 - That live messages arrive without being asked for, including to slow clients, and that a reset
@@ -195,12 +253,13 @@ was altered.
 - That what was confirmed or shown survives crashes, power cuts and a failing disk.
 
 src/model.tests compares the whole server with a plain model, and test/run.py runs the built one with
-100 clients, a flood of sign-ins, the largest messages and a full memory.
+100 clients, a flood of sign-ins, the largest messages, 20,001 papers and a full memory.
 
 ## The code
 
 talk.stet signs a connection in, limits each secret's connections, and hands the connection to
-editor.stet or reviewer.stet, which use protocol.stet for the lines. session.stet works out what a
-reviewer is told, from the rules in papers.stet, accounts.stet and feed.stet, and none of those four
-waits for anything. state.stet saves the data, and checks every change. blindness.stet never runs:
-it's the proof that replies hide what they should.
+editor.stet or reviewer.stet. Both use traffic.stet to read lines and send messages, and protocol.stet
+to parse and write them. session.stet works out what a reviewer is told and which messages anyone
+gets, from the rules in papers.stet, accounts.stet and feed.stet, and none of those four waits for
+anything. state.stet saves the data, and checks every change. blindness.stet never runs: it's the
+proof that replies hide what they should, and that a reviewer can't act as an editor.
