@@ -2,11 +2,11 @@
 import server/listener
 import server/saved_state
 import ./messages { max_comment_size, max_report_size }
+import ./names { Name, PaperId }
 import ./protocol
 import ./rejection { Rejection }
 import ./session { Session }
 import ./state { database, State }
-import ./names { Name, PaperId }
 
 const max_line_size = max_comment_size + 1_024
 const max_silence = 30m
