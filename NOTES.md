@@ -9,10 +9,13 @@ None.
 2. My report is final. Nobody can change it or remove it, and I can't commit a second one.
 3. A report, comment or decision that the server confirmed, or showed to anyone, is never lost. One
    that it refused wasn't saved, unless the reply was `ERR uncertain`.
-4. My pseudonym on a paper is mine alone, and stays the same across reconnections and restarts.
+4. My pseudonym on a paper is mine alone, and stays the same across reconnections and restarts, and
+   if I'm taken off the paper and put back.
 5. Colleagues never see my name, and my pseudonym gives no clue to who I am on another paper.
-6. When I ask for everything after a message, I get all of it, in order, with no gaps or repeats.
-7. Only my current secret can act as me, and only an editor can enroll and assign reviewers.
+6. When I ask for everything after a message, I get all of it, in order, with no gaps or repeats,
+   unless I'm taken off the paper meanwhile.
+7. Only my current secret can act as me, and only an editor can enroll, assign and unassign
+   reviewers.
 8. No secret of a reviewer ever has more than 8 connections signed in, and a connection that has
    ended never counts against it.
 9. My comments never go over my allowance, and nothing that anyone else writes uses any of it.
@@ -22,12 +25,23 @@ None.
 12. Until my own report is stored, all that I can learn of an editor's comments and decision is that
     the paper is closed.
 13. Nothing that a reviewer sends can appear as the editor's, or close a paper.
+14. While I'm off a paper, nothing that's written on it since I left reaches me, and nothing that I
+    send is added to it, even when commands race.
+15. Taking me off one paper changes nothing on my others.
 
 ## Other rules
 - Any text that isn't blank is a report. Judging its worth is the editor's job.
-- Editors are trusted, and any editor can manage, read, join and decide any paper. Rules 1, 7, 12 and
-  13 don't hold against someone who has an editor's secret.
-- For now, an assignment isn't taken back.
+- Editors are trusted, and any editor can manage, read, join and decide any paper. Rules 1, 7, 12, 13
+  and 14 don't hold against someone who has an editor's secret.
+- A reviewer who is put back on a paper has the same report and the same count of comments there, and
+  can read what was written while they were off. Being taken off gives back none of their allowance.
+- Putting a reviewer back is refused like a new assignment: on a closed paper, or over either quota.
+- Putting a reviewer back restarts none of their feeds, however soon it's done. Each connection has
+  to send `FOLLOW`, or the report, again.
+- A report counts as sent when its closing dot arrives, so it only matters whether its reviewer is on
+  the paper then.
+- A pseudonym is never given out twice on a paper. Once a paper has had 1,024 reviewers, new ones get
+  a number too, as in `amber-heron-2`.
 - Reports need no allowance, since an editor chooses who gets papers.
 - An editor's `PAPERS` lists every open paper, however many there are, as they all stood at one moment.
 - `ERR closed` comes after `bad`, `text`, `missing`, `unassigned` and `blind`, and before `quota`.
