@@ -34,12 +34,24 @@ pub fn new_roll() -> Size {
 pub fn pick(taken: [Pseudonym], roll: Size) -> Pseudonym {
   claim not taken.has(result) and result != "editor"
 
-  free = all.filter(pseudonym => not taken.has(pseudonym))
-  if free.is_empty() {
-    panic("a paper has far fewer reviewers than there are pseudonyms")
-  }
+  used = Set.of(taken)
+  free = all.filter(pseudonym => not used.has(pseudonym))
+  if not free.is_empty() { return free[roll % free.size] }
 
-  free[roll % free.size]
+  // Reviewers keep their pseudonyms when they're taken off, so a paper can use up any fixed list.
+  base = all[roll % all.size]
+  numbered(base, first_free_number(used, base))
+}
+
+fn numbered(base: Str, number: Int) -> ForReviewer { "{base}-{number}" }
+
+fn first_free_number(used: Set<Pseudonym>, base: Str) -> Int {
+  claim result >= 2 and not used.has(numbered(base, result))
+  claim every number in 2..result { used.has(numbered(base, number)) }
+
+  var number = 2
+  while used.has(numbered(base, number)) { number += 1 }
+  number
 }
 
 // It only matters which pseudonyms are taken. Their order could give away whose they are.
@@ -47,5 +59,6 @@ pub proof fn pick_ignores_order(one: [Pseudonym], other: [Pseudonym], roll: Size
   require every pseudonym: Pseudonym { one.has(pseudonym) == other.has(pseudonym) }
   claim pick(one, roll) == pick(other, roll)
 
-  filter_same(all, pseudonym => not one.has(pseudonym), pseudonym => not other.has(pseudonym))
+  (here, there) = (Set.of(one), Set.of(other))
+  filter_same(all, pseudonym => not here.has(pseudonym), pseudonym => not there.has(pseudonym))
 }
