@@ -9,6 +9,7 @@ limits src/main.stet
   // Only editors may see who is behind a pseudonym, or decide who reviews what.
   only src/editor may use src/papers.Papers.roster, src/papers.Papers.assign
   only src/editor may use src/papers.Papers.each_open, src/papers.Papers.check_exists
+  only src/editor may use src/papers.Papers.unassign
   only src/editor may use src/accounts.Accounts.enroll, src/accounts.Accounts.replace_secret
 
   // Only editors may write as one, or close a paper.

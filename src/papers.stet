@@ -14,18 +14,24 @@ const max_comments_per_seat = 1_000
 const max_comment_bytes_per_reviewer = 4 << 20
 const max_editor_comments_per_paper = 1_000
 
-// One reviewer's place on one paper.
+// One reviewer's place on one paper. It's kept while they're off the paper, so that nobody else
+// gets their pseudonym, and so that coming back can't get them a second report.
 pub data Seat {
   pseudonym: Pseudonym,
   report: Number? = none,  // This is none until they commit.
   comment_count: Size = 0,
+  is_off: Bool = false,
 }
 
 type SeatKey = (PaperId, Name)
-data SeatIndexes { reviewer: store.Index<Name> }
+
+// A seat is found by its reviewer while they're on the paper, and by its paper while they're off.
+data SeatIndexes { reviewer: store.Index<Name>, vacated: store.Index<PaperId> }
 
 SeatIndexes is store.Indexes<SeatKey, Seat> {
-  fn add_keys(edit self, key: SeatKey, _seat: Seat) { @reviewer.add(key.1) }
+  fn add_keys(edit self, key: SeatKey, seat: Seat) {
+    if seat.is_off { @vacated.add(key.0) } else { @reviewer.add(key.1) }
+  }
 }
 
 pub type Papers {
@@ -45,23 +51,29 @@ pub fn Papers.new() -> Papers { Papers {} }
 
 // ## Seats
 
-// Returns the reviewer's pseudonym, which is the one that they have if they're already assigned.
+// Returns the reviewer's pseudonym, which is the same as before if they've ever had one here.
 pub fn Papers.assign(edit self, paper: PaperId, reviewer: Name, roll: Size) -> Pseudonym {
-  claim if succeeds { @seats.row((paper, reviewer))?.pseudonym == result }
+  claim if succeeds { @seat_row(paper, reviewer)?.pseudonym == result }
 
-  // Only a newcomer is ever refused, and only from a closed paper or over one of the two quotas.
+  // Only someone who isn't on the paper is ever refused, and only if it's closed or over one of the
+  // two quotas.
   claim if fails {
-    (old @seats).row((paper, reviewer)) is none
+    (old self).seat_row(paper, reviewer) is none
       and ((old self).is_decided(paper)
-        or (old @seats).count_in(:under(paper)) >= 100
+        or (old self).head_count(paper) >= 100
         or (old @seats).rows_with(it => it.reviewer, reviewer).size() >= 1_000)
   }
 
-  claim if (old @seats).row((paper, reviewer)) is none and (old self).is_decided(paper) {
+  claim if (old self).seat_row(paper, reviewer) is none and (old self).is_decided(paper) {
     fails :closed
   }
 
-  // A newcomer never gets a colleague's pseudonym.
+  // Someone who is put back finds their seat as they left it.
+  claim if succeeds and (old @seats).row((paper, reviewer)) is some(seat) {
+    @seat_row(paper, reviewer) == Seat { ..seat, is_off: false }
+  }
+
+  // A newcomer never gets a colleague's pseudonym, even that of one who was taken off.
   claim if succeeds and (old self).seats.row((paper, reviewer)) is none {
     every other: Name { (old self).seats.row((paper, other))?.pseudonym != result }
   }
@@ -71,18 +83,51 @@ pub fn Papers.assign(edit self, paper: PaperId, reviewer: Name, roll: Size) -> P
     result == pseudonyms.pick((old self).pseudonyms_on(paper), roll)
   }
 
-  if @seats.get((paper, reviewer)) is some(seat) { return seat.pseudonym }
+  earlier = @seats.get((paper, reviewer))
+  if earlier is some(seat) and not seat.is_off { return seat.pseudonym }
 
   @check_open(paper)
-  taken = @pseudonyms_on(paper)
-  if taken.size >= max_reviewers_per_paper { fail Rejection.quota }
+  if @reviewer_count(paper) >= max_reviewers_per_paper { fail Rejection.quota }
   if @seats.count_by(it => it.reviewer, reviewer) >= max_papers_per_reviewer {
     fail Rejection.quota
   }
 
-  pseudonym = pseudonyms.pick(taken, roll)
-  @seats.insert((paper, reviewer), Seat { pseudonym })
-  pseudonym
+  seat = earlier else Seat { pseudonym: pseudonyms.pick(@pseudonyms_on(paper), roll) }
+  @seats.put((paper, reviewer), Seat { ..seat, is_off: false })
+  seat.pseudonym
+}
+
+pub fn Papers.unassign(edit self, paper: PaperId, reviewer: Name) {
+  claim if not (old self).exists(paper) {
+    fails :missing
+  } else if (old self).seat_row(paper, reviewer) is none {
+    fails :unassigned
+  } else if (old self).is_decided(paper) {
+    fails :closed
+  } else {
+    succeeds and @blinds(paper, reviewer) == :unassigned and @exists(paper)
+  }
+
+  // Nothing changes but that one seat, so their other papers and their allowance are as they were.
+  claim identical(self, Papers { ..old self, seats: @seats })
+  claim @seats.differs_only_at(old @seats, (paper, reviewer))
+
+  // No colleague can tell.
+  claim every other: Name { other == reviewer or look_alike(old self, self, other) }
+
+  @check_exists(paper)
+  seat = @seat(paper, reviewer)
+  @check_open(paper)
+  @seats.put((paper, reviewer), Seat { ..seat, is_off: true })
+}
+
+// How many reviewers are on the paper now.
+spec fn Papers.head_count(self, paper: PaperId) -> Int {
+  @seats.count_in(:under(paper)) - @seats.rows_with(it => it.vacated, paper).size()
+}
+
+fn Papers.reviewer_count(self, paper: PaperId) -> Int {
+  @seats.count_under(paper) - @seats.count_by(it => it.vacated, paper)
 }
 
 fn Papers.pseudonyms_on(self, paper: PaperId) -> List<Pseudonym> {
@@ -125,18 +170,24 @@ pub fn pseudonym_gives_no_clue(
 // Returns each reviewer's name and seat. That shows who is behind a pseudonym, so it's
 // only for editors.
 pub fn Papers.roster(self, paper: PaperId) -> List<(Text, Seat)> {
-  @seats.all().under(paper).map(row => (row.key().1, row.value()))
+  var roster = List<(Text, Seat)>()
+  for row in @seats.all().under(paper) {
+    seat = row.value()
+    if not seat.is_off { roster.push((row.key().1, seat)) }
+  }
+
+  roster
 }
 
 // Returns the id of each of the reviewer's papers, their seat on it, and whether it's closed.
 pub fn Papers.seats_of(self, reviewer: Name) -> List<(PaperId, Seat, Bool)> {
   // It has just their own seats, and all of them, in order of id.
   claim every (paper, seat, is_closed) in result {
-    @seats.row((paper, reviewer)) == seat and is_closed == @is_decided(paper)
+    @seat_row(paper, reviewer) == seat and is_closed == @is_decided(paper)
   }
 
   claim every paper: PaperId {
-    if @seats.row((paper, reviewer)) is some(seat) { result.has((paper, seat, @is_decided(paper))) }
+    if @seat_row(paper, reviewer) is some(seat) { result.has((paper, seat, @is_decided(paper))) }
   }
 
   claim every i in 1..result.size { result[i - 1].0 < result[i].0 }
@@ -166,26 +217,30 @@ fn Papers.paper_after(self, previous: PaperId?) -> PaperId? {
 }
 
 fn Papers.progress(self, paper: PaperId) -> Progress {
-  seats = @seats.all().under(paper).values()
+  var seats = @seats.all().under(paper).values()
+  seats.retain(seat => not seat.is_off)
   reports = seats.count(seat => seat.report is not none)
   Progress { paper, reviewers: seats.size, reports, latest: @latest_number(paper) }
 }
 
+// The reviewer's seat, if they're on the paper now.
 pub spec fn Papers.seat_row(self, paper: PaperId, reviewer: Name) -> Seat? {
-  @seats.row((paper, reviewer))
+  seat = @seats.row((paper, reviewer)) else return none
+  if seat.is_off { none } else { seat }
 }
 
 fn Papers.seat(self, paper: PaperId, reviewer: Name) -> Seat {
-  @seats.get((paper, reviewer)) else fail Rejection.unassigned
+  seat = @seats.get((paper, reviewer)) else fail Rejection.unassigned
+  if seat.is_off { fail Rejection.unassigned }
+  seat
 }
 
-pub spec fn Papers.has_reviewers(self, paper: PaperId) -> Bool {
-  @seats.count_in(:under(paper)) > 0
-}
+// Whether the paper has ever had a reviewer.
+pub spec fn Papers.exists(self, paper: PaperId) -> Bool { @seats.count_in(:under(paper)) > 0 }
 
 // A reviewer mustn't learn which other papers exist, so this is only for editors.
 pub fn Papers.check_exists(self, paper: PaperId) {
-  claim if @has_reviewers(paper) { succeeds } else { fails :missing }
+  claim if @exists(paper) { succeeds } else { fails :missing }
 
   if @seats.count_under(paper) == 0 { fail Rejection.missing }
 }
@@ -197,7 +252,7 @@ pub type Reader = editor | reviewer(Name)
 // Why the reviewer may not see the paper's discussion, or none if they may. Nothing that a
 // colleague does has any part in it.
 pub spec fn Papers.blinds(self, paper: PaperId, reviewer: Name) -> Rejection? {
-  seat = @seats.row((paper, reviewer)) else return :unassigned
+  seat = @seat_row(paper, reviewer) else return :unassigned
   if seat.report is none { :blind } else { none }
 }
 
@@ -213,8 +268,8 @@ pub spec fn Papers.stored(self, paper: PaperId, number: Number) -> Message? {
 pub spec fn Papers.latest(self, paper: PaperId) -> Int { @latest_numbers.row(paper) else 0 }
 
 // Whether two stores agree on all that the reviewer may know: their own seats and allowance, which
-// of their papers are closed, and the discussion of each paper that they've reported on. Anything
-// else may differ, in any way.
+// of their papers are closed, and the discussion of each of those that they've reported on.
+// Anything else may differ, in any way, including all of a paper that they've been taken off.
 pub spec fn look_alike(here: Papers, there: Papers, reviewer: Name) -> Bool {
   here.spent(reviewer) == there.spent(reviewer) and every paper: PaperId {
     seat = here.seat_row(paper, reviewer)
@@ -267,7 +322,7 @@ pub fn Papers.message_for(self, paper: PaperId, reader: Reader, number: Number) 
 pub fn Papers.commit_report(edit self, paper: PaperId, reviewer: Name, body: Body) -> Number {
   // An assigned reviewer can commit their first report until the paper is closed, and it's stored
   // as they wrote it.
-  claim match (old self).seats.row((paper, reviewer)) {
+  claim match (old self).seat_row(paper, reviewer) {
     none => fails :unassigned
     some(seat) => if seat.report is none {
       if (old self).is_decided(paper) {
@@ -281,7 +336,7 @@ pub fn Papers.commit_report(edit self, paper: PaperId, reviewer: Name, body: Bod
   }
 
   // After that, the same text is confirmed again and any other is refused.
-  claim if (old self).seats.row((paper, reviewer))?.report is some(number) {
+  claim if (old self).seat_row(paper, reviewer)?.report is some(number) {
     if @stored(paper, number)?.body == body { succeeds and result == number } else { fails :final }
   }
 
@@ -311,7 +366,7 @@ pub fn Papers.add_comment(edit self, paper: PaperId, reviewer: Name, body: Body)
 
   // A reviewer who has committed can always comment, until the paper is closed, they've done so
   // 1,000 times on it, or this comment would take them over 4 MiB in all.
-  claim if (old self).seats.row((paper, reviewer)) is some(seat) and seat.report is not none {
+  claim if (old self).seat_row(paper, reviewer) is some(seat) and seat.report is not none {
     if (old self).is_decided(paper) {
       fails :closed
     } else if seat.comment_count >= 1_000 or (old self).spent(reviewer) + body.size > 4_194_304 {
@@ -347,7 +402,7 @@ spec fn Papers.editor_comments_on(self, paper: PaperId) -> Int {
 // Returns the comment's number.
 pub fn Papers.add_editor_comment(edit self, paper: PaperId, body: Body) -> Number {
   // Editors can always comment on a paper that's open, until they've done so 1,000 times.
-  claim if not (old self).has_reviewers(paper) {
+  claim if not (old self).exists(paper) {
     fails :missing
   } else if (old self).is_decided(paper) {
     fails :closed
@@ -418,10 +473,10 @@ pub fn Papers.decide(
 ) -> Number {
   spec latest = (old self).latest(paper)
   spec wanted = Message { author: "editor", kind: :decision(verdict), body: letter }
-  claim if not (old self).has_reviewers(paper) { fails :missing }
+  claim if not (old self).exists(paper) { fails :missing }
 
   // A first decision comes directly after the message that its editor named, or isn't made.
-  claim if (old self).has_reviewers(paper) and not (old self).is_decided(paper) {
+  claim if (old self).exists(paper) and not (old self).is_decided(paper) {
     if last_read < latest {
       fails :stale
     } else if last_read > latest {
@@ -432,7 +487,7 @@ pub fn Papers.decide(
   }
 
   // After that, the same one is confirmed again and any other is refused.
-  claim if (old self).has_reviewers(paper) and (old self).is_decided(paper) {
+  claim if (old self).exists(paper) and (old self).is_decided(paper) {
     if (old self).stored(paper, latest) == wanted {
       succeeds and result == latest
     } else {
@@ -536,6 +591,15 @@ pub spec fn Papers.has_distinct_pseudonyms(self) -> Bool {
 
 pub spec fn Papers.has_no_false_editor(self) -> Bool {
   every paper: PaperId, reviewer: Name { @seats.row((paper, reviewer))?.pseudonym != "editor" }
+}
+
+// No change adds a message by someone who was off the paper when it began.
+pub spec fn Papers.shuts_out_those_off(self, before: Papers) -> Bool {
+  every paper: PaperId, reviewer: Name, number: Number {
+    if before.seats.row((paper, reviewer)) is some(seat) and seat.is_off {
+      @stored(paper, number)?.author != seat.pseudonym or before.stored(paper, number) is not none
+    }
+  }
 }
 
 pub spec fn Papers.is_within_allowances(self) -> Bool {

@@ -28,6 +28,51 @@ test "a reviewer has at most 1,000 papers" {
   expect papers.seats_of("ann").size == 1_000
 }
 
+test "a reviewer who is put back has the same pseudonym, report, comment count and allowance" {
+  var papers = Papers()
+  pseudonym = papers.assign("p", "ann", 0)
+  _ = papers.commit_report("p", "ann", "Accept.")
+  for _ in 0..1_000 { _ = papers.add_comment("p", "ann", "And another thing.") }
+
+  papers.unassign("p", "ann")
+  expect papers.commit_report("p", "ann", "Accept.") fails :unassigned
+  expect papers.assign("p", "bob", 0) != pseudonym
+
+  expect papers.assign("p", "ann", 5) == pseudonym
+  expect papers.commit_report("p", "ann", "Reject.") fails :final
+  expect papers.commit_report("p", "ann", "Accept.") == 1
+  expect papers.add_comment("p", "ann", "One more.") fails :quota
+  expect papers.comment_bytes.get("ann") == 18_000
+}
+
+test "a reviewer who is off leaves room on a full paper, and needs room to come back" {
+  var papers = Papers()
+  given = List.filled_by(100, i => papers.assign("p", "r{i}", 7))
+  papers.unassign("p", "r0")
+  expect not given.has(papers.assign("p", "one-more", 7))
+  expect papers.assign("p", "r0", 7) fails :quota
+
+  papers.unassign("p", "r1")
+  expect papers.assign("p", "r0", 7) == given[0] and papers.roster("p").size == 100
+}
+
+test "a paper that a reviewer is off isn't one of their 1,000, and needs room to come back" {
+  var papers = Papers()
+  for i in 0..1_000 { _ = papers.assign("p{i}", "ann", i) }
+  papers.unassign("p0", "ann")
+  _ = papers.assign("one-more", "ann", 0)
+  expect papers.assign("p0", "ann", 0) fails :quota
+  expect papers.seats_of("ann").size == 1_000
+}
+
+test "a paper can go through more reviewers than there are plain pseudonyms" {
+  var papers = Papers(), given = Set<Pseudonym>()
+  for i in 0..1_100 {
+    expect given.add(papers.assign("p", "r{i}", 7))
+    papers.unassign("p", "r{i}")
+  }
+}
+
 // Returns whether the store's rules allow this edit, on a paper that Ann has reported on.
 fn is_allowed(make_edit: fn(edit Papers) fails Rejection) -> Bool {
   var before = State {}

@@ -6,7 +6,7 @@ pub table Rejection | ends_connection: Bool {
   too_long          | true   // A line, a report, a letter or a comment is over its size limit.
   bad               | false  // An argument is missing or malformed.
   exists            | false  // A reviewer already has that name.
-  missing           | false  // No reviewer has that name, or the paper has no reviewers.
+  missing           | false  // No reviewer has that name, or the paper has never had one.
   text              | false  // The text is blank, isn't UTF-8 or has a control character.
   unassigned        | false  // The reviewer isn't assigned to that paper, or there's no such paper.
   final             | false  // There's already a different report by them, or decision.
