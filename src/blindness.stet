@@ -19,7 +19,11 @@ fn outcome<T>(step: fn() -> T fails Rejection) -> Outcome<T> {
 fn reply_to(edit session: Session, edit state: State, command: ReviewerCommand) -> Text {
   match command {
     :papers => session.list_papers(state)
-    :report(paper, body) => session.commit_report(edit state, paper, body)
+    :report(paper, body) => {
+      (reply, stint) = session.commit_report(edit state, paper, body)
+      session.start_feed(paper, stint)
+      reply
+    }
     :comment(paper, body) => session.add_comment(edit state, paper, body)
     :follow(paper, after) => session.follow(state, paper, after)
     :quit => ""
@@ -27,7 +31,8 @@ fn reply_to(edit session: Session, edit state: State, command: ReviewerCommand) 
 }
 
 // A colleague's command changes nothing that the reviewer may know, unless it's on a paper that the
-// reviewer has reported on. So what's written can't be copied to where they could read it.
+// reviewer is on and has reported on. So what's written can't be copied to where they could read
+// it.
 pub fn writing_is_hidden(
   edit colleague: Session,
   author: Name,
@@ -114,12 +119,7 @@ pub proof fn backlog_is_blind(session: Session, reviewer: Name, here: State, the
   claim session.has_news(here) == session.has_news(there)
   claim if session.backlog(here) returns waiting { session.backlog(there) == waiting }
 
-  prove session.feed.is_unlocked(here.papers, :reviewer(reviewer))
-    == session.feed.is_unlocked(there.papers, :reviewer(reviewer))
-
-  if session.feed.is_unlocked(here.papers, :reviewer(reviewer)) {
-    session.feed.waiting_is_local(here.papers, there.papers)
-  }
+  session.feed.waiting_is_local(here.papers, there.papers, :reviewer(reviewer))
 }
 
 proof fn listing_is_blind(reviewer: Name, here: Papers, there: Papers) {

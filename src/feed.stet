@@ -3,32 +3,33 @@
 // which one could be lost, and a slow client needs no queue.
 import ./messages { Message, Number }
 import ./names { PaperId }
-import ./papers { Papers, Reader }
+import ./papers { Papers, Reader, Stint }
 import ./rejection { Rejection }
 
-pub type Feed { last_sent: Map<PaperId, Size> = Map() }
+pub data Cursor { stint: Stint, last_sent: Size }
+pub type Feed { cursors: Map<PaperId, Cursor> = Map() }
 
 pub fn Feed.new() -> Feed { Feed {} }
 
-// The number of the last message that was sent, or none if the paper isn't being followed.
-pub spec fn Feed.position(self, paper: PaperId) -> Size? { @last_sent.get(paper) }
+// This is none if the paper isn't being followed.
+pub spec fn Feed.cursor(self, paper: PaperId) -> Cursor? { @cursors.get(paper) }
 
-// Whether the reader may see every paper that they follow. A reviewer's is only added once they've
-// reported on it, and the store never takes a report back.
-pub spec fn Feed.is_unlocked(self, papers: Papers, reader: Reader) -> Bool {
-  every paper: PaperId {
-    @position(paper) is none or papers.bars(paper, reader) is none
-  }
+// The number of the last message that was sent.
+pub spec fn Feed.position(self, paper: PaperId) -> Size? { @cursor(paper)?.last_sent }
+
+// Whether the paper is followed, but its reader has been taken off it since they began.
+pub spec fn Feed.has_lapsed(self, papers: Papers, reader: Reader, paper: PaperId) -> Bool {
+  @cursor(paper) is some(cursor) and not papers.admits(paper, reader, cursor.stint)
 }
 
-pub fn Feed.is_empty(self) -> Bool { @last_sent.is_empty() }
+pub fn Feed.is_empty(self) -> Bool { @cursors.is_empty() }
 
-pub fn Feed.is_following(self, paper: PaperId) -> Bool { @last_sent.has(paper) }
+pub fn Feed.is_following(self, paper: PaperId) -> Bool { @cursors.has(paper) }
 
-// Follows a paper from its first message, unless it's already followed. That unlocks nothing, since
-// `backlog` and `advance` check for the reviewer's report each time.
-pub fn Feed.start(edit self, paper: PaperId) {
-  if not @is_following(paper) { @last_sent[paper] = 0 }
+// Follows a paper from its first message, unless it's already followed in this stint. That unlocks
+// nothing, since `backlog` and `advance` check for the reviewer's seat and report each time.
+pub fn Feed.start(edit self, paper: PaperId, stint: Stint) {
+  if @cursors.get(paper)?.stint != stint { @cursors[paper] = Cursor { stint, last_sent: 0 } }
 }
 
 // Starts or restarts a paper's feed after the given message, and returns its latest number.
@@ -45,96 +46,111 @@ pub fn Feed.follow(edit self, papers: Papers, reader: Reader, paper: PaperId, af
     }
   }
 
-  claim if succeeds { @position(paper) == after } else { identical(self, old self) }
-  claim every other: PaperId {
-    other == paper or @position(other) == (old self).position(other)
+  claim if succeeds {
+    @position(paper) == after and not @has_lapsed(papers, reader, paper)
+  } else {
+    identical(self, old self)
   }
 
-  latest = papers.latest_for(paper, reader)
+  claim every other: PaperId { other == paper or @cursor(other) == (old self).cursor(other) }
+
+  stint = papers.stint_for(paper, reader)
+  latest = papers.latest_for(paper, reader, stint)
   if after > latest { fail Rejection.ahead }
-  @last_sent[paper] = after
+  @cursors[paper] = Cursor { stint, last_sent: after }
   latest
 }
 
-// What `backlog` should return, in the order that the papers were first followed.
-spec fn Feed.waiting(self, papers: Papers) -> List<(PaperId, Int)> {
-  @last_sent.entry_list()
-    .filter(entry => papers.latest(entry.key) > entry.value)
-    .map(entry => (entry.key, papers.latest(entry.key) - entry.value))
+// How many calls of `advance` a paper is owed: one for each message that's waiting, or just the one
+// that drops it if it has lapsed.
+pub spec fn owed(papers: Papers, reader: Reader, paper: PaperId, cursor: Cursor) -> Int {
+  if papers.admits(paper, reader, cursor.stint) {
+    papers.latest(paper) - cursor.last_sent
+  } else {
+    1
+  }
 }
 
-// Returns each paper that has messages to send, and how many.
+// What `backlog` should return, in the order that the papers were first followed.
+spec fn Feed.waiting(self, papers: Papers, reader: Reader) -> List<(PaperId, Int)> {
+  @cursors.entry_list()
+    .filter(entry => owed(papers, reader, entry.key, entry.value) > 0)
+    .map(entry => (entry.key, owed(papers, reader, entry.key, entry.value)))
+}
+
+// Returns each paper that's owed calls of `advance`, and how many.
 pub fn Feed.backlog(self, papers: Papers, reader: Reader) -> List<(PaperId, Int)> {
-  claim if @is_unlocked(papers, reader) { succeeds and result == @waiting(papers) } else { fails }
+  claim result == @waiting(papers, reader)
 
   // It has all that's waiting and nothing else, and no paper twice.
-  claim if succeeds {
-    every paper, last_sent in @last_sent {
-      if papers.latest(paper) > last_sent { result.has((paper, papers.latest(paper) - last_sent)) }
-    }
+  claim every paper, cursor in @cursors {
+    count = owed(papers, reader, paper, cursor)
+    if count > 0 { result.has((paper, count)) }
   }
 
-  claim if succeeds {
-    every (paper, count) in result {
-      count > 0 and @position(paper) == papers.latest(paper) - count
-    }
+  claim every (paper, count) in result {
+    count > 0 and @cursor(paper) is some(cursor) and count == owed(papers, reader, paper, cursor)
   }
 
-  claim if succeeds {
-    every j in 0..result.size {
-      every i in 0..j { result[i].0 != result[j].0 }
-    }
+  claim every j in 0..result.size {
+    every i in 0..j { result[i].0 != result[j].0 }
   }
 
   var backlog = List<(PaperId, Int)>()
-  for paper, last_sent in @last_sent {
-    latest = papers.latest_for(paper, reader)
-    if latest > last_sent { backlog.push((paper, latest - last_sent)) }
+  for paper, cursor in @cursors {
+    count = (papers.latest_for(paper, reader, cursor.stint) - cursor.last_sent) catch _ { 1 }
+    if count > 0 { backlog.push((paper, count)) }
   }
 
   backlog
 }
 
-// Returns the next message of a paper that's in the backlog, and counts it as sent.
+// Returns the next message of a paper that's in the backlog, and counts it as sent. If the paper
+// has lapsed, this stops following it and returns none.
 pub fn Feed.advance(
   edit self,
   papers: Papers,
   reader: Reader,
   paper: PaperId,
-) -> (Number, Message) {
+) -> (Number, Message)? {
   require @is_following(paper)
 
-  claim succeeds == (papers.bars(paper, reader) is none)
+  claim (result is none) == (old self).has_lapsed(papers, reader, paper)
 
   // It's the stored message that comes straight after the last one, and no other paper's feed
   // moves.
-  claim if succeeds {
-    (old @last_sent).get(paper) == result.0 - 1
-      and @last_sent.get(paper) == result.0
-      and papers.stored(paper, result.0) == result.1
+  claim match result {
+    some((number, message)) => (old self).position(paper) == number - 1
+      and @position(paper) == number
+      and @cursor(paper)?.stint == (old self).cursor(paper)?.stint
+      and papers.stored(paper, number) == message
+    none => @cursor(paper) is none
   }
 
-  claim every other: PaperId {
-    if other != paper { @last_sent.get(other) == (old @last_sent).get(other) }
+  claim every other: PaperId { other == paper or @cursor(other) == (old self).cursor(other) }
+
+  cursor = @cursors[paper]
+  number = cursor.last_sent + 1
+  message = papers.message_for(paper, reader, cursor.stint, number) catch _ {
+    @cursors.retain((other, _) => other != paper)  // Unlike `swap_remove`, this keeps their order.
+    return none
   }
 
-  number = @last_sent[paper] + 1
-  message = papers.message_for(paper, reader, number)
-  @last_sent[paper] = number
+  @cursors[paper] = Cursor { ..cursor, last_sent: number }
   (number, message)
 }
 
-// Only the papers that are followed have any part in the backlog.
-pub proof fn Feed.waiting_is_local(self, here: Papers, there: Papers) {
-  require every paper: PaperId {
-    @position(paper) is none or here.latest(paper) == there.latest(paper)
+// Only what each paper is owed has any part in the backlog.
+pub proof fn Feed.waiting_is_local(self, here: Papers, there: Papers, reader: Reader) {
+  require every paper: PaperId, cursor: Cursor {
+    owed(here, reader, paper, cursor) == owed(there, reader, paper, cursor)
   }
 
-  claim @waiting(here) == @waiting(there)
+  claim @waiting(here, reader) == @waiting(there, reader)
 
   filter_same(
-    @last_sent.entry_list(),
-    entry => here.latest(entry.key) > entry.value,
-    entry => there.latest(entry.key) > entry.value,
+    @cursors.entry_list(),
+    entry => owed(here, reader, entry.key, entry.value) > 0,
+    entry => owed(there, reader, entry.key, entry.value) > 0,
   )
 }

@@ -14,6 +14,10 @@ const max_comments_per_seat = 1_000
 const max_comment_bytes_per_reviewer = 4 << 20
 const max_editor_comments_per_paper = 1_000
 
+// Tells apart a reviewer's spells on one paper, by how many times they've been taken off it. A feed
+// only lasts for one, so it stops even if they're put back before its connection has looked.
+pub type Stint = Size
+
 // One reviewer's place on one paper. It's kept while they're off the paper, so that nobody else
 // gets their pseudonym, and so that coming back can't get them a second report.
 pub data Seat {
@@ -21,6 +25,7 @@ pub data Seat {
   report: Number? = none,  // This is none until they commit.
   comment_count: Size = 0,
   is_off: Bool = false,
+  stint: Stint = 0,
 }
 
 type SeatKey = (PaperId, Name)
@@ -118,7 +123,7 @@ pub fn Papers.unassign(edit self, paper: PaperId, reviewer: Name) {
   @check_exists(paper)
   seat = @seat(paper, reviewer)
   @check_open(paper)
-  @seats.put((paper, reviewer), Seat { ..seat, is_off: true })
+  @seats.put((paper, reviewer), Seat { ..seat, is_off: true, stint: seat.stint + 1 })
 }
 
 // How many reviewers are on the paper now.
@@ -261,6 +266,16 @@ pub spec fn Papers.bars(self, paper: PaperId, reader: Reader) -> Rejection? {
   if reader is :reviewer(name) { @blinds(paper, name) } else { none }
 }
 
+// An editor is never taken off, and so only has the one stint.
+pub spec fn Papers.stint(self, paper: PaperId, reader: Reader) -> Stint {
+  if reader is :reviewer(name) { @seats.row((paper, name))?.stint else 0 } else { 0 }
+}
+
+// Whether a feed that began in that stint may go on.
+pub spec fn Papers.admits(self, paper: PaperId, reader: Reader, stint: Stint) -> Bool {
+  @bars(paper, reader) is none and @stint(paper, reader) == stint
+}
+
 pub spec fn Papers.stored(self, paper: PaperId, number: Number) -> Message? {
   @messages.row((paper, number))
 }
@@ -290,29 +305,43 @@ fn Papers.committed_seat(self, paper: PaperId, reviewer: Name) -> Seat {
   seat
 }
 
-fn Papers.check_may_read(self, paper: PaperId, reader: Reader) {
-  if reader is :reviewer(name) { _ = @committed_seat(paper, name) }
+// Returns the stint that the reader is in, which they need in order to read anything.
+pub fn Papers.stint_for(self, paper: PaperId, reader: Reader) -> Stint {
+  claim match @bars(paper, reader) {
+    some(reason) => fails e and e == reason
+    none => succeeds and result == @stint(paper, reader)
+  }
+
+  if reader is :reviewer(name) { @committed_seat(paper, name).stint } else { 0 }
+}
+
+fn Papers.check_may_read(self, paper: PaperId, reader: Reader, stint: Stint) {
+  if @stint_for(paper, reader) != stint { fail Rejection.unassigned }
 }
 
 // Returns the number of the paper's latest message.
-pub fn Papers.latest_for(self, paper: PaperId, reader: Reader) -> Size {
-  claim match @bars(paper, reader) {
-    some(reason) => fails e and e == reason
-    none => succeeds and result == @latest(paper)
-  }
+pub fn Papers.latest_for(self, paper: PaperId, reader: Reader, stint: Stint) -> Size {
+  claim if @admits(paper, reader, stint) { succeeds and result == @latest(paper) } else { fails }
 
-  @check_may_read(paper, reader)
+  @check_may_read(paper, reader, stint)
   @latest_number(paper)
 }
 
 // The number has to be from 1 to what `latest_for` returned.
-pub fn Papers.message_for(self, paper: PaperId, reader: Reader, number: Number) -> Message {
-  claim match @bars(paper, reader) {
-    some(reason) => fails e and e == reason
-    none => succeeds and @stored(paper, number) == result
+pub fn Papers.message_for(
+  self,
+  paper: PaperId,
+  reader: Reader,
+  stint: Stint,
+  number: Number,
+) -> Message {
+  claim if @admits(paper, reader, stint) {
+    succeeds and @stored(paper, number) == result
+  } else {
+    fails
   }
 
-  @check_may_read(paper, reader)
+  @check_may_read(paper, reader, stint)
   @message(paper, number)
 }
 
@@ -599,6 +628,15 @@ pub spec fn Papers.shuts_out_those_off(self, before: Papers) -> Bool {
     if before.seats.row((paper, reviewer)) is some(seat) and seat.is_off {
       @stored(paper, number)?.author != seat.pseudonym or before.stored(paper, number) is not none
     }
+  }
+}
+
+// A stint ends just when its reviewer is taken off the paper, and never comes round again.
+pub spec fn Papers.counts_stints(self, before: Papers) -> Bool {
+  every paper: PaperId, name: Name {
+    has_left = before.seat_row(paper, name) is not none and @seat_row(paper, name) is none
+    @stint(paper, :reviewer(name))
+      == before.stint(paper, :reviewer(name)) + if has_left { 1 } else { 0 }
   }
 }
 

@@ -4,6 +4,7 @@ import server/saved_state
 import ./accounts { Fingerprint }
 import ./messages { Body }
 import ./names { Name, PaperId }
+import ./papers { Stint }
 import ./protocol { ReviewerCommand }
 import ./rejection { Rejection }
 import ./session { Session }
@@ -15,7 +16,7 @@ pub fn serve(edit connection: listener.Connection, fingerprint: Fingerprint) {
   claim before Session.reviewer(session, _) { session.role == :reviewer(fingerprint) }
   claim before Session.reader(session, _) { session.role == :reviewer(fingerprint) }
 
-  // Only the client can skip or repeat messages, or stop following a paper.
+  // Only the client can skip or repeat messages, or give up its feeds.
   claim never uses Session.follow except [answer]
   claim Session.for_reviewer.calls.size <= 1
 
@@ -70,8 +71,8 @@ fn answer(edit session: Session, command: ReviewerCommand) -> Text? {
   claim if succeeds and result is some(reply) {
     match command {
       :papers => Session.list_papers returned reply
-      :report(paper, text) =>
-        Session.commit_report(_, _, paper, text) returned reply and is_saved(reply)
+      :report(paper, text) => Session.commit_report(_, _, paper, text) returned (reply, _)
+        and saved_state.Database<State>.change<(Text, Stint)> returned (reply, _)
       :comment(paper, text) =>
         Session.add_comment(_, _, paper, text) returned reply and is_saved(reply)
       :follow(paper, after) => Session.follow(_, _, paper, after) returned reply
@@ -103,12 +104,17 @@ fn answer(edit session: Session, command: ReviewerCommand) -> Text? {
 }
 
 fn commit_report(edit session: Session, paper: PaperId, body: Body) -> Text {
-  // Committing starts the paper's feed from its first message, or leaves it where it was.
+  // Committing starts the paper's feed from its first message, or leaves it where it was if it's
+  // already followed in this stint.
   claim if succeeds {
-    session.feed.position(paper) == ((old session).feed.position(paper) else 0)
+    any Session.commit_report returned (_, stint) {
+      was = (old session).feed.cursor(paper)
+      session.feed.cursor(paper)?.stint == stint
+        and session.feed.position(paper) == if was?.stint == stint { was?.last_sent } else { 0 }
+    }
   }
 
-  reply = save(state => session.commit_report(edit state, paper, body))
-  session.start_feed(paper)
+  (reply, stint) = save(state => session.commit_report(edit state, paper, body))
+  session.start_feed(paper, stint)
   reply
 }

@@ -6,7 +6,7 @@ import ./accounts { Fingerprint }
 import ./feed { Feed }
 import ./messages { Body, Message, Number }
 import ./names { Name, PaperId }
-import ./papers { Papers, Reader }
+import ./papers { Papers, Reader, Stint }
 import ./protocol
 import ./rejection { Rejection }
 import ./state { State }
@@ -59,8 +59,9 @@ pub fn Session.list_papers(self, state: State) -> Text {
   protocol.listing(state.papers.seats_of(@reviewer(state)))
 }
 
-// This and add_comment write as the owner of the secret, and refuse them only if Papers does.
-pub fn Session.commit_report(self, edit state: State, paper: PaperId, body: Body) -> Text {
+// This and add_comment write as the owner of the secret, and refuse them only if Papers does. It
+// also returns the stint that the report was made in, which may be over by the time it's on disk.
+pub fn Session.commit_report(self, edit state: State, paper: PaperId, body: Body) -> (Text, Stint) {
   claim before Papers.commit_report(_, on, author, text) {
     @is_for(old state, author) and on == paper and text == body
   }
@@ -70,10 +71,18 @@ pub fn Session.commit_report(self, edit state: State, paper: PaperId, body: Body
   }
 
   claim if succeeds {
-    any Papers.commit_report returned number { result == "OK {number}\n" }
+    any Papers.commit_report returned number { result.0 == "OK {number}\n" }
   }
 
-  "OK {state.papers.commit_report(paper, @reviewer(state), body)}\n"
+  claim every reviewer: Name {
+    if succeeds and @is_for(old state, reviewer) {
+      state.papers.admits(paper, :reviewer(reviewer), result.1)
+    }
+  }
+
+  reviewer = @reviewer(state)
+  number = state.papers.commit_report(paper, reviewer, body)
+  ("OK {number}\n", state.papers.stint_for(paper, :reviewer(reviewer)))
 }
 
 pub fn Session.add_comment(self, edit state: State, paper: PaperId, body: Body) -> Text {
@@ -101,6 +110,7 @@ pub fn Session.follow(edit self, state: State, paper: PaperId, after: Size) -> T
         and after <= state.papers.latest(paper) {
       succeeds
         and @feed.position(paper) == after
+        and not @feed.has_lapsed(state.papers, reader, paper)
         and result == "OK {Size(state.papers.latest(paper))}\n"
     }
   }
@@ -111,11 +121,11 @@ pub fn Session.follow(edit self, state: State, paper: PaperId, after: Size) -> T
 // ## Messages
 
 // This can't be refused, so it's safe to call after a change has been saved.
-pub fn Session.start_feed(edit self, paper: PaperId) { @feed.start(paper) }
+pub fn Session.start_feed(edit self, paper: PaperId, stint: Stint) { @feed.start(paper, stint) }
 
 pub fn Session.backlog(self, state: State) -> List<(PaperId, Int)> {
   claim every reader: Reader {
-    if @reads_as(state, reader) { succeeds == @feed.is_unlocked(state.papers, reader) }
+    if @reads_as(state, reader) { succeeds }
   }
 
   @feed.backlog(state.papers, @reader(state))
@@ -131,11 +141,12 @@ pub fn Session.has_news(self, state: State) -> Bool {
   // Nor does one whose secret has been replaced.
   claim result or any reader: Reader { @reads_as(state, reader) }
 
-  // Any other connection does, and isn't kept busy.
+  // Any other connection does, once it has dropped its lapsed papers, and isn't kept busy.
   claim every reader: Reader {
-    if @reads_as(state, reader) and @feed.is_unlocked(state.papers, reader) and result {
+    if @reads_as(state, reader) and result {
       any paper: PaperId {
-        @feed.position(paper) is some(sent) and sent < state.papers.latest(paper)
+        @feed.has_lapsed(state.papers, reader, paper)
+          or (@feed.position(paper) is some(sent) and sent < state.papers.latest(paper))
       }
     }
   }
@@ -143,9 +154,12 @@ pub fn Session.has_news(self, state: State) -> Bool {
   (not @backlog(state).is_empty()) catch _ { true }
 }
 
-pub fn Session.advance(edit self, state: State, paper: PaperId) -> (Number, Message) {
+pub fn Session.advance(edit self, state: State, paper: PaperId) -> (Number, Message)? {
+  // Being taken off a paper ends that feed, and never the session.
   claim every reader: Reader {
-    if @reads_as(state, reader) { succeeds == (state.papers.bars(paper, reader) is none) }
+    if @reads_as(state, reader) {
+      succeeds and (result is none) == (old self).feed.has_lapsed(state.papers, reader, paper)
+    }
   }
 
   @feed.advance(state.papers, @reader(state), paper)

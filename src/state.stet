@@ -34,6 +34,7 @@ pub State is saved_state.Stored {
       proved require if before.is_valid() { after.is_valid() }
       proved require if before.is_valid() { after.papers.charges_for_comments(before.papers) }
       proved require if before.is_valid() { after.papers.shuts_out_those_off(before.papers) }
+      proved require after.papers.counts_stints(before.papers)
     }
   }
 }

@@ -1,6 +1,7 @@
 // Sends a session the messages that it follows, and reads its lines in between.
 import server/listener
 import server/saved_state
+import ./feed { Feed }
 import ./messages { max_comment_size, max_report_size }
 import ./names { Name, PaperId }
 import ./protocol
@@ -19,11 +20,20 @@ pub spec fn is_synced(state: State) -> Bool {
 
 // ## Sending messages
 
+// How many messages have been counted as sent.
+spec fn fetched() -> Int {
+  Session.advance.calls.count(call => call.result is some(some(_)))
+}
+
+// Whether the paper was found to have lapsed, and so is no longer followed.
+spec fn was_dropped(paper: PaperId) -> Bool { Session.advance(_, _, paper) returned none }
+
 // Sends the messages that are waiting now. Later ones are left for the next call, so that a busy
 // paper can't keep this client's commands from being read.
 pub fn send_backlog(edit session: Session, edit connection: listener.Connection) {
   // **Blind review.** A message only goes out if it's on disk. Unless the session is an editor's,
-  // so is a report on the same paper by the reviewer whose current secret it has.
+  // so is a report on the same paper by the reviewer whose current secret it has. They're on the
+  // paper in that same state, and haven't been taken off it since this connection began following.
   claim before protocol.delivery(paper, number, message) {
     last saved_state.Database<State>.state(_) returned saved
       and saved.papers.stored(paper, number) == message
@@ -31,31 +41,30 @@ pub fn send_backlog(edit session: Session, edit connection: listener.Connection)
         any reviewer: Name {
           saved.accounts.has_secret(reviewer, fingerprint)
             and saved.papers.blinds(paper, reviewer) is none
+            and (old session).feed.cursor(paper)?.stint
+              == saved.papers.stint(paper, :reviewer(reviewer))
         }
       }
   }
 
   // Each message that's counted as sent is sent, once, before the next is fetched.
-  claim before Session.advance {
-    listener.Connection.send.calls.size == Session.advance.calls.size
-  }
-
-  claim if succeeds {
-    listener.Connection.send.calls.size == Session.advance.calls.size
-  }
+  claim before Session.advance { listener.Connection.send.calls.size == fetched() }
+  claim if succeeds { listener.Connection.send.calls.size == fetched() }
 
   claim before listener.Connection.send(_, bytes) {
-    last Session.advance(_, _, paper) returned (number, message)
+    last Session.advance(_, _, paper) returned some((number, message))
       and bytes == protocol.delivery(paper, number, message)
   }
 
-  // Unless the connection ends, every paper that it follows is brought up to date.
+  // Unless the connection ends, every paper that it follows is brought up to date, or has lapsed.
   claim before Session.backlog(_, state) { is_synced(state) }
   claim if succeeds {
-    any Session.backlog(_, state) returned _ {
+    any Feed.backlog(_, papers, reader) returned _ {
       every paper: PaperId {
         if (old session).feed.position(paper) is some(before) {
-          session.feed.position(paper) == max(before, state.papers.latest(paper))
+          session.feed.position(paper) == max(before, papers.latest(paper))
+            or (old session).feed.has_lapsed(papers, reader, paper)
+            or was_dropped(paper)
         }
       }
     }
@@ -65,8 +74,9 @@ pub fn send_backlog(edit session: Session, edit connection: listener.Connection)
   for done, (paper, count) in backlog {
     invariant every i in 0..backlog.size {
       (each, waiting) = backlog[i]
-      (old session).feed.position(each) is some(before)
-        and session.feed.position(each) == before + if i < done { waiting } else { 0 }
+      (i < done and was_dropped(each))
+        or ((old session).feed.position(each) is some(before)
+          and session.feed.position(each) == before + if i < done { waiting } else { 0 })
     }
 
     invariant every other: PaperId {
@@ -74,16 +84,22 @@ pub fn send_backlog(edit session: Session, edit connection: listener.Connection)
         or session.feed.position(other) == (old session).feed.position(other)
     }
 
+    invariant every other: PaperId {
+      session.feed.cursor(other) is none
+        or session.feed.cursor(other)?.stint == (old session).feed.cursor(other)?.stint
+    }
+
     spec start = session.feed
     for sent in 0..count {
       invariant start.position(paper) is some(before)
         and session.feed.position(paper) == before + sent
+        and session.feed.cursor(paper)?.stint == start.cursor(paper)?.stint
       invariant every other: PaperId {
-        other == paper or session.feed.position(other) == start.position(other)
+        other == paper or session.feed.cursor(other) == start.cursor(other)
       }
 
       // The state is read afresh, since holding an old one while a slow client reads wastes memory.
-      (number, message) = session.advance(database.state(), paper)
+      (number, message) = session.advance(database.state(), paper) else break
       connection.send(protocol.delivery(paper, number, message))
       connection.mark_idle()
     }
