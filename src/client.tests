@@ -42,3 +42,7 @@ pub fn report(connection: Str, paper: Str, text: Str) -> Text {
 pub fn decide(connection: Str, arguments: Str, letter: Str) -> Text {
   send(connection, "DECIDE {arguments}\n{letter}\n.")
 }
+
+pub fn unassign(paper: Str, name: Str) {
+  expect send("editor", "UNASSIGN {paper} {name}") == "OK\n"
+}

@@ -48,14 +48,12 @@ fn answer(
   command: EditorCommand,
 ) -> Text? {
   // A change is on disk before its "OK", and what has been saved is never refused.
-  claim if succeeds
-      and command is :enroll(_) | :reset(_) | :assign(_, _) | :comment(_, _) | :decide(_, _, _, _) {
-    has_saved()
-  }
+  claim if succeeds and command is not :roster(_) | :papers | :follow(_, _) | :quit { has_saved() }
 
   claim if fails { not has_saved() }
 
-  // What's followed, written or decided is just what the editor sent.
+  // What's followed, written, decided or taken back is just what the editor sent.
+  claim before papers.Papers.unassign(_, paper, name) { command == :unassign(paper, name) }
   claim before follow(_, paper, after) { command == :follow(paper, after) }
   claim before papers.Papers.add_editor_comment(_, paper, text) { command == :comment(paper, text) }
   claim before papers.Papers.decide(_, paper, last_read, verdict, letter) {
@@ -66,6 +64,7 @@ fn answer(
     :enroll(name) => enroll(name)
     :reset(name) => reset(name)
     :assign(paper, name) => assign(paper, name)
+    :unassign(paper, name) => unassign(paper, name)
     :roster(paper) => protocol.roster(database.state().papers.roster(paper))
     :papers => list_papers(edit connection)
     :follow(paper, after) => follow(edit session, paper, after)
@@ -135,4 +134,13 @@ fn assign(paper: PaperId, name: Name) -> Text {
   })
 
   "OK {pseudonym}\n"
+}
+
+fn unassign(paper: PaperId, name: Name) -> Text {
+  save(state => {
+    state.accounts.check_enrolled(name)
+    state.papers.unassign(paper, name)
+  })
+
+  "OK\n"
 }

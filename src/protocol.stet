@@ -14,6 +14,7 @@ pub type EditorCommand =
   | enroll(Name)
   | reset(Name)
   | assign(PaperId, Name)
+  | unassign(PaperId, Name)
   | roster(PaperId)
   | papers
   | follow(PaperId, after: Size)
@@ -43,6 +44,7 @@ pub fn parse_editor_command(line: [u8], body: [u8]) -> EditorCommand {
     ["ENROLL", name] => :enroll(parse_name(name))
     ["RESET", name] => :reset(parse_name(name))
     ["ASSIGN", paper, name] => :assign(parse_paper(paper), parse_name(name))
+    ["UNASSIGN", paper, name] => :unassign(parse_paper(paper), parse_name(name))
     ["ROSTER", paper] => :roster(parse_paper(paper))
     ["PAPERS"] => :papers
     ["FOLLOW", paper, after] => :follow(parse_paper(paper), parse_number(after))
@@ -50,8 +52,8 @@ pub fn parse_editor_command(line: [u8], body: [u8]) -> EditorCommand {
       :decide(parse_paper(paper), parse_number(last_read), parse_verdict(verdict), parse_body(body))
     ["QUIT"] => :quit
     [
-      "ENROLL" | "RESET" | "ASSIGN" | "ROSTER" | "PAPERS" | "FOLLOW" | "COMMENT" | "DECIDE"
-        | "QUIT",
+      "ENROLL" | "RESET" | "ASSIGN" | "UNASSIGN" | "ROSTER" | "PAPERS" | "FOLLOW" | "COMMENT"
+        | "DECIDE" | "QUIT",
       ..,
     ] => fail Rejection.bad
     else => fail Rejection.unknown

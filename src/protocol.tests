@@ -5,7 +5,7 @@ import ./talk
 test "no line makes a parser panic" (arguments: List<u8>, body: List<u8>) {
   for start in [
     "", "EDITOR ", "ASSIGN p ", "REPORT ", "REPORT p", "COMMENT ", "COMMENT p ", "FOLLOW p ",
-    "DECIDE ", "DECIDE p 0 ", "DECIDE p 0 accept ",
+    "DECIDE ", "DECIDE p 0 ", "DECIDE p 0 accept ", "UNASSIGN p ",
   ] {
     line = concat([start, arguments])
     { _ = parse_sign_in(line) } catch _ {}

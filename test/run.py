@@ -104,6 +104,15 @@ def one_connection_follows_1000_papers(editor):
         client.ask(f"REPORT {paper}\nAccept.\n.")
     assert [message[0] for message in client.await_messages(1000)] == papers
     assert len(client.read_lines(client.ask("PAPERS"))) == 1000
+    return client
+
+
+def leaving_one_of_1000_papers_makes_room(editor, client):
+    editor.send("ASSIGN one-more busy")
+    assert editor.reply() == "ERR quota\n"
+    assert editor.ask("UNASSIGN p500 busy") == ""
+    editor.ask("ASSIGN one-more busy")
+    assert len(client.read_lines(client.ask("PAPERS"))) == 1000
 
 
 def longest_discussion_reaches_a_stalled_client(editor):
@@ -268,7 +277,8 @@ server = start()
 try:
     editor = Client("EDITOR", EDITOR_SECRET)
     timed(full_panel_sees_one_order, editor)
-    timed(one_connection_follows_1000_papers, editor)
+    busy = timed(one_connection_follows_1000_papers, editor)
+    timed(leaving_one_of_1000_papers_makes_room, editor, busy)
     reader = timed(longest_discussion_reaches_a_stalled_client, editor)
 
     server.kill()
