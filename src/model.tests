@@ -20,6 +20,7 @@ table text_of(words: Words) -> Str {
 
 type Action =
   | assign(Person, Paper)
+  | unassign(Person, Paper)
   | report(Person, Paper, Words)
   | comment(Person, Paper, Words)
   | follow(Person, Paper, Position)
@@ -39,7 +40,8 @@ data Post { person: Person?, paper: Paper, kind: Text, text: Frozen<Text> }
 type Model {
   secrets: Map<Person, Text> = Map(),
   replaced_secrets: List<Text> = [],
-  pseudonyms: Map<(Person, Paper), Text> = Map(),
+  pseudonyms: Map<(Person, Paper), Text> = Map(),  // For everyone who has ever been assigned.
+  assigned: Set<(Person, Paper)> = Set(),
   posts: List<Post> = [],
   seen: Map<(Person, Paper), Int> = Map(),  // For each paper that a person is following.
   seen_by_editor: Map<Paper, Int> = Map(),
@@ -59,7 +61,7 @@ fn Model.report_of(self, person: Person, paper: Paper) -> Int? {
 }
 
 fn Model.refusal(self, person: Person, paper: Paper) -> Text? {
-  if not @pseudonyms.has((person, paper)) { return "ERR unassigned\n" }
+  if not @assigned.has((person, paper)) { return "ERR unassigned\n" }
   if @report_of(person, paper) is none { "ERR blind\n" } else { none }
 }
 
@@ -70,7 +72,7 @@ fn Model.allowance(self, person: Person) -> Int {
 }
 
 fn Model.report(edit self, person: Person, paper: Paper, text: Str) -> Text {
-  if not @pseudonyms.has((person, paper)) { return "ERR unassigned\n" }
+  if not @assigned.has((person, paper)) { return "ERR unassigned\n" }
   if @report_of(person, paper) is none {
     if @is_closed(paper) { return "ERR closed\n" }
     @posts.push(Post { person, paper, kind: "report", text: Frozen.of(Text(text)) })
@@ -98,6 +100,15 @@ fn Model.follow(edit self, person: Person, paper: Paper, after: Int) -> Text {
 }
 
 fn Model.exists(self, paper: Paper) -> Bool { @pseudonyms.any((key, _) => key.1 == paper) }
+
+fn Model.unassign(edit self, person: Person, paper: Paper) -> Text {
+  if not @exists(paper) { return "ERR missing\n" }
+  if not @assigned.has((person, paper)) { return "ERR unassigned\n" }
+  if @is_closed(paper) { return "ERR closed\n" }
+  @assigned.swap_remove((person, paper))
+  @seen.swap_remove((person, paper))
+  "OK\n"
+}
 
 fn Model.follow_as_editor(edit self, paper: Paper, after: Int) -> Text {
   if not @exists(paper) { return "ERR missing\n" }
@@ -132,7 +143,8 @@ fn Model.decide(edit self, paper: Paper, last_read: Int, verdict: Str, letter: S
 fn Model.listing(self, seats: [(Text, Person, Paper)], if_closed: Str) -> Text {
   var lines = List<Text>()
   for (label, person, paper) in seats {
-    pseudonym = @pseudonyms.get((person, paper)) else continue
+    if not @assigned.has((person, paper)) { continue }
+    pseudonym = @pseudonyms[(person, paper)]
     status = if @report_of(person, paper) is none { "pending" } else { "committed" }
     lines.push("| {label} {pseudonym} {status}{if @is_closed(paper) { if_closed } else { "" }}\n")
   }
@@ -151,11 +163,10 @@ fn Model.roster(self, paper: Paper) -> Text {
 fn Model.open_papers(self) -> Text {
   var lines = List<Text>()
   for paper in Paper.all {
-    reviewers = Person.all.count(person => @pseudonyms.has((person, paper)))
-    posts = @discussion(paper)
-    reports = posts.count(post => post.kind == "report")
-    if reviewers > 0 and not @is_closed(paper) {
-      lines.push("| {paper.name} {reviewers} {reports} {posts.size}\n")
+    reviewers = Person.all.filter(person => @assigned.has((person, paper)))
+    reports = reviewers.count(person => @report_of(person, paper) is not none)
+    if @exists(paper) and not @is_closed(paper) {
+      lines.push("| {paper.name} {reviewers.size} {reports} {@discussion(paper).size}\n")
     }
   }
 
@@ -229,12 +240,16 @@ fn connect(edit model: Model, person: Person) {
 
 fn perform(edit model: Model, action: Action) {
   match action {
-    :assign(person, paper)
-      if model.is_closed(paper) and not model.pseudonyms.has((person, paper)) =>
-        expect_editor_reply(edit model, "ASSIGN {paper.name} {person.name}", "ERR closed\n")
+    :assign(person, paper) if model.is_closed(paper) and not model.assigned.has((person, paper)) =>
+      expect_editor_reply(edit model, "ASSIGN {paper.name} {person.name}", "ERR closed\n")
     :assign(person, paper) => {
       pseudonym = assign(paper.name, person.name)
       expect model.pseudonyms.get_or_insert((person, paper), pseudonym) == pseudonym
+      model.assigned.add((person, paper))
+    }
+    :unassign(person, paper) => {
+      reply = model.unassign(person, paper)
+      expect_editor_reply(edit model, "UNASSIGN {paper.name} {person.name}", reply)
     }
     :report(person, paper, words) => {
       reply = model.report(person, paper, text_of(words))
@@ -366,6 +381,20 @@ test "it still agrees once a paper is closed on a reviewer who hasn't reported" 
     :editor_comments(:p, :no),
     :report(:bob, :p, :no),
     :decide(:p, 0, :revise, :yes),
+  ]
+
+  compare_with_model(start + actions)
+}
+
+test "it still agrees once a reviewer has been taken off a paper and put back" (actions: Actions)
+    with scenarios {
+  set_time_limit(120s)
+  start: List<Action> = [
+    :report(:ann, :q, :no),
+    :report(:bob, :p, :no),
+    :unassign(:ann, :p),
+    :comment(:bob, :p, :yes),
+    :assign(:ann, :p),
   ]
 
   compare_with_model(start + actions)
