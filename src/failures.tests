@@ -1,7 +1,9 @@
 // Tests of the real main with a bad disk, crashes, races and slow clients.
 import tasks
 import server/scenarios { checkpoint, close, power_loss, set_disk_fault, start, wait }
-import ./client { decide, receive, report, send, send_raw, sign_in, sign_in_editor }
+import ./client {
+  assign, decide, receive, report, send, send_raw, sign_in, sign_in_editor, unassign,
+}
 import ./panel { editor_commented, first_line, has_committed, Member, with_panel }
 
 with scenarios
@@ -229,7 +231,7 @@ test "whatever fails, a pseudonym that an editor was told stays the reviewer's" 
     replies = simulate(() => send("editor", "ASSIGN q ann\nASSIGN q ann"))
 
     lose_power()
-    pseudonym = client.assign("q", "ann")
+    pseudonym = assign("q", "ann")
     expect replies.lines().all(line => not line.starts_with("OK") or line == "OK {pseudonym}")
   })
 }
@@ -346,6 +348,127 @@ test "replacing a secret stops a backlog that's being sent" {
     _ = send("editor", "RESET bob")
     arrived = receive("bob").strip_suffix("ERR denied\n[closed]") else panic("it wasn't refused")
     expect owed.starts_with(arrived) and arrived.size < owed.size
+  })
+}
+
+test "being taken off stops a backlog after a whole message, and the next paper's is still sent" {
+  with_panel(panel => {
+    _ = leave_bob_behind(panel.ann)
+    _ = receive("bob")
+    on_q = "MESSAGE q 1 {assign("q", "bob")} report 1\n| Fine.\n"
+    expect report("bob", "q", "Fine.") == "OK 1\n{on_q}"
+
+    // The slow disk holds the replay back until Bob has stopped reading.
+    set_disk_fault(:slow(10s))
+    expect send("bob", "COMMENT q Also.\nFOLLOW p 2\nFOLLOW q 0").is_empty()
+    set_disk_fault(:ok)
+    wait(20s)
+    unassign("p", "bob")
+    _ = send("ann", "COMMENT p Bob has left.")
+    if each(false, true) { _ = assign("p", "bob") }
+
+    arrived = receive("bob")
+    count = arrived.count("MESSAGE p ")
+    replay = List.filled_by(count, i => panel.ann.commented(3 + i, long_comment)).join("")
+    also = on_q.replace("q 1", "q 2").replace("report", "comment").replace("Fine", "Also")
+    expect 0 < count < 12 and arrived == "OK 2\n{also}OK 14\n{replay}OK 2\n{on_q}{also}"
+  })
+}
+
+test "a connection that was busy while its reviewer was off and back doesn't go on following" {
+  with_panel(_ => {
+    on_q = assign("q", "ann")
+    _ = report("ann", "p", "Yes.")
+    expect send("ann", "REPORT q\nFine.") == ""
+
+    unassign("p", "ann")
+    _ = report("bob", "p", "No.")
+    _ = assign("p", "ann")
+    expect send("ann", ".") == "OK 1\nMESSAGE q 1 {on_q} report 1\n| Fine.\n"
+    _ = send("bob", "COMMENT p Ann?")
+    expect receive("ann") == ""
+  })
+}
+
+test "a report that's saved along with its reviewer's removal is confirmed, and starts no feed" {
+  with_panel(panel => {
+    sign_in_editor("other")
+    is_put_back = each(false, true)
+
+    // While Ann's report is being synced, the rest wait, and are then synced together.
+    set_disk_fault(:slow(30s))
+    expect report("ann", "p", "Yes.") == "" and report("bob", "p", "No.") == ""
+    expect send("editor", "UNASSIGN p bob") == "" and report("cy", "p", "Maybe.") == ""
+    if is_put_back { expect send("other", "ASSIGN p bob") == "" }
+
+    set_disk_fault(:ok)
+    wait(1m)
+    expect receive("editor") == "OK\n" and receive("bob") == "OK 2\n"
+    expect receive("other") == if is_put_back { "OK {panel.bob.pseudonym}\n" } else { "" }
+  })
+}
+
+test "a removal that's still being synced isn't confirmed, but what's sent after it comes after it" {
+  with_panel(panel => {
+    _ = report("ann", "p", "Yes.")
+    _ = report("bob", "p", "No.")
+    _ = receive("ann")
+    _ = send("laptop", "REVIEWER {panel.ann.secret}\nFOLLOW p 2")
+    sign_in_editor("other")
+
+    set_disk_fault(:slow(30s))
+    for on in ["editor", "other"] { expect send(on, "UNASSIGN p ann") == "" }
+    for on in ["ann", "bob"] { expect send(on, "COMMENT p From {on}.") == "" }
+
+    set_disk_fault(:ok)
+    wait(1m)
+    expect receive("editor") == "OK\n" and receive("other") == "ERR unassigned\n"
+    expect receive("ann") == "ERR unassigned\n" and receive("laptop") == ""
+    expect receive("bob") == "OK 3\n{panel.bob.commented(3, "From bob.")}"
+  })
+}
+
+test "of the comments that race a removal, the reviewer neither adds nor gets one that follows it" {
+  with_panel(panel => {
+    _ = report("ann", "p", "Yes.")
+    _ = report("bob", "p", "No.")
+    _ = receive("ann")
+    (seen, _, _) = simulate(
+      only: [],
+      () => tasks.all(
+        () => send("ann", "COMMENT p Mine.\nCOMMENT p Mine.\nFOLLOW p 0") + receive("ann"),
+        () => send("bob", "COMMENT p One.\nCOMMENT p Two."),
+        () => send("editor", "UNASSIGN p ann\nCOMMENT p Gone."),
+      ),
+    )
+
+    (before, after) = send("editor", "FOLLOW p 2").cut_text("| Gone.\n")
+    expect after is some(rest) and not rest.contains(panel.ann.pseudonym)
+    replies = without_messages(seen).lines()
+    expect replies.size == 3 and not seen.contains("[closed]")
+    expect replies[..2].count(reply => reply.starts_with("OK ")) == before.count("| Mine.\n")
+    expect not seen.contains("Gone.")
+    for text in ["One.", "Two."] { expect before.contains(text) or not seen.contains(text) }
+  })
+}
+
+test "whatever fails, a reviewer who anyone was told is off a paper stays off" {
+  with_panel(panel => {
+    (reply, peek) = simulate(
+      () => tasks.all(
+        () => send("editor", "UNASSIGN p ann"),
+        () => send("ann", "PAPERS") + report("ann", "p", "Yes."),
+      )
+    )
+
+    lose_power()
+    reconnect("ann", panel.ann)
+    if send("ann", "PAPERS") == "OK 0\n" {
+      expect not reply.starts_with("ERR") or reply.starts_with("ERR uncertain\n")
+    } else {
+      expect not reply.contains("OK") and not peek.contains("OK 0\n")
+      expect not peek.contains("ERR unassigned")
+    }
   })
 }
 
