@@ -204,6 +204,42 @@ def decisions_race_reports(editor):
     assert [message[:2] for message in bob.messages] == [(p, n) for p in reported for n in [1, 2]]
 
 
+def removals_race_comments(editor):
+    papers = [f"left{i}" for i in range(200)]
+    ann, bob = join(editor, "leaver", papers + ["kept"]), join(editor, "stayer", papers)
+    ann.ask("REPORT kept\nAccept.\n.")
+    for i, paper in enumerate(papers):
+        for client in [ann, bob]:
+            client.ask(f"REPORT {paper}\nAccept.\n.")
+        requests = [(ann, f"COMMENT {paper} Wait."), (editor, f"UNASSIGN {paper} leaver")]
+        for client, request in requests[:: 1 if i % 2 else -1]:
+            client.send(request)
+        assert editor.reply() == "OK\n"
+        number = bob.ask(f"COMMENT {paper} Gone.")
+        assert (ann.reply(), number) in [("OK 3\n", "4"), ("ERR unassigned\n", "3")]
+    editor.ask("COMMENT kept Still here?")
+    assert len(ann.read_lines(ann.ask("PAPERS"))) == 1
+    assert ann.messages[-1] == ("kept", 2, "editor", "comment", "Still here?")
+    assert all(message[4] != "Gone." for message in ann.messages)
+
+
+def one_paper_goes_through_3000_reviewers(editor):
+    def rotate(i):
+        own, given = Client("EDITOR", EDITOR_SECRET), []
+        for name in names[i::20]:
+            own.ask(f"ENROLL {name}")
+            given.append(own.ask(f"ASSIGN rotated {name}"))
+            own.ask(f"UNASSIGN rotated {name}")
+        return given
+
+    names = [f"r{i:063}" for i in range(3000)]
+    with ThreadPoolExecutor(20) as pool:
+        given = sum(pool.map(rotate, range(20)), [])
+    assert len(set(given)) == 3000
+    assert editor.ask("ROSTER rotated") == "0"
+    assert editor.ask(f"ASSIGN rotated {names[0]}") == given[0]
+
+
 def two_editors_share_1000_comments(editor):
     def comment(client):
         return [int(client.ask(f"COMMENT asked {LONGEST_COMMENT}")) for _ in range(500)]
@@ -261,6 +297,13 @@ def old_comments_stay_and_use_no_allowance(editor):
     assert ann.ask(f"COMMENT p2 {LONGEST_COMMENT}") == "2"
 
 
+def old_seat_can_be_left_and_retaken(editor):
+    roster = editor.read_lines(editor.ask("ROSTER p1"))
+    editor.ask("UNASSIGN p1 ann")
+    assert editor.ask("ROSTER p1") == "0"
+    assert roster == [f"ann {editor.ask('ASSIGN p1 ann')} committed"]
+
+
 def old_paper_is_open(editor):
     assert "p1 1 1 1001" in editor.read_lines(editor.ask("PAPERS"))
     assert editor.ask("DECIDE p1 1001 accept\nYes.\n.") == "1002"
@@ -296,13 +339,16 @@ try:
 
     server = start(unpack_old_data(), STET_MEMORY="128M", DATA_THERE="1")
     timed(old_comments_stay_and_use_no_allowance, Client("EDITOR", EDITOR_SECRET))
+    timed(old_seat_can_be_left_and_retaken, Client("EDITOR", EDITOR_SECRET))
     timed(old_paper_is_open, Client("EDITOR", EDITOR_SECRET))
     timed(decisions_race_reports, Client("EDITOR", EDITOR_SECRET))
+    timed(removals_race_comments, Client("EDITOR", EDITOR_SECRET))
     timed(two_editors_share_1000_comments, Client("EDITOR", EDITOR_SECRET))
 
     server.kill()
     server.wait()
     server = start("many", STET_MEMORY="128M")
     timed(editor_lists_20001_papers, Client("EDITOR", EDITOR_SECRET))
+    timed(one_paper_goes_through_3000_reviewers, Client("EDITOR", EDITOR_SECRET))
 finally:
     server.kill()
