@@ -221,11 +221,17 @@ fn Papers.paper_after(self, previous: PaperId?) -> PaperId? {
   row.key().0
 }
 
+// There's no limit on a paper's vacated seats, so this doesn't make a list of them.
 fn Papers.progress(self, paper: PaperId) -> Progress {
-  var seats = @seats.all().under(paper).values()
-  seats.retain(seat => not seat.is_off)
-  reports = seats.count(seat => seat.report is not none)
-  Progress { paper, reviewers: seats.size, reports, latest: @latest_number(paper) }
+  var progress = Progress { paper, reviewers: 0, reports: 0, latest: @latest_number(paper) }
+  for row in @seats.all().under(paper) {
+    seat = row.value()
+    if seat.is_off { continue }
+    progress.reviewers += 1
+    if seat.report is not none { progress.reports += 1 }
+  }
+
+  progress
 }
 
 // The reviewer's seat, if they're on the paper now.
