@@ -16,7 +16,7 @@ pub fn serve(edit connection: listener.Connection, fingerprint: Fingerprint) {
   claim before Session.reviewer(session, _) { session.role == :reviewer(fingerprint) }
   claim before Session.reader(session, _) { session.role == :reviewer(fingerprint) }
 
-  // Only the client can skip or repeat messages, or give up its feeds.
+  // Only the client can skip or repeat messages, and nothing replaces its session.
   claim never uses Session.follow except [answer]
   claim Session.for_reviewer.calls.size <= 1
 

@@ -1,9 +1,9 @@
 // Sends a session the messages that it follows, and reads its lines in between.
 import server/listener
 import server/saved_state
-import ./feed { Feed }
 import ./messages { max_comment_size, max_report_size }
 import ./names { Name, PaperId }
+import ./papers { Reader }
 import ./protocol
 import ./rejection { Rejection }
 import ./session { Session }
@@ -59,12 +59,15 @@ pub fn send_backlog(edit session: Session, edit connection: listener.Connection)
   // Unless the connection ends, every paper that it follows is brought up to date, or has lapsed.
   claim before Session.backlog(_, state) { is_synced(state) }
   claim if succeeds {
-    any Feed.backlog(_, papers, reader) returned _ {
+    any Session.backlog(_, state) returned _ {
       every paper: PaperId {
         if (old session).feed.position(paper) is some(before) {
-          session.feed.position(paper) == max(before, papers.latest(paper))
-            or (old session).feed.has_lapsed(papers, reader, paper)
+          session.feed.position(paper) == max(before, state.papers.latest(paper))
             or was_dropped(paper)
+            or any reader: Reader {
+              (old session).reads_as(state, reader)
+                and (old session).feed.has_lapsed(state.papers, reader, paper)
+            }
         }
       }
     }
