@@ -109,7 +109,8 @@ limit.
 |-|-|-|
 | `ENROLL name` | `OK secret` | The secret is shown only this once. |
 | `RESET name` | `OK secret` | Replaces a lost or leaked secret, and ends the sessions that used it. |
-| `ASSIGN paper name` | `OK pseudonym` | A paper exists once it has a reviewer. It's safe to repeat. |
+| `ASSIGN paper name` | `OK pseudonym` | A paper exists once it has had a reviewer. It's safe to repeat. |
+| `UNASSIGN paper name` | `OK` | Takes a reviewer off an open paper, whether or not they've committed. A repeat gets `ERR unassigned`. |
 | `ROSTER paper` | `OK n` | Then n lines: `\| name pseudonym pending` or `… committed`. |
 | `PAPERS` | `OK n` | Then a line for each open paper, in order of id: `\| paper reviewers reports latest`. Those are two counts, and the latest message's number or 0. |
 | `FOLLOW paper after` | `OK latest` | As for a reviewer, but it needs no report. Nothing else starts an editor following. |
@@ -129,6 +130,16 @@ paper's messages are numbered from 1, and you get your own too. They can arrive 
 reply, but never inside one. After reconnecting, send `FOLLOW` for each paper, with the number of the
 last message that arrived whole.
 
+A reviewer who is taken off a paper gets `ERR unassigned` for `REPORT`, `COMMENT` and `FOLLOW` on it.
+They're left out of its roster, its counts and its 100 reviewers, and it's left out of their `PAPERS`
+and their 1,000 papers. Their connections stop following it, and go on with their others. Messages
+that were on their way may still arrive, whole. What they wrote stays, and nobody is told. The paper
+goes on even with no reviewers. `UNASSIGN`'s refusals are `bad`, `missing`, `unassigned` and `closed`,
+in that order.
+
+`ASSIGN` puts them back, with the same pseudonym, and with their report still final if they made one.
+They then have to follow the paper again, and can read what was written while they were off.
+
 A decision closes its paper for good, so a revised manuscript needs a new id. Editors, and reviewers
 who committed, can still replay everything. A reviewer who hadn't committed stays blind, and gets
 neither the editor's comments nor the decision. A report or an assignment that's repeated is answered
@@ -138,11 +149,11 @@ as before, and the same verdict and letter get the same `OK`, whatever `last` is
 |-|-|
 | `unknown`, `denied`, `too_long` | Not a command of yours, a wrong secret, or over a size limit. The connection ends. |
 | `bad`, `text` | A malformed argument, or text that's blank, isn't UTF-8 or has a control character other than a tab. |
-| `exists`, `missing` | That reviewer is already enrolled, or isn't. To an editor, `missing` also means a paper with no reviewers. |
-| `unassigned`, `blind` | It isn't your paper, or you haven't committed your report on it. |
+| `exists`, `missing` | That reviewer is already enrolled, or isn't. To an editor, `missing` also means a paper that has never had a reviewer. |
+| `unassigned`, `blind` | It isn't your paper, or you haven't committed your report on it. To an editor, `unassigned` means that the reviewer isn't on the paper. |
 | `final` | You've committed a different report, or the paper has a different decision. |
 | `ahead`, `stale` | There's no such message yet, or there's a later one than the decision's `last`. |
-| `closed` | The paper is decided, and takes no comment, first report or new assignment. |
+| `closed` | The paper is decided, and takes no comment, first report or change of reviewers. |
 | `quota` | Over 8 connections for a secret, 100 reviewers on a paper, 1,000 papers for a reviewer, 1,000 comments on one paper by one reviewer or by all the editors together, or a reviewer's allowance. |
 | `try_later`, `uncertain` | The change wasn't saved, or may not have been. |
 
@@ -169,10 +180,10 @@ command ends, or that it doesn't panic.
 - A connection is only sent a message that's on disk. A reviewer's also needs a report on that paper
   to be there, by the reviewer whose current secret it signed in with.
 - A reviewer's replies, the rules' refusals and the messages that they get depend only on their own
-  assignments and allowance, on which of their papers are closed, and on the discussions of those that
-  they've reported on. So they don't depend on colleagues' names, or on anything in another
-  discussion. The one exception is the number in the `OK` for a first report, which is sent once that
-  report is on disk.
+  assignments and allowance, on which of their papers are closed, and on the discussions of those
+  that they've reported on. A paper that they're off isn't one of theirs. So they don't depend on
+  colleagues' names, or on anything in another discussion. The one exception is the number in the
+  `OK` for a first report, which is sent once that report is on disk.
 - A colleague's writing or an editor's comment in another discussion changes none of that. Any two
   decisions there look the same, whatever their verdicts and letters.
 - During a session they're sent nothing but such replies and messages, `ERR` lines and `BYE quit`.
@@ -195,27 +206,40 @@ command ends, or that it doesn't panic.
 - An open paper's decision is stored directly after the message that its editor named, if that's the
   latest, and otherwise gets `stale` or `ahead`. After that the same verdict and letter are confirmed
   again, and any other is refused.
-- No change can add a message to a closed paper, assign anyone to it or commit a report on it.
+- No change can add a message to a closed paper, assign anyone to it, take anyone off it or commit
+  a report on it.
 - No command of a reviewer's closes a paper, or stores a decision or a message by `editor`. That
   relies on no pseudonym being `editor`, which is proved of a new store and of every change, and isn't
   checked on data that's loaded.
 
+**Taking a reviewer off (14, 15).**
+- Anyone who is on an open paper can be taken off it, and the rules refuse anyone else with `missing`,
+  `unassigned` or `closed`, in that order. The check that the name is enrolled is only tested.
+- A message only goes to a reviewer if the saved state that it's read from has them on its paper, and
+  they haven't been taken off since that connection began to follow it.
+- No change adds a message under the pseudonym of a reviewer who is off its paper. That relies on
+  pseudonyms being distinct, which isn't checked on data that's loaded.
+- Taking a reviewer off changes their place on that paper and nothing else, and nothing that a
+  colleague can know. Dropping the paper from a feed moves no other paper's, and isn't an error.
+- A reviewer who is put back has the same pseudonym and report.
+
 **Pseudonyms (4, 5).**
-- A pseudonym never changes, and no two reviewers of a paper share one. Each reviewer's report and
-  comment is stored under theirs.
+- A pseudonym never changes, and no two reviewers of a paper share one, even if one of them is off it.
+  Each reviewer's report and comment is stored under theirs.
 - A new one depends only on a random number that's drawn for that assignment, and on which ones are
   taken on that paper. The reviewer's name, the paper's id and their other papers have no part in it.
-  That each free one is equally likely is only tested.
+  That each free one of the first 1,024 is equally likely is only tested.
 
 **Replays (6).**
 - A paper's messages are numbered without gaps. That's proved of a new store and of every change,
   and isn't checked on data that's loaded.
-- A reviewer who has committed can follow from 0 or from any message that exists. Committing follows
-  from 0, unless that connection already follows the paper. Only `FOLLOW` starts an editor's feed.
+- A reviewer who is on a paper and has committed can follow from 0 or from any message that exists.
+  Committing follows from 0, unless that connection already follows the paper. Only `FOLLOW` starts
+  an editor's feed.
 - Each round of sending writes all that was waiting when it began, once and in order, unless the
-  connection ends. Only the client's own `FOLLOW` can skip or repeat a message. A session counts as
-  having news whenever a message is waiting. That the store then wakes it for another round is only
-  tested.
+  connection ends or its reviewer has been taken off that paper. Only the client's own `FOLLOW` can
+  skip or repeat a message. A session counts as having news whenever a message is waiting. That the
+  store then wakes it for another round is only tested.
 
 **Secrets (7).**
 - A reviewer's connection reads and writes only as the reviewer whose account has the hash of the
@@ -234,17 +258,18 @@ command ends, or that it doesn't panic.
   changes a total. No total goes over 4 MiB. Like the numbering, that's proved of a new store and of
   every change, and isn't checked on data that's loaded.
 
-The compiler also checks that only the editor's module can enroll, reset, assign, read a roster, list
-all papers, comment as `editor` or decide, and that the code for a reviewer's connection can't call
-papers.stet or move a feed except by way of session.stet. The store checks again, as it saves each
-change, that no pseudonym, report, message or closed paper was altered.
+The compiler also checks that only the editor's module can enroll, reset, assign, unassign, read a
+roster, list all papers, comment as `editor` or decide, and that the code for a reviewer's connection
+can't call papers.stet or move a feed except by way of session.stet. The store checks again, as it
+saves each change, that no pseudonym, report, message or closed paper was altered.
 
 ## What's only tested
 
 - Parsing and formatting, including that blank text is refused, and that a message's lines are the
   stored ones.
 - That each command gets exactly one reply, in order.
-- The editor's replies, including the list of open papers, and when a silent editor is dropped.
+- The editor's replies, including rosters and the list of open papers, and when a silent editor is
+  dropped.
 - That a refusal such as `closed` or `final` waits until the change that caused it is on disk.
 - That a sign-in only gets `ERR quota` when its secret is current and its 8 places are taken.
 - That a change which may have been saved gets `uncertain`, and not `try_later`.
@@ -253,7 +278,8 @@ change, that no pseudonym, report, message or closed paper was altered.
 - That what was confirmed or shown survives crashes, power cuts and a failing disk.
 
 src/model.tests compares the whole server with a plain model, and test/run.py runs the built one with
-100 clients, a flood of sign-ins, the largest messages, 20,001 papers and a full memory.
+100 clients, a flood of sign-ins, the largest messages, 20,001 papers, 3,000 reviewers in turn on one
+paper and a full memory.
 
 ## The code
 
