@@ -172,34 +172,39 @@ may also end a session with `BYE idle`, `BYE busy` or `BYE shutdown`.
 
 ## What's proved
 
-The numbers are those of the rules in NOTES.md. Each proof is about commands as they were parsed, and
-relies on the library's store to keep rows and to show only what it has synced. None says that a
-command ends, or that it doesn't panic.
+The numbers are those of the rules in NOTES.md. The proofs share these limits:
+- They start from a command that has been read and parsed.
+- For an editor's command, they cover the rule that it applies. That the command does apply it, to
+  the paper and reviewer that were named, and that the editor gets the right reply, is only tested.
+- They rely on the library's store to keep what's saved, and to show only what's on disk.
+- They rely on the saved data being sound: no gaps in the numbering, a report for everyone who has
+  committed, no pseudonym that's shared or is `editor`, and nobody over their allowance. A new store
+  is proved sound, and so is every change to it, but data that's loaded isn't checked for this.
+- None says that a command finishes, or that a connection isn't cut off by a panic or lack of memory.
 
 **Blind review (1, 5, 12).**
-- A connection is only sent a message that's on disk. A reviewer's also needs a report on that paper
-  to be there, by the reviewer whose current secret it signed in with.
-- A reviewer's replies, the rules' refusals and the messages that they get depend only on their own
-  assignments and allowance, on which of their papers are closed, and on the discussions of those
-  that they've reported on. A paper that they're off isn't one of theirs. So they don't depend on
-  colleagues' names, or on anything in another discussion. The one exception is the number in the
-  `OK` for a first report, which is sent once that report is on disk.
-- A colleague's writing or an editor's comment in another discussion changes none of that. Any two
-  decisions there look the same, whatever their verdicts and letters.
-- During a session they're sent nothing but such replies and messages, `ERR` lines and `BYE quit`.
+- A message is only sent once it's on disk. It only goes to a reviewer whose own report on that paper
+  is on disk too, and whose secret is still current.
+- A reviewer's replies and messages depend only on their own assignments and allowance, on which of
+  their papers are closed, and on the discussions that they've reported on and are still part of. So
+  they can't give away a colleague's name, or anything in another discussion. The one exception is the
+  number in the `OK` for a first report, which is sent once that report is on disk.
+- In a discussion that they can't read, a colleague's writing or an editor's comment changes nothing
+  that they can see. Any two decisions there look the same, whatever their verdicts and letters.
+- During a session they're sent nothing but those replies and messages, `ERR` lines and `BYE quit`.
   The line that ends a session in any other way is only tested.
-- This stops at timing, and at which `ERR` the connection's own code chooses, such as `try_later`
-  when others have filled the disk. It doesn't hide what a reviewer gives away in their own text.
+- These proofs don't cover timing, or an `ERR` that doesn't come from the rules, such as `try_later`
+  when others have filled the disk. Nor do they hide what someone gives away in their own text.
 
 **Reports and comments (2, 3, 10).**
 - An assigned reviewer's first report on an open paper is accepted and stored, disk and memory
-  permitting. After that the same text is confirmed again, and any other is refused. They can then
-  comment, and the rules only refuse a comment that's on a closed paper, or would be their 1,001st on
-  that paper or go over their allowance.
+  permitting. After that the same text is confirmed again, and any other is refused.
+- They can then comment. The rules only refuse a comment that's on a closed paper, or would be their
+  1,001st on that paper or go over their allowance.
 - An editor's comment on an open paper is stored as `editor`'s, unless editors have made 1,000 there.
-  It uses nothing of any reviewer's.
-- The `OK` for a report, a comment or an editor's change is only sent once the store has saved it.
-  A command that the store has confirmed is never refused.
+  It counts towards no reviewer's limits.
+- A reviewer only gets `OK` for a report or a comment once it's saved, and one that the store has
+  confirmed is never refused.
 - No change can replace a report, or alter or remove any message.
 
 **Decisions (11, 13).**
@@ -208,73 +213,69 @@ command ends, or that it doesn't panic.
   again, and any other is refused.
 - No change can add a message to a closed paper, assign anyone to it, take anyone off it or commit
   a report on it.
-- No command of a reviewer's closes a paper, or stores a decision or a message by `editor`. That
-  relies on no pseudonym being `editor`, which is proved of a new store and of every change, and isn't
-  checked on data that's loaded.
+- No command of a reviewer's closes a paper, or stores a decision or a message by `editor`.
 
 **Taking a reviewer off (14, 15).**
 - Anyone who is on an open paper can be taken off it, and the rules refuse anyone else with `missing`,
   `unassigned` or `closed`, in that order. The check that the name is enrolled is only tested.
-- A message only goes to a reviewer if the saved state that it's read from has them on its paper, and
-  they haven't been taken off since that connection began to follow it.
-- No change adds a message under the pseudonym of a reviewer who is off its paper. That relies on
-  pseudonyms being distinct, which isn't checked on data that's loaded.
-- Taking a reviewer off changes their place on that paper and nothing else, and nothing that a
-  colleague can know. Dropping the paper from a feed moves no other paper's, and isn't an error.
+- A reviewer is only sent a message if they're on its paper when the server fetches it, and haven't
+  been taken off since that connection began to follow the paper.
+- No change adds a message under the pseudonym of a reviewer who is off its paper.
+- Taking a reviewer off changes only their place on that paper, and nothing that a colleague can see.
+  Their connections keep their position in every other paper.
 - A reviewer who is put back has the same pseudonym and report.
 
 **Pseudonyms (4, 5).**
 - A pseudonym never changes, and no two reviewers of a paper share one, even if one of them is off it.
-  Each reviewer's report and comment is stored under theirs.
+  Each reviewer's reports and comments are stored under theirs.
 - A new one depends only on a random number that's drawn for that assignment, and on which ones are
   taken on that paper. The reviewer's name, the paper's id and their other papers have no part in it.
   That each free one of the first 1,024 is equally likely is only tested.
 
 **Replays (6).**
-- A paper's messages are numbered without gaps. That's proved of a new store and of every change,
-  and isn't checked on data that's loaded.
+- A paper's messages are numbered without gaps.
 - A reviewer who is on a paper and has committed can follow from 0 or from any message that exists.
-  Committing follows from 0, unless that connection already follows the paper. Only `FOLLOW` starts
-  an editor's feed.
-- Each round of sending writes all that was waiting when it began, once and in order, unless the
-  connection ends or its reviewer has been taken off that paper. Only the client's own `FOLLOW` can
-  skip or repeat a message. A session counts as having news whenever a message is waiting. That the
-  store then wakes it for another round is only tested.
+  Sending the report follows from 0, unless that connection already follows the paper. An editor only
+  starts following by `FOLLOW`.
+- Once the server starts sending, it sends all the messages that were waiting, once and in order,
+  unless the connection ends or its reviewer is taken off that paper. That it does start, for a replay
+  or for a new message, is only tested.
+- A message is only skipped or repeated at the client's request: by `FOLLOW`, or by sending the report
+  again after being put back on the paper.
 
 **Secrets (7).**
-- A reviewer's connection reads and writes only as the reviewer whose account has the hash of the
-  secret that it sent. That's looked up again for each command and each message.
-- Enrolling can't take over an account, and a reset changes just that reviewer's hash. Either way it's
-  the hash of 16 new random bytes, in hex. That the hash is SHA-256 is only tested.
+- A reviewer's connection reads and writes only as the reviewer whose current secret it sent. That's
+  looked up again for each command and each message.
+- Enrolling can't take over an account, and a reset changes just that reviewer's secret. Each new
+  secret is 16 random bytes, and is saved as a hash. That the hash is SHA-256 is only tested.
 - An editor's session only starts once the library has accepted its secret as one of the editors'.
 
 **Connections (8).**
-- A reviewer is only served inside a call that asks the library for one of 8 places, which are kept
-  under the hash of their secret. That the library counts them rightly, and frees one however its
-  connection ends, is only tested.
+- A reviewer is only served after the library has given the connection one of that secret's 8 places.
+  That it counts them rightly, and frees one however its connection ends, is only tested.
 
 **Allowances (9).**
 - Every change that adds a reviewer's comment adds its size in bytes to their total, and nothing else
-  changes a total. No total goes over 4 MiB. Like the numbering, that's proved of a new store and of
-  every change, and isn't checked on data that's loaded.
+  changes a total. No total goes over 4 MiB.
 
 The compiler also checks that only the editor's module can enroll, reset, assign, unassign, read a
 roster, list all papers, comment as `editor` or decide, and that the code for a reviewer's connection
-can't call papers.stet or move a feed except by way of session.stet. The store checks again, as it
+only reaches papers by way of session.stet, which checks their secret. The store checks again, as it
 saves each change, that no pseudonym, report, message or closed paper was altered.
 
 ## What's only tested
 
-- Parsing and formatting, including that blank text is refused, and that a message's lines are the
-  stored ones.
+- Reading, parsing and formatting, including that blank text is refused, and that a message's lines
+  are the stored ones.
 - That each command gets exactly one reply, in order.
-- The editor's replies, including rosters and the list of open papers, and when a silent editor is
-  dropped.
+- That an editor's `OK` means that the change was made and saved, as for `RESET` or `UNASSIGN`.
+- The editor's other replies, including rosters and the list of open papers, and when a silent editor
+  is dropped.
 - That a refusal such as `closed` or `final` waits until the change that caused it is on disk.
 - That a sign-in only gets `ERR quota` when its secret is current and its 8 places are taken.
 - That a change which may have been saved gets `uncertain`, and not `try_later`.
-- That live messages arrive without being asked for, including to slow clients, and that a reset
-  closes a connection that's idle or partway through a command.
+- That replays and live messages arrive, including to slow clients, and that a reset closes a
+  connection that's idle or partway through a command.
 - That what was confirmed or shown survives crashes, power cuts and a failing disk.
 
 src/model.tests compares the whole server with a plain model, and test/run.py runs the built one with
