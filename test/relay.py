@@ -4,12 +4,19 @@ import secrets
 import socket
 import subprocess
 import time
+from concurrent.futures import ThreadPoolExecutor
+from contextlib import contextmanager, suppress
 
 PORT = int(os.environ["PORT"])
 EDITOR_SECRET = secrets.token_hex(16)
 OTHER_EDITOR_SECRET = secrets.token_hex(16)
 EDITORS = f"eve:{EDITOR_SECRET},ed:{OTHER_EDITOR_SECRET}"
 LONGEST_COMMENT = "x" * (16 << 10)
+
+# The largest report, in three shapes.
+PROSE = (("x" * 75 + "\n") * 4000)[: 256 << 10]
+TALL = "x" + "\n" * ((256 << 10) - 1)
+ONE_LINE = "x" * (256 << 10)
 
 
 def start(data="data", **settings):
@@ -22,6 +29,16 @@ def start(data="data", **settings):
     return server
 
 
+@contextmanager
+def running(data, memory="128M"):
+    server = start(data, STET_MEMORY=memory)
+    try:
+        yield
+    finally:
+        server.kill()
+        server.wait()
+
+
 class Client:
     def __init__(self, role=None, secret=None):
         self.secret = secret
@@ -31,8 +48,21 @@ class Client:
         if role:
             self.ask(f"{role} {secret}")
 
-    def send(self, request):
-        self.socket.sendall(f"{request}\n".encode())
+    def __enter__(self):
+        return self
+
+    def __exit__(self, kind, *_):
+        """Leaves, and waits until the server has ended the session."""
+        if kind is None:
+            assert self.tell("QUIT") == "BYE quit\n" and self.is_closed()
+        self.close()
+
+    def close(self):
+        self.input.close()
+        self.socket.close()
+
+    def send(self, request, end="\n"):
+        self.socket.sendall(f"{request}{end}".encode())
 
     def read_lines(self, count):
         return [self.input.readline()[2:-1] for _ in range(int(count))]
@@ -50,9 +80,12 @@ class Client:
             pass
         return line
 
-    def ask(self, request):
+    def tell(self, request):
         self.send(request)
-        reply = self.reply()
+        return self.reply()
+
+    def ask(self, request):
+        reply = self.tell(request)
         assert reply.startswith("OK"), f"{request[:40]!r} got {reply!r}"
         return reply[2:].strip()
 
@@ -67,12 +100,59 @@ class Client:
             assert self.read() is None
         return self.messages
 
+    def await_texts(self, count):
+        return [message[4] for message in self.await_messages(count)]
+
 
 def join(editor, name, papers):
     secret = editor.ask(f"ENROLL {name}")
     for paper in papers:
         editor.ask(f"ASSIGN {paper} {name}")
     return Client("REVIEWER", secret)
+
+
+def new_reviewer(name, papers, report=None):
+    """Returns the secret of a reviewer who has those papers, and any report on each."""
+    with Client("EDITOR", EDITOR_SECRET) as editor, join(editor, name, papers) as client:
+        for paper in papers if report else []:
+            client.ask(f"REPORT {paper}\n{report}\n.")
+    return client.secret
+
+
+class Full(Exception):
+    pass
+
+
+def store_ordinary_papers(limit=20_000):
+    """Stores that many of README.md's ordinary papers, or as many as fit, and returns how many."""
+
+    def change(role, secret, requests):
+        with Client(role, secret) as client:
+            client.send("\n".join(requests))
+            replies = [client.reply() for _ in requests]
+        if refusals := [reply for reply in replies if not reply.startswith("OK")]:
+            assert refusals[0] == "ERR try_later\n", refusals
+            raise Full
+        return [reply[2:].strip() for reply in replies]
+
+    def writing_on(paper):
+        return [f"REPORT {paper}\n{PROSE[:5000]}\n."] + [f"COMMENT {paper} {'x' * 500}"] * 2
+
+    def store_share(share):
+        names, stored = [f"{prefix}-{share}-{i}" for i in range(3)], 0
+        with suppress(Full):
+            panel = change("EDITOR", EDITOR_SECRET, [f"ENROLL {name}" for name in names])
+            for first in range(share * 5, limit, 24 * 5):
+                papers = [f"{prefix}-{i}" for i in range(first, min(first + 5, limit))]
+                change("EDITOR", EDITOR_SECRET, [f"ASSIGN {p} {n}" for p in papers for n in names])
+                for secret in panel:
+                    change("REVIEWER", secret, sum(map(writing_on, papers), []))
+                stored += len(papers)
+        return stored
+
+    prefix = secrets.token_hex(2)
+    with ThreadPoolExecutor(24) as pool:
+        return sum(pool.map(store_share, range(24)))
 
 
 def timed(check, *arguments):

@@ -1,0 +1,40 @@
+#!/usr/bin/env python3
+# Sixty reviewers send the largest reports together, to a server that's short of memory.
+import time
+
+from relay import ONE_LINE, PROSE, Client, new_reviewer, running, store_ordinary_papers, timed
+
+
+def status(client):
+    [line] = client.read_lines(client.ask("PAPERS"))
+    return line.split()[2]
+
+
+def sixty_report_together(data, stored_papers, report):
+    with running(data):
+        secrets = [new_reviewer(f"r{i}", [f"p{i}"]) for i in range(60)]
+        store_ordinary_papers(stored_papers)
+        clients = [Client("REVIEWER", secret) for secret in secrets]
+        for i, client in enumerate(clients):
+            client.send(f"REPORT p{i}\n{report}")
+        time.sleep(1)
+        for client in clients:
+            client.send(".")
+            time.sleep(0.05)
+
+        statuses = []
+        for client in clients:
+            reply = client.reply()
+            assert reply in ["OK 1\n", "ERR try_later\n"], reply
+            statuses.append("committed" if reply == "OK 1\n" else "pending")
+            assert status(client) == statuses[-1]
+            assert [m[4] for m in client.messages] == ([report] if reply == "OK 1\n" else [])
+
+    with running(data):
+        assert [status(Client("REVIEWER", secret)) for secret in secrets] == statuses
+    return statuses.count("committed")
+
+
+assert timed(sixty_report_together, "half-full", 2000, PROSE) == 60
+assert timed(sixty_report_together, "nearly-full", 3400, PROSE) > 0
+timed(sixty_report_together, "full", 20_000, ONE_LINE)
