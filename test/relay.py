@@ -113,10 +113,14 @@ def join(editor, name, papers):
 
 def new_reviewer(name, papers, report=None):
     """Returns the secret of a reviewer who has those papers, and any report on each."""
-    with Client("EDITOR", EDITOR_SECRET) as editor, join(editor, name, papers) as client:
-        for paper in papers if report else []:
+    with Client("EDITOR", EDITOR_SECRET) as editor:
+        secret = editor.ask(f"ENROLL {name}")
+        for paper in papers:
+            editor.ask(f"ASSIGN {paper} {name}")
+    for paper in papers if report else []:
+        with Client("REVIEWER", secret) as client:
             client.ask(f"REPORT {paper}\n{report}\n.")
-    return client.secret
+    return secret
 
 
 class Full(Exception):
