@@ -3,10 +3,10 @@
 // out. Nothing calls this code.
 import ./messages { Number }
 import ./names { Name, PaperId }
-import ./papers { look_alike, Papers }
-import ./protocol { ReviewerCommand }
+import ./papers { look_alike, Papers, Pass }
+import ./protocol { Part, ReviewerCommand }
 import ./rejection { Rejection }
-import ./session { Session }
+import ./session { part_of, Session }
 import ./state { State }
 
 // A refusal can give a secret away too, so it's compared like any reply.
@@ -102,6 +102,7 @@ pub fn messages_are_blind(
   here: State,
   there: State,
   paper: PaperId,
+  index: Size,
 ) -> Bool fails nothing {
   proved require session.is_for(here, reviewer) and session.is_for(there, reviewer)
   proved require look_alike(here.papers, there.papers, reviewer)
@@ -109,7 +110,14 @@ pub fn messages_are_blind(
 
   if not session.feed.is_following(paper) { return true }
   var one = copy session, other = copy session
-  outcome(() => one.advance(here, paper)) == outcome(() => other.advance(there, paper))
+  outcome(() => next_part(edit one, here, paper, index))
+    == outcome(() => next_part(edit other, there, paper, index))
+}
+
+// Any one part of the paper's next message.
+fn next_part(edit session: Session, state: State, paper: PaperId, index: Size) -> (Pass, Part)? {
+  pass = try session.advance(state, paper)
+  (pass, part_of(state, pass, index))
 }
 
 // Nor can what's hidden wake a connection, or change the order in which its papers are sent.

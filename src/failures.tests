@@ -351,6 +351,18 @@ test "replacing a secret stops a backlog that's being sent" {
   })
 }
 
+test "a message that's partway out when its reader is taken off or reset still arrives whole" {
+  with_panel(panel => {
+    text = "x".repeat(250_000)
+    _ = report("bob", "p", "No.")
+    _ = report("ann", "p", text)
+    (command, ending) = each(("UNASSIGN p bob", ""), ("RESET bob", "ERR denied\n[closed]"))
+    expect send("editor", command).starts_with("OK")
+    _ = send("ann", "COMMENT p Bob has left.")
+    expect receive("bob") == panel.ann.reported(2, text) + ending
+  })
+}
+
 test "being taken off stops a backlog after a whole message, and the next paper's is still sent" {
   with_panel(panel => {
     _ = leave_bob_behind(panel.ann)

@@ -1,9 +1,8 @@
 // The papers that one connection follows, and how far it has got in each. A replay and a live
 // message are the same thing here: the next one in the store. So there's no switch between them at
 // which one could be lost, and a slow client needs no queue.
-import ./messages { Message, Number }
 import ./names { PaperId }
-import ./papers { Papers, Reader, Stint }
+import ./papers { Papers, Pass, Reader, Stint }
 import ./rejection { Rejection }
 
 pub data Cursor { stint: Stint, last_sent: Size }
@@ -105,14 +104,9 @@ pub fn Feed.backlog(self, papers: Papers, reader: Reader) -> List<(PaperId, Int)
   backlog
 }
 
-// Returns the next message of a paper that's in the backlog, and counts it as sent. If the paper
-// has lapsed, this stops following it and returns none.
-pub fn Feed.advance(
-  edit self,
-  papers: Papers,
-  reader: Reader,
-  paper: PaperId,
-) -> (Number, Message)? {
+// Returns a pass for the next message of a paper that's in the backlog, and counts it as sent. If
+// the paper has lapsed, this stops following it and returns none.
+pub fn Feed.advance(edit self, papers: Papers, reader: Reader, paper: PaperId) -> Pass? {
   require @is_following(paper)
 
   claim (result is none) == (old self).has_lapsed(papers, reader, paper)
@@ -120,10 +114,11 @@ pub fn Feed.advance(
   // It's the stored message that comes straight after the last one, and no other paper's feed
   // moves.
   claim match result {
-    some((number, message)) => (old self).position(paper) == number - 1
-      and @position(paper) == number
+    some(pass) => pass.paper == paper
+      and (old self).position(paper) == pass.number - 1
+      and @position(paper) == pass.number
       and @cursor(paper)?.stint == (old self).cursor(paper)?.stint
-      and papers.stored(paper, number) == message
+      and papers.stored(paper, pass.number) is not none
     none => @cursor(paper) is none
   }
 
@@ -131,13 +126,13 @@ pub fn Feed.advance(
 
   cursor = @cursors[paper]
   number = cursor.last_sent + 1
-  message = papers.message_for(paper, reader, cursor.stint, number) catch _ {
+  pass = papers.pass_for(paper, reader, cursor.stint, number) catch _ {
     @cursors.retain((other, _) => other != paper)  // Unlike `swap_remove`, this keeps their order.
     return none
   }
 
   @cursors[paper] = Cursor { ..cursor, last_sent: number }
-  (number, message)
+  pass
 }
 
 // Only what each paper is owed has any part in the backlog.

@@ -21,7 +21,7 @@ test "a feed drops a paper that its reviewer was taken off, even if they're back
   expect feed.backlog(papers, ann) == [("p", 1), ("q", 1), ("r", 1)]
   expect feed.advance(papers, ann, "p") is none
   expect feed.backlog(papers, ann) == [("q", 1), ("r", 1)]
-  expect feed.advance(papers, ann, "q") is some((1, _))
+  expect feed.advance(papers, ann, "q")?.number == 1
 }
 
 test "a paper that has lapsed is started afresh in a new stint, whether or not it was dropped" {
@@ -32,5 +32,5 @@ test "a paper that has lapsed is started afresh in a new stint, whether or not i
   if each(false, true) { _ = feed.advance(papers, ann, "p") }
 
   feed.start("p", papers.stint_for("p", ann))
-  expect feed.advance(papers, ann, "p") is some((1, _))
+  expect feed.advance(papers, ann, "p")?.number == 1
 }

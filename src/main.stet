@@ -20,7 +20,8 @@ import ./talk
 import ./traffic
 
 // The one function that can fetch a message to show is the one that's proved to keep reviews blind.
-claim never uses papers.Papers.message_for except [traffic.send_backlog]
+claim never uses papers.Papers.pass_for except [traffic.send_backlog]
+claim never uses papers.Papers.read except [traffic.send_backlog]
 
 // The one function that can give out a pseudonym is the one that's proved to leave it to chance.
 claim never uses papers.Papers.assign except [editor.assign]

@@ -333,22 +333,30 @@ pub fn Papers.latest_for(self, paper: PaperId, reader: Reader, stint: Stint) -> 
   @latest_number(paper)
 }
 
+// Lets its holder read one message, which a slow client is sent a part at a time. Only `pass_for`
+// makes one. It outlasts a removal or a reset, so that a message that's on its way arrives whole.
+pub type Pass { pub readonly paper: PaperId, pub readonly number: Number }
+
 // The number has to be from 1 to what `latest_for` returned.
-pub fn Papers.message_for(
-  self,
-  paper: PaperId,
-  reader: Reader,
-  stint: Stint,
-  number: Number,
-) -> Message {
+pub fn Papers.pass_for(self, paper: PaperId, reader: Reader, stint: Stint, number: Number) -> Pass {
   claim if @admits(paper, reader, stint) {
-    succeeds and @stored(paper, number) == result
+    succeeds
+      and result.paper == paper
+      and result.number == number
+      and @stored(paper, number) is not none
   } else {
     fails
   }
 
   @check_may_read(paper, reader, stint)
-  @message(paper, number)
+  if not @messages.has((paper, number)) { panic("a number that was given out has a message") }
+  Pass { paper, number }
+}
+
+// Shows `view` the message where it's stored, without copying it.
+pub inline fn Papers.read<R: Owned>(self, pass: Pass, view: fn(Message) -> R) -> R {
+  @messages.read((pass.paper, pass.number), message => view(message))
+    else panic("a message is never removed")
 }
 
 // ## Writing

@@ -6,6 +6,7 @@ import ./papers { Progress, Seat }
 import ./rejection { Rejection }
 
 const max_editor_line_size = 1_024  // A comment has its own limit.
+const part_size = 16 << 10  // Of a message's text. With the bars, a part can be three times that.
 
 // The first line of a connection.
 pub type SignIn = editor(secret: Text) | reviewer(secret: Text)
@@ -140,20 +141,26 @@ pub fn progress_line(progress: Progress) -> Text {
   "| {progress.paper} {progress.reviewers} {progress.reports} {progress.latest}\n"
 }
 
-// The count of lines tells a client when it has the whole message. Each begins with a bar, so that
-// no text can pass for a line of the server's.
-pub fn delivery(paper: PaperId, number: Number, message: Message) -> Text {
-  line_count = message.body.count("\n") + 1
+// Some of the bytes that are sent for a message. It may end in the middle of a line or a character.
+pub data Part { bytes: List<u8>, is_last: Bool }
+
+// Returns one part of a message, counting from 0. Each line begins with a bar, so that no text can
+// pass for a line of the server's.
+pub fn delivery_part(paper: PaperId, number: Number, message: Message, index: Size) -> Part {
+  rest = message.body.bytes[index * part_size..]
+  is_last = rest.size <= part_size
+  start = if index == 0 { "{heading(paper, number, message)}| " } else { "" }
+  text = rest.first_items(part_size).replace("\n", "\n| ")
+  Part { bytes: concat([start, text, if is_last { "\n" } else { "" }]), is_last }
+}
+
+// The count of lines tells a client when it has the whole message.
+fn heading(paper: PaperId, number: Number, message: Message) -> Text {
   kind = match message.kind {
     :report => "report"
     :comment => "comment"
     :decision(verdict) => verdict.name
   }
 
-  var text = "MESSAGE {paper} {number} {message.author} {kind} {line_count}\n"
-
-  // Growing or copying the largest message would take more than a connection's memory budget.
-  text.reserve(message.body.size + 2 * line_count + 1)
-  for line in message.body.split('\n') { text.add("| {line}\n") }
-  text
+  "MESSAGE {paper} {number} {message.author} {kind} {message.body.count("\n") + 1}\n"
 }

@@ -1,6 +1,4 @@
-import tasks
 import unicode
-import ./talk
 
 test "no line makes a parser panic" (arguments: List<u8>, body: List<u8>) {
   for start in [
@@ -14,22 +12,40 @@ test "no line makes a parser panic" (arguments: List<u8>, body: List<u8>) {
   }
 }
 
-test "a client can recover any text from its delivery" (lines: List<Text>) {
-  text = lines.join("\n")
+// Returns the parts that a report is sent in.
+fn parts_of(body: Body) -> List<List<u8>> {
+  message = Message { author: "teal-wren", kind: :report, body }
+  var parts = List<List<u8>>()
+  loop {
+    part = delivery_part("p", 7, message, parts.size)
+    parts.push(part.bytes)
+    if part.is_last { return parts }
+  }
+}
+
+fn expect_recoverable(text: Str) {
   body = Body.of(text) else return
-  sent = delivery("p", 7, Message { author: "teal-wren", kind: :report, body }).lines()
+  sent = (parts_of(body).join([]).into_text() else panic("it's UTF-8")).lines()
   expect sent[0] == "MESSAGE p 7 teal-wren report {sent.size - 1}"
   expect sent[1..].all(line => line.starts_with("| "))
   expect sent[1..].map(line => line[2..]).join("\n") == text
 }
 
-// A server that's short of memory stops a connection that needs much more than its budget.
-test "the largest message is made within a connection's memory, however long its lines are" {
+test "a client can recover any text from its delivery" (lines: List<Text>) {
+  expect_recoverable(lines.join("\n"))
+}
+
+test "a part can end anywhere in a line or a character" {
+  expect_recoverable("x".repeat(part_size - each(0..=8)) + each("", "\n", "\n\n否\né\n"))
+}
+
+// A client that stops reading ties up one part.
+test "the largest message is sent in small parts, however long its lines are" {
   line = "x".repeat(each(0, 1, 2, 7, 80, 4_096, messages.max_report_size)) + "\n"
   text = "x{line.repeat(messages.max_report_size / line.size + 1)}"
-  message = Message { author: "teal-wren", kind: :report, body: text[..messages.max_report_size] }
-  limits = tasks.Limits { memory: talk.options.memory_per_connection }
-  expect tasks.isolated(limits, () => delivery("p", 7, message).size) > messages.max_report_size
+  parts = parts_of(text[..messages.max_report_size])
+  expect parts.all(part => part.size < 50_000)
+  expect parts.sum(part => part.size) > messages.max_report_size
 }
 
 test "a line whose first dot was doubled reads back as it was" (line: List<u8>) {

@@ -7,7 +7,7 @@ import ./names { Name, PaperId }
 import ./papers { Stint }
 import ./protocol { ReviewerCommand }
 import ./rejection { Rejection }
-import ./session { Session }
+import ./session { part_of, Session }
 import ./state { database, has_saved, save, State }
 import ./traffic { is_synced, read_body, send_backlog, wait_for_line }
 
@@ -27,11 +27,15 @@ pub fn serve(edit connection: listener.Connection, fingerprint: Fingerprint) {
       or (last Session.greeting returned text and bytes == text)
       or (last answer returned some(text) and bytes == text)
       or (last protocol.error_line returned text and bytes == text)
-      or (last protocol.delivery returned text and bytes == text)
+      or (last part_of returned part and bytes == part.bytes)
   }
 
   // There's no plain `read_line`, which would go on waiting after the secret had been replaced.
-  claim never uses network except [listener.Connection.send, listener.Connection.read_line_or]
+  claim never uses network except [
+    listener.Connection.send,
+    listener.Connection.flush,
+    listener.Connection.read_line_or,
+  ]
 
   var session = Session.for_reviewer(fingerprint)
   connection.send(session.greeting(database.state()))

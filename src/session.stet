@@ -4,10 +4,10 @@
 // replaced.
 import ./accounts { Fingerprint }
 import ./feed { Feed }
-import ./messages { Body, Message, Number }
+import ./messages { Body }
 import ./names { Name, PaperId }
-import ./papers { Papers, Reader, Stint }
-import ./protocol
+import ./papers { Papers, Pass, Reader, Stint }
+import ./protocol { Part }
 import ./rejection { Rejection }
 import ./state { State }
 
@@ -154,7 +154,7 @@ pub fn Session.has_news(self, state: State) -> Bool {
   (not @backlog(state).is_empty()) catch _ { true }
 }
 
-pub fn Session.advance(edit self, state: State, paper: PaperId) -> (Number, Message)? {
+pub fn Session.advance(edit self, state: State, paper: PaperId) -> Pass? {
   // Being taken off a paper ends that feed, and never the session.
   claim every reader: Reader {
     if @reads_as(state, reader) {
@@ -163,4 +163,15 @@ pub fn Session.advance(edit self, state: State, paper: PaperId) -> (Number, Mess
   }
 
   @feed.advance(state.papers, @reader(state), paper)
+}
+
+// Returns one part of what's sent for a message, counting from 0.
+pub fn part_of(state: State, pass: Pass, index: Size) -> Part {
+  claim state.papers.stored(pass.paper, pass.number) is some(message)
+    and result == protocol.delivery_part(pass.paper, pass.number, message, index)
+
+  state.papers.read(
+    pass,
+    message => protocol.delivery_part(pass.paper, pass.number, message, index),
+  )
 }

@@ -21,7 +21,7 @@ const places = slots.Limit { name: "connections", max_per_key: 8 }
 
 pub const options: listener.Options = listener.Options {
   files_per_connection: 0,
-  memory_per_connection: 1 << 20,  // A client that stalls on the largest report holds 800 KB.
+  memory_per_connection: 1 << 20,  // This gives a connection for each 2 MB of the limit.
   shutdown_timeout: 4s,
 }
 

@@ -3,10 +3,10 @@ import server/listener
 import server/saved_state
 import ./messages { max_comment_size, max_report_size }
 import ./names { Name, PaperId }
-import ./papers { Reader }
+import ./papers { Pass, Reader }
 import ./protocol
 import ./rejection { Rejection }
-import ./session { Session }
+import ./session { part_of, Session }
 import ./state { database, State }
 
 const max_line_size = max_comment_size + 1_024
@@ -34,9 +34,10 @@ pub fn send_backlog(edit session: Session, edit connection: listener.Connection)
   // **Blind review.** A message only goes out if it's on disk. Unless the session is an editor's,
   // so is a report on the same paper by the reviewer whose current secret it has. They're on the
   // paper in that same state, and haven't been taken off it since this connection began following.
-  claim before protocol.delivery(paper, number, message) {
+  claim before send_message(_, pass) {
+    paper = pass.paper
     last saved_state.Database<State>.state(_) returned saved
-      and saved.papers.stored(paper, number) == message
+      and saved.papers.stored(paper, pass.number) is not none
       and if old session.role is :reviewer(fingerprint) {
         any reviewer: Name {
           saved.accounts.has_secret(reviewer, fingerprint)
@@ -48,13 +49,13 @@ pub fn send_backlog(edit session: Session, edit connection: listener.Connection)
   }
 
   // Each message that's counted as sent is sent, once, before the next is fetched.
-  claim before Session.advance { listener.Connection.send.calls.size == fetched() }
-  claim if succeeds { listener.Connection.send.calls.size == fetched() }
-
-  claim before listener.Connection.send(_, bytes) {
-    last Session.advance(_, _, paper) returned some((number, message))
-      and bytes == protocol.delivery(paper, number, message)
+  claim before Session.advance { send_message.calls.size == fetched() }
+  claim if succeeds {
+    send_message.calls.size == fetched() and send_message never failed
   }
+
+  claim before send_message(_, pass) { last Session.advance returned some(next) and next == pass }
+  claim never uses network except [send_message]
 
   // Unless the connection ends, every paper that it follows is brought up to date, or has lapsed.
   claim before Session.backlog(_, state) { is_synced(state) }
@@ -101,11 +102,41 @@ pub fn send_backlog(edit session: Session, edit connection: listener.Connection)
         other == paper or session.feed.cursor(other) == start.cursor(other)
       }
 
-      // The state is read afresh, since holding an old one while a slow client reads wastes memory.
-      (number, message) = session.advance(database.state(), paper) else break
-      connection.send(protocol.delivery(paper, number, message))
-      connection.mark_idle()
+      pass = session.advance(database.state(), paper) else break
+      send_message(edit connection, pass)
     }
+  }
+}
+
+// Sends a message a part at a time, so that a client that stops reading ties up only one part. The
+// state is read afresh for each, since holding an old one would waste memory too.
+fn send_message(edit connection: listener.Connection, pass: Pass) {
+  // It sends that message's parts from the disk, once and in order, and stops after the last.
+  claim before part_of(state, asked, index) {
+    is_synced(state) and asked == pass and index == listener.Connection.send.calls.size
+  }
+
+  claim before listener.Connection.send(_, bytes) {
+    last part_of(_, _, index) returned part
+      and bytes == part.bytes
+      and index == listener.Connection.send.calls.size
+  }
+
+  claim if succeeds {
+    last part_of(_, _, index) returned part
+      and part.is_last
+      and listener.Connection.send.calls.size == index + 1
+  }
+
+  var index = 0
+  loop {
+    invariant listener.Connection.send.calls.size == index
+
+    part = part_of(database.state(), pass, index)
+    connection.send(part.bytes)
+    connection.flush()
+    if part.is_last { return connection.mark_idle() }
+    index += 1
   }
 }
 
@@ -120,6 +151,7 @@ fn watch(test: pure fn(State) -> Bool) -> saved_state.Watch {
 
 // Returns the next line, or none if there's something to send first.
 pub fn wait_for_line(session: Session, edit connection: listener.Connection) -> List<u8>? {
+  connection.flush()  // Replies that were held back would take up memory too.
   news = watch(state => session.has_news(state))
 
   // A reviewer, or an editor who follows a paper, may only listen. TCP keepalive drops a dead one.
