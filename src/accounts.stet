@@ -38,6 +38,8 @@ pub spec fn Accounts.has_secret(self, name: Name, fingerprint: Fingerprint) -> B
   @rows.row(name)?.fingerprint == fingerprint
 }
 
+pub fn Accounts.row_count(self) -> Int { @rows.size() }
+
 pub fn Accounts.check_enrolled(self, name: Name) {
   if not @rows.has(name) { fail Rejection.missing }
 }

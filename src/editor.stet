@@ -9,6 +9,7 @@ import ./rejection { Rejection }
 import ./session { Session }
 import ./state { database, has_saved, save }
 import ./traffic { read_body, send_backlog, wait_for_line }
+import ./upload { Upload }
 
 const listing_part_size = 32 << 10
 
@@ -23,15 +24,16 @@ pub fn serve(edit connection: listener.Connection) {
   loop {
     send_backlog(edit session, edit connection)
     line = wait_for_line(session, edit connection) else continue
-    body: List<u8> = if protocol.starts_letter(line) {
+    upload = if protocol.starts_letter(line) {
       read_body(session, edit connection)
     } else {
-      []
+      Upload()
     }
 
     reply = {
-      command = protocol.parse_editor_command(line, body)
-      answer(edit session, edit connection, command) else return connection.send("BYE quit\n")
+      upload.run(
+        body => answer(edit session, edit connection, protocol.parse_editor_command(line, body))
+      ) else return connection.send("BYE quit\n")
     } catch Rejection(reason) {
       if reason.ends_connection { fail reason }
       protocol.error_line(reason)
@@ -69,8 +71,7 @@ fn answer(
     :papers => list_papers(edit connection)
     :follow(paper, after) => follow(edit session, paper, after)
     :comment(paper, text) => "OK {save(state => state.papers.add_editor_comment(paper, text))}\n"
-    :decide(paper, last_read, verdict, letter) =>
-      "OK {save(state => state.papers.decide(paper, last_read, verdict, letter))}\n"
+    :decide(paper, last_read, verdict, letter) => "OK {save(text_size: letter.size, state => state.papers.decide(paper, last_read, verdict, letter))}\n"
     :quit => none
   }
 }

@@ -54,6 +54,9 @@ pub Papers is store.Tables
 
 pub fn Papers.new() -> Papers { Papers {} }
 
+// Any change that takes more memory adds one of these rows.
+pub fn Papers.row_count(self) -> Int { @seats.size() + @messages.size() }
+
 // ## Seats
 
 // Returns the reviewer's pseudonym, which is the same as before if they've ever had one here.

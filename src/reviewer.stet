@@ -10,6 +10,7 @@ import ./rejection { Rejection }
 import ./session { part_of, Session }
 import ./state { database, has_saved, save, State }
 import ./traffic { is_synced, read_body, send_backlog, wait_for_line }
+import ./upload { Upload }
 
 pub fn serve(edit connection: listener.Connection, fingerprint: Fingerprint) {
   // Everything that's read or written is done with the secret that signed in.
@@ -35,6 +36,7 @@ pub fn serve(edit connection: listener.Connection, fingerprint: Fingerprint) {
     listener.Connection.send,
     listener.Connection.flush,
     listener.Connection.read_line_or,
+    listener.Connection.wait_for_input_or,
   ]
 
   var session = Session.for_reviewer(fingerprint)
@@ -43,15 +45,15 @@ pub fn serve(edit connection: listener.Connection, fingerprint: Fingerprint) {
   loop {
     send_backlog(edit session, edit connection)
     line = wait_for_line(session, edit connection) else continue
-    body: List<u8> = if protocol.starts_report(line) {
+    upload = if protocol.starts_report(line) {
       read_body(session, edit connection)
     } else {
-      []
+      Upload()
     }
 
     reply = {
-      command = protocol.parse_reviewer_command(line, body)
-      answer(edit session, command) else return connection.send("BYE quit\n")
+      upload.run(body => answer(edit session, protocol.parse_reviewer_command(line, body)))
+        else return connection.send("BYE quit\n")
     } catch Rejection(reason) {
       if reason.ends_connection { fail reason }
       protocol.error_line(reason)
@@ -118,7 +120,8 @@ fn commit_report(edit session: Session, paper: PaperId, body: Body) -> Text {
     }
   }
 
-  (reply, stint) = save(state => session.commit_report(edit state, paper, body))
+  (reply, stint) =
+    save(text_size: body.size, state => session.commit_report(edit state, paper, body))
   session.start_feed(paper, stint)
   reply
 }

@@ -4,6 +4,8 @@ import server/rules
 import server/saved_state
 import server/store
 import ./accounts { Accounts }
+import ./memory
+import ./messages { max_comment_size }
 import ./papers { Papers }
 import ./rejection { Rejection }
 
@@ -53,9 +55,28 @@ pub proof fn new_state_is_valid() { claim State {}.is_valid() }
 // Whether the store has confirmed a change, of any kind.
 pub spec fn has_saved() -> Bool { saved_state.Database<State>.change returned _ }
 
+fn State.row_count(self) -> Int { @accounts.row_count() + @papers.row_count() }
+
 // Makes a change, and returns its result once it's on disk. If `change` fails, nothing is saved.
-pub inline fn save<T: Copy + Owned>(change: pure fn(edit State) -> T fails Rejection) -> T {
-  database.change(rules.no_caller(), (state, _) => change(edit state)) catch error.Error(failure) {
+// `text_size` is the size of any report or letter in it. When memory is short, the rules still
+// answer first, and a change that adds nothing still works.
+pub inline fn save<T: Copy + Owned>(
+  text_size: Size = 0,
+  change: pure fn(edit State) -> T fails Rejection,
+) -> T {
+  is_large = text_size > max_comment_size
+  room = if is_large { memory.reserve_for_large_save() } else { none }
+  is_short = is_large and room is none
+  database.change(rules.no_caller(), (state, _) => {
+    row_count = state.row_count()
+    outcome = change(edit state)
+    if is_short and state.row_count() > row_count {
+      Log.line("can't save a change: memory is short")
+      fail Rejection.try_later
+    }
+
+    outcome
+  }) catch error.Error(failure) {
     Log.line("can't save a change: {failure}")
     fail if failure.had_no_effect() { Rejection.try_later } else { Rejection.uncertain }
   }

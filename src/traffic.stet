@@ -1,13 +1,14 @@
 // Sends a session the messages that it follows, and reads its lines in between.
 import server/listener
 import server/saved_state
-import ./messages { max_comment_size, max_report_size }
+import ./messages { max_comment_size }
 import ./names { Name, PaperId }
 import ./papers { Pass, Reader }
 import ./protocol
 import ./rejection { Rejection }
 import ./session { part_of, Session }
 import ./state { database, State }
+import ./upload { Upload }
 
 const max_line_size = max_comment_size + 1_024
 const max_silence = 30m
@@ -162,23 +163,20 @@ pub fn wait_for_line(session: Session, edit connection: listener.Connection) -> 
   connection.read_line_or(max_line_size, news.key, () => news.is_due())
 }
 
-// Messages wait until the report or letter has arrived, but a reset doesn't.
-pub fn read_body(session: Session, edit connection: listener.Connection) -> List<u8> {
-  connection.idle_timeout = max_silence  // `read_line_or` applies this between lines.
-  var body = List<u8>(), reset = watch(state => session.is_revoked(state))
+// Messages wait until the report or letter has arrived, but a reset doesn't. This takes the input
+// as it comes, since when memory is short the listener drops clients who pause in one of its reads.
+pub fn read_body(session: Session, edit connection: listener.Connection) -> Upload {
+  var upload = Upload(), reset = watch(state => session.is_revoked(state))
   loop {
-    // The line may have a doubled dot.
-    line = connection.read_line_or(max_report_size + 1, reset.key, () => reset.is_due()) else {
-      if session.is_revoked(database.state()) { fail Rejection.denied }
-      reset = watch(state => session.is_revoked(state))
-      continue
+    connection.skip(upload.add(connection.buffered()))
+    if upload.is_whole { return upload }
+    match connection.wait_for_input_or(reset.key, max_silence, () => reset.is_due()) {
+      :input => {}
+      :timed_out => fail listener.EndReason.idle
+      :condition_met => {
+        if session.is_revoked(database.state()) { fail Rejection.denied }
+        reset = watch(state => session.is_revoked(state))
+      }
     }
-
-    body.extend(protocol.parse_body_line(line) else break)
-    if body.size > max_report_size { fail Rejection.too_long }
-    body.push('\n')
   }
-
-  _ = body.pop()  // The last line's break isn't part of the text.
-  body
 }

@@ -1,8 +1,12 @@
 #!/usr/bin/env python3
 # Sixty reviewers send the largest reports together, to a server that's short of memory.
 import time
+from concurrent.futures import ThreadPoolExecutor
 
-from relay import ONE_LINE, PROSE, Client, new_reviewer, running, store_ordinary_papers, timed
+from relay import (
+    EDITOR_SECRET, ONE_LINE, PROSE, TALL, Client, new_reviewer, running, store_bulk,
+    store_ordinary_papers, timed,
+)
 
 
 def status(client):
@@ -35,6 +39,26 @@ def sixty_report_together(data, stored_papers, report):
     return statuses.count("committed")
 
 
+def reports_and_letters_arrive_at_once():
+    def write(i):
+        command = f"REPORT p{i}" if i % 2 else f"DECIDE p{i} 0 accept"
+        return clients[i].tell(f"{command}\n{TALL}\n.")
+
+    with running("at-once"):
+        secrets = [new_reviewer(f"r{i}", [f"p{i}"]) for i in range(64)]
+        store_bulk(66)
+        clients = [
+            Client("REVIEWER", secret) if i % 2 else Client("EDITOR", EDITOR_SECRET)
+            for i, secret in enumerate(secrets)
+        ]
+        with ThreadPoolExecutor(64) as pool:
+            replies = list(pool.map(write, range(64)))
+        assert "OK 1\n" in replies and set(replies) <= {"OK 1\n", "ERR try_later\n"}, replies
+        for i, reply in enumerate(replies):
+            assert clients[0].ask(f"FOLLOW p{i} 0") == ("1" if reply == "OK 1\n" else "0")
+
+
+timed(reports_and_letters_arrive_at_once)
 assert timed(sixty_report_together, "half-full", 2000, PROSE) == 60
 assert timed(sixty_report_together, "nearly-full", 3400, PROSE) > 0
 timed(sixty_report_together, "full", 20_000, ONE_LINE)

@@ -159,6 +159,15 @@ def store_ordinary_papers(limit=20_000):
         return sum(pool.map(store_share, range(24)))
 
 
+def store_bulk(megabytes):
+    """A quicker way to use up memory."""
+    papers = [f"bulk{i}" for i in range(megabytes)]
+    new_reviewer("bulk", papers)
+    with Client("EDITOR", EDITOR_SECRET) as editor:
+        for paper in papers * 64:
+            editor.ask(f"COMMENT {paper} {LONGEST_COMMENT}")
+
+
 def timed(check, *arguments):
     began = time.monotonic()
     result = check(*arguments)
