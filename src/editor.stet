@@ -8,7 +8,7 @@ import ./pseudonyms
 import ./rejection { Rejection }
 import ./session { Session }
 import ./state { database, has_saved, save }
-import ./traffic { read_body, send_backlog, wait_for_line }
+import ./traffic { read_body, send_backlog, Unfinished, wait_for_line }
 import ./upload { Upload }
 
 const listing_part_size = 32 << 10
@@ -19,11 +19,11 @@ pub fn serve(edit connection: listener.Connection) {
   claim Session.start_feed never called
   claim Session.for_editor.calls.size <= 1
 
-  var session = Session.for_editor()
+  var session = Session.for_editor(), unfinished = Unfinished()
   connection.send("OK\n")
   loop {
     send_backlog(edit session, edit connection)
-    line = wait_for_line(session, edit connection) else continue
+    line = wait_for_line(session, edit connection, edit unfinished) else continue
     upload = if protocol.starts_letter(line) {
       read_body(session, edit connection)
     } else {

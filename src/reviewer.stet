@@ -9,7 +9,7 @@ import ./protocol { ReviewerCommand }
 import ./rejection { Rejection }
 import ./session { part_of, Session }
 import ./state { database, has_saved, save, State }
-import ./traffic { is_synced, read_body, send_backlog, wait_for_line }
+import ./traffic { is_synced, read_body, send_backlog, Unfinished, wait_for_line }
 import ./upload { Upload }
 
 pub fn serve(edit connection: listener.Connection, fingerprint: Fingerprint) {
@@ -31,20 +31,21 @@ pub fn serve(edit connection: listener.Connection, fingerprint: Fingerprint) {
       or (last part_of returned part and bytes == part.bytes)
   }
 
-  // There's no plain `read_line`, which would go on waiting after the secret had been replaced.
+  // The one plain read is of a line that has arrived. Any other would go on waiting after the
+  // secret had been replaced.
   claim never uses network except [
     listener.Connection.send,
     listener.Connection.flush,
-    listener.Connection.read_line_or,
+    traffic.Unfinished.finish,
     listener.Connection.wait_for_input_or,
   ]
 
-  var session = Session.for_reviewer(fingerprint)
+  var session = Session.for_reviewer(fingerprint), unfinished = Unfinished()
   connection.send(session.greeting(database.state()))
 
   loop {
     send_backlog(edit session, edit connection)
-    line = wait_for_line(session, edit connection) else continue
+    line = wait_for_line(session, edit connection, edit unfinished) else continue
     upload = if protocol.starts_report(line) {
       read_body(session, edit connection)
     } else {

@@ -177,6 +177,39 @@ test "a silent reviewer is dropped after 30 minutes, but only from inside a comm
   })
 }
 
+test "a command can pause at any byte, and messages still arrive meanwhile" {
+  with_panel(panel => {
+    _ = report("ann", "p", "Yes.")
+    request = "FOLLOW p 2\r\n"
+    at = each(1..request.size)
+    expect send_raw("ann", request[..at]) == ""
+    _ = report("bob", "p", "No.")
+    expect receive("ann") == panel.bob.reported(2, "No.")
+    expect send_raw("ann", "{request[at..]}QUIT\n") == "OK 2\nBYE quit\n[closed]"
+  })
+}
+
+test "a message doesn't give a silent reviewer longer to finish a command" {
+  with_panel(panel => {
+    _ = report("ann", "p", "Yes.")
+    expect send_raw("ann", "PAP") == ""
+    wait(20m, jumps: 2)
+    _ = report("bob", "p", "No.")
+    wait(11m, jumps: 2)
+    expect receive("ann") == "{panel.bob.reported(2, "No.")}BYE idle\n[closed]"
+  })
+}
+
+test "a line's limit is the same wherever it pauses, and doesn't count its CR" {
+  with_panel(_ => {
+    (size, reply) = each((17_408, "ERR blind\n"), (17_409, "ERR too_long\n[closed]"))
+    request = "FOLLOW p 0".pad_end(size) + each("\n", "\r\n")
+    at = each(0, 9_000, 17_409)
+    early = send_raw("ann", request.first_bytes(at))
+    expect early + send_raw("ann", request[min(at, request.size)..]) == reply
+  })
+}
+
 test "a report may have 256 KiB, counting the breaks between its lines" {
   with_panel(panel => {
     half = "x".repeat(128 << 10)

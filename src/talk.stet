@@ -49,7 +49,9 @@ fn run_session(edit connection: listener.Connection, editors: config.Tokens) {
   }
 
   connection.mark_idle()
-  match protocol.parse_sign_in(connection.read_line(max_sign_in_size)) {
+  line = connection.read_line(max_sign_in_size)
+  connection.evict_when_full = :never  // However slowly it types, it isn't dropped for a newcomer.
+  match protocol.parse_sign_in(line) {
     :editor(secret) => match auth_throttle.verify_token_text(connection.socket, secret, editors) {
       :valid(_) => editor.serve(edit connection)
       :invalid => fail Rejection.denied

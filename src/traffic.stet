@@ -150,33 +150,80 @@ fn watch(test: pure fn(State) -> Bool) -> saved_state.Watch {
   }
 }
 
-// Returns the next line, or none if there's something to send first.
-pub fn wait_for_line(session: Session, edit connection: listener.Connection) -> List<u8>? {
-  connection.flush()  // Replies that were held back would take up memory too.
-  news = watch(state => session.has_news(state))
-
-  // A reviewer, or an editor who follows a paper, may only listen. TCP keepalive drops a dead one.
-  is_listening = session.role is :reviewer(_) or not session.feed.is_empty()
-  connection.idle_timeout = if is_listening { forever } else { max_silence }
-  connection.read_timeout = max_silence
-  connection.mark_idle()
-  connection.read_line_or(max_line_size, news.key, () => news.is_due())
+// Returns false if the watch comes due first.
+fn wait_for_input(
+  edit connection: listener.Connection,
+  watched: saved_state.Watch,
+  timeout: Duration,
+) -> Bool {
+  match connection.wait_for_input_or(watched.key, timeout, () => watched.is_due()) {
+    :input => true
+    :condition_met => false
+    :timed_out => fail listener.EndReason.idle
+  }
 }
 
-// Messages wait until the report or letter has arrived, but a reset doesn't. This takes the input
-// as it comes, since when memory is short the listener drops clients who pause in one of its reads.
+// The start of a line whose end hasn't arrived. Input is always taken as it comes, since when
+// memory is short the listener drops clients who pause in one of its own reads.
+pub type Unfinished { bytes: List<u8> = [], deadline: MonotonicTime? = none }
+
+pub fn Unfinished.new() -> Unfinished { Unfinished {} }
+
+fn Unfinished.take_input(edit self, edit connection: listener.Connection) {
+  size = connection.buffered_size()
+  if size == 0 { return }
+
+  // The last byte may be the CR of a CR LF.
+  if @bytes.size + size > max_line_size + 1 { fail listener.EndReason.too_long }
+  @bytes.extend(connection.buffered())
+  connection.skip(size)
+  @deadline = Clock.monotonic() + max_silence
+}
+
+// The line's break has to have arrived.
+fn Unfinished.finish(edit self, edit connection: listener.Connection) -> List<u8> {
+  var line = replace(edit self, Unfinished()).bytes
+  line.extend(connection.read_until('\n', max_line_size + 1))
+  if line.ends_with("\r") { _ = line.pop() }
+  if line.size > max_line_size { fail listener.EndReason.too_long }
+  line
+}
+
+// Returns the next line, or none if there's something to send first.
+pub fn wait_for_line(
+  session: Session,
+  edit connection: listener.Connection,
+  edit unfinished: Unfinished,
+) -> List<u8>? {
+  // A reviewer, or an editor who follows a paper, may only listen. TCP keepalive drops a dead one.
+  is_listening = session.role is :reviewer(_) or not session.feed.is_empty()
+
+  connection.flush()  // Replies that were held back would take up memory too.
+  if unfinished.bytes.is_empty() { connection.mark_idle() }
+  while not connection.buffered().has('\n') {
+    unfinished.take_input(edit connection)
+    timeout = match unfinished.deadline {
+      some(deadline) => deadline - Clock.monotonic()
+      none => if is_listening { forever } else { max_silence }
+    }
+
+    news = watch(state => session.has_news(state))
+    if not wait_for_input(edit connection, news, timeout) { return none }
+  }
+
+  unfinished.finish(edit connection)
+}
+
+// Messages wait until the report or letter has arrived, but a reset doesn't.
 pub fn read_body(session: Session, edit connection: listener.Connection) -> Upload {
-  var upload = Upload(), reset = watch(state => session.is_revoked(state))
+  var upload = Upload()
   loop {
     connection.skip(upload.add(connection.buffered()))
     if upload.is_whole { return upload }
-    match connection.wait_for_input_or(reset.key, max_silence, () => reset.is_due()) {
-      :input => {}
-      :timed_out => fail listener.EndReason.idle
-      :condition_met => {
-        if session.is_revoked(database.state()) { fail Rejection.denied }
-        reset = watch(state => session.is_revoked(state))
-      }
+
+    reset = watch(state => session.is_revoked(state))
+    if not wait_for_input(edit connection, reset, max_silence) {
+      if session.is_revoked(database.state()) { fail Rejection.denied }
     }
   }
 }
