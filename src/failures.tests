@@ -1,4 +1,5 @@
 // Tests of the real main with a bad disk, crashes, races and slow clients.
+import runtime
 import tasks
 import server/scenarios { checkpoint, close, power_loss, set_disk_fault, start, wait }
 import ./client {
@@ -217,6 +218,27 @@ fn without_messages(text: Str) -> Text {
   text.lines()
     .filter(line => not line.starts_with("MESSAGE ") and not line.starts_with("| "))
     .join("\n")
+}
+
+test "a full memory only refuses what would add to it" {
+  with_panel(panel => {
+    long = "x".repeat(20_000)
+    _ = report("ann", "p", long)
+
+    runtime.simulate_memory_shortage(true)
+    for request in ["ENROLL di", "ASSIGN q ann", "COMMENT p Why?", "DECIDE p 1 accept\n{long}\n."] {
+      expect send("editor", request) == "ERR try_later\n"
+    }
+
+    expect report("bob", "p", each("No.", long)) == "ERR try_later\n"
+    expect report("ann", "p", long) == "OK 1\n" and report("ann", "p", "No.") == "ERR final\n"
+    expect assign("p", "ann") == panel.ann.pseudonym
+    unassign("p", "cy")
+    expect send("editor", "RESET cy").starts_with("OK ")
+
+    runtime.simulate_memory_shortage(false)
+    expect first_line(report("bob", "p", "Yes.")) == "OK 2"
+  })
 }
 
 test "a change whose sync fails is `uncertain`" {

@@ -66,7 +66,7 @@ pub inline fn save<T: Copy + Owned>(
 ) -> T {
   is_large = text_size > max_comment_size
   room = if is_large { memory.reserve_for_large_save() } else { none }
-  is_short = is_large and room is none
+  is_short = memory.is_full() or (is_large and room is none)
   database.change(rules.no_caller(), (state, _) => {
     row_count = state.row_count()
     outcome = change(edit state)

@@ -5,5 +5,5 @@ from relay import running, store_ordinary_papers, timed
 
 with running("data"):
     panel = timed(new_panel)
-    timed(store_ordinary_papers)
+    assert 3600 < timed(store_ordinary_papers) < 3900  # README.md's table gives this.
     timed(nobody_is_cut_off, panel, 200)

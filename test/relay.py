@@ -159,13 +159,15 @@ def store_ordinary_papers(limit=20_000):
         return sum(pool.map(store_share, range(24)))
 
 
-def store_bulk(megabytes):
-    """A quicker way to use up memory."""
+def store_bulk(megabytes=128):
+    """A quicker way to use up memory. It stores that much text, or as much as fits."""
     papers = [f"bulk{i}" for i in range(megabytes)]
     new_reviewer("bulk", papers)
     with Client("EDITOR", EDITOR_SECRET) as editor:
         for paper in papers * 64:
-            editor.ask(f"COMMENT {paper} {LONGEST_COMMENT}")
+            if not (reply := editor.tell(f"COMMENT {paper} {LONGEST_COMMENT}")).startswith("OK"):
+                assert reply == "ERR try_later\n"
+                return
 
 
 def timed(check, *arguments):
