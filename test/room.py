@@ -1,5 +1,8 @@
 #!/usr/bin/env python3
 # Reviewers can't take the connections that are kept for editors.
+import time
+from concurrent.futures import ThreadPoolExecutor
+
 from relay import EDITOR_SECRET, Client, new_reviewer, running, timed
 
 
@@ -26,5 +29,42 @@ def sixty_reviewers_leave_room_for_four_editors():
     assert all(client.ask("PAPERS") == "0" for client in clients[8:] + editors)
 
 
+def reviewers_get_all_but_four(connections):
+    """However many try at once, and again once those have left."""
+
+    def sign_in(secret):
+        client = Client()
+        try:
+            reply = client.tell(f"REVIEWER {secret}")
+        except ConnectionError:  # The listener resets some of a flood that it has no room for.
+            reply = "BYE busy\n"
+        if reply.startswith("OK"):
+            return client
+        assert reply == "BYE busy\n", reply
+        client.close()
+
+    share = connections - 4
+    secrets = [new_reviewer(f"r{i}", []) for i in range(connections // 8 + 2)] * 8
+    for _ in range(2):
+        with ThreadPoolExecutor(3) as pool:
+            admitted = [client for client in pool.map(sign_in, secrets) if client]
+        assert len(admitted) == share, f"{len(admitted)} got in"
+        time.sleep(1)  # Those who were refused have to finish closing.
+        for client in admitted + [Client("EDITOR", EDITOR_SECRET) for _ in range(connections - share)]:
+            with client:
+                assert client.ask("PAPERS") == "0"
+        time.sleep(1)
+
+
+def editors_use_any_connection():
+    editors = [Client("EDITOR", EDITOR_SECRET) for _ in range(64)]
+    assert all(editor.ask("PAPERS") == "0" for editor in editors)
+
+
+for connections in [8, 9, 64, 128]:
+    with running(f"crowd{connections}", memory=f"{2 * connections}M"):
+        timed(reviewers_get_all_but_four, connections)
+with running("editors"):
+    timed(editors_use_any_connection)
 with running("ticket"):
     timed(sixty_reviewers_leave_room_for_four_editors)
