@@ -31,9 +31,11 @@ claim never uses editor.serve except [talk.run_session]
 claim never uses reviewer.serve except [talk.run_session]
 claim never uses session.Session.for_editor except [editor.serve]
 
-// A reviewer is only served while their connection holds a place.
-claim never uses reviewer.serve except [talk.admit_reviewer]
-claim before reviewer.serve inside slots.try_run { true }
+// A reviewer is only served while their connection holds a place of their secret's, and a shared
+// one.
+claim never uses reviewer.serve except [talk.serve_if_room]
+claim never uses talk.serve_if_room except [talk.admit_reviewer]
+claim before talk.serve_if_room inside slots.try_run { true }
 
 data Options is cli.Cli {
   listen: net.Address,  // where clients connect

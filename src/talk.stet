@@ -19,10 +19,14 @@ const max_sign_in_size = 1_024
 // reviewer out after a reset.
 const places = slots.Limit { name: "connections", max_per_key: 8 }
 
+const connections_kept_for_editors = 4
+
 pub const options: listener.Options = listener.Options {
   files_per_connection: 0,
   memory_per_connection: 1 << 20,  // This gives a connection for each 2 MB of the limit.
   shutdown_timeout: 4s,
+  // Otherwise reviewers could use up the share of an address that editors use too.
+  behind_proxy: true,
 }
 
 pub fn handle_connection(edit connection: listener.Connection, editors: config.Tokens) {
@@ -64,19 +68,40 @@ fn run_session(edit connection: listener.Connection, editors: config.Tokens) {
 
 // Serves a reviewer in one of their secret's places. The library frees it however the session ends.
 fn admit_reviewer(edit connection: listener.Connection, fingerprint: accounts.Fingerprint) {
-  // Only a current secret asks for a place, and it asks for one of its own 8. A replaced secret is
-  // denied even while its places are still taken.
+  // Only a current secret asks for a place, and it asks for one of its own 8 before a shared one. A
+  // replaced secret is denied even while its places are still taken.
   claim before slots.try_run(limit, key, _) {
-    limit.max_per_key == 8
-      and key == codec.hex(fingerprint)
-      and accounts.Accounts.identify(_, fingerprint) returned _
+    accounts.Accounts.identify(_, fingerprint) returned _
+      and (limit.name == "reviewers" or (limit.max_per_key == 8 and key == codec.hex(fingerprint)))
   }
 
+  claim serve_if_room never called or slots.try_run(_, codec.hex(fingerprint), _) called
   claim before reviewer.serve(_, served) { served == fingerprint }
 
   _ = database.state().accounts.identify(fingerprint)
-  slots.try_run(places, codec.hex(fingerprint), () => reviewer.serve(edit connection, fingerprint))
+  slots.try_run(places, codec.hex(fingerprint), () => serve_if_room(edit connection, fingerprint))
     else fail Rejection.quota
+}
+
+// Serves a reviewer in one of the places that they all share.
+fn serve_if_room(edit connection: listener.Connection, fingerprint: accounts.Fingerprint) {
+  // Those are all but 4 of the server's connections, and at least one.
+  claim before slots.try_run(limit, key, _) {
+    limit.name == "reviewers"
+      and key == ""
+      and last listener.Options.effective_max_connections returned connections
+      and limit.max_per_key == max(connections - 4, 1)
+  }
+
+  // They're served during that call, and neither before it nor after it.
+  claim slots.try_run called
+  claim before slots.try_run { reviewer.serve never called }
+  claim before reviewer.serve { slots.try_run never called }
+
+  count = max(options.effective_max_connections() - connections_kept_for_editors, 1)
+  shared_places = slots.Limit { name: "reviewers", max_per_key: count }
+  slots.try_run(shared_places, "", () => reviewer.serve(edit connection, fingerprint))
+    else fail listener.EndReason.full
 }
 
 // The listener calls this whenever a connection ends, unless handle_connection returned normally.
