@@ -1,6 +1,8 @@
 // Tests of how an editor reads and joins a discussion, against the real main.
 import server/scenarios { send_sigterm, set_disk_fault, wait }
-import ./client { assign, enroll, receive, report, send, send_raw, sign_in_editor }
+import ./client {
+  assign, decide, enroll, receive, report, send, send_raw, sign_in_editor, unassign,
+}
 import ./panel { editor_commented, with_panel }
 
 with scenarios
@@ -51,6 +53,18 @@ test "an editor follows a paper without reporting, and gets what its reviewers g
     expect send("other", "FOLLOW p 1") == "OK 2\n{second}"
     expect send("other", "FOLLOW p9 0") == "ERR missing\n"
     expect send("other", "FOLLOW p") == "ERR bad\n"
+  })
+}
+
+test "a paper has a roster once it has had a reviewer, even if they've left and it's closed" {
+  with_panel(_ => {
+    expect send("editor", "ROSTER p9") == "ERR missing\n"
+    pseudonym = assign("p9", "ann")
+    expect send("editor", "ROSTER p9") == "OK 1\n| ann {pseudonym} pending\n"
+    unassign("p9", "ann")
+    expect send("editor", "ROSTER p9") == "OK 0\n"
+    expect decide("editor", "p9 0 reject", "No.") == "OK 1\n"
+    expect send("editor", "ROSTER p9") == "OK 0\n"
   })
 }
 
