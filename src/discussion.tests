@@ -68,6 +68,23 @@ test "a paper has a roster once it has had a reviewer, even if they've left and 
   })
 }
 
+test "a paper that has never had a reviewer is missing for every command but ASSIGN" {
+  with_panel(_ => {
+    _ = assign("ms-10", "ann")
+    for paper in ["ms-1", "ms-100", "a", "z"] {
+      for request in [
+        "ROSTER {paper}",
+        "UNASSIGN {paper} ann",
+        "FOLLOW {paper} 0",
+        "COMMENT {paper} Hello?",
+        "DECIDE {paper} 0 reject\nNo.\n.",
+      ] {
+        expect send("editor", request) == "ERR missing\n"
+      }
+    }
+  })
+}
+
 test "a silent editor is dropped after 30 minutes, unless they follow a paper between commands" {
   with_panel(_ => {
     for on in ["refused", "partway", "writing"] { sign_in_editor(on) }
