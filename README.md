@@ -111,7 +111,7 @@ limit.
 | `RESET name` | `OK secret` | Replaces a lost or leaked secret, and ends the sessions that used it. |
 | `ASSIGN paper name` | `OK pseudonym` | A paper exists once it has had a reviewer. It's safe to repeat. |
 | `UNASSIGN paper name` | `OK` | Takes a reviewer off an open paper, whether or not they've committed. A repeat gets `ERR unassigned`. |
-| `ROSTER paper` | `OK n` | Then n lines: `\| name pseudonym pending` or `… committed`. |
+| `ROSTER paper` | `OK n` | Then n lines: `\| name pseudonym pending` or `… committed`. A paper that has never had a reviewer gets `ERR missing`. |
 | `PAPERS` | `OK n` | Then a line for each open paper, in order of id: `\| paper reviewers reports latest`. Those are two counts, and the latest message's number or 0. |
 | `FOLLOW paper after` | `OK latest` | As for a reviewer, but it needs no report. Nothing else starts an editor following. |
 | `COMMENT paper text` | `OK number` | As for a reviewer. Its author is shown as `editor`. |

@@ -105,7 +105,7 @@ test "a silent editor is dropped after 30 minutes, unless they follow a paper be
 
 test "an editor's command may have 1,024 bytes" {
   with_panel(_ => {
-    expect send("editor", "ROSTER q".pad_end(1_024)) == "OK 0\n"
+    expect send("editor", "ROSTER q".pad_end(1_024)) == "ERR missing\n"
     expect send("editor", "ROSTER q".pad_end(1_025)) == "ERR too_long\n[closed]"
   })
 }

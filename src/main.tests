@@ -41,7 +41,7 @@ test "a pseudonym outlasts a repeated assignment, a new secret and a restart" {
     sign_in("ann", secret)
     expect send("ann", "PAPERS") == "OK 2\n| p {on_p} pending\n| q {on_q} pending\n"
     expect send("editor", "ROSTER p") == "OK 2\n| ann {on_p} pending\n| bob {bob} pending\n"
-    expect send("editor", "ROSTER r") == "OK 0\n"
+    expect send("editor", "ROSTER r") == "ERR missing\n"
     expect send("editor", "ASSIGN p nobody") == "ERR missing\n"
   })
 }

@@ -157,6 +157,7 @@ fn Model.papers(self, person: Person) -> Text {
 }
 
 fn Model.roster(self, paper: Paper) -> Text {
+  if not @exists(paper) { return "ERR missing\n" }
   @listing(Person.all.map(person => (Text(person.name), person, paper)), "")
 }
 
@@ -324,6 +325,7 @@ fn compare_with_model(actions: [Action], spare: Spare? = none) {
       connect(edit model, person)
     }
 
+    expect send("editor", "ROSTER p") == model.roster(:p)
     take_turns(edit model, opening)
     if spare is some(bytes) { spend_all_but(edit model, bytes) }
     take_turns(edit model, actions)

@@ -178,6 +178,9 @@ pub fn pseudonym_gives_no_clue(
 // Returns each reviewer's name and seat. That shows who is behind a pseudonym, so it's
 // only for editors.
 pub fn Papers.roster(self, paper: PaperId) -> List<(Text, Seat)> {
+  claim if @exists(paper) { succeeds } else { fails :missing }
+
+  @check_exists(paper)
   var roster = List<(Text, Seat)>()
   for row in @seats.all().under(paper) {
     seat = row.value()
