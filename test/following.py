@@ -1,0 +1,42 @@
+#!/usr/bin/env python3
+# An editor follows every paper of a very large journal, on one connection.
+import time
+from concurrent.futures import ThreadPoolExecutor
+
+from relay import EDITOR_SECRET, OTHER_EDITOR_SECRET, Client, new_reviewer, running, timed
+
+
+def new_papers(papers):
+    count = len(papers) // 1000
+    with ThreadPoolExecutor(count) as pool:
+        list(pool.map(lambda i: new_reviewer(f"r{i}", papers[i::count]), range(count)))
+    return papers
+
+
+def follow(client, papers):
+    for done in range(0, len(papers), 1000):
+        batch = papers[done : done + 1000]
+        client.send("\n".join(f"FOLLOW {paper} 0" for paper in batch))
+        assert {client.reply() for _ in batch} == {"OK 0\n"}
+
+
+def following_takes_seconds(papers, batch_size):
+    follower = Client("EDITOR", EDITOR_SECRET)
+    deadline = time.monotonic() + 10 * len(papers) / 20_000
+    for done in range(0, len(papers), batch_size):
+        follow(follower, papers[done : done + batch_size])
+        assert time.monotonic() < deadline, f"the time ran out after {done} papers"
+
+    ends = [papers[0], papers[-1]]
+    with Client("EDITOR", OTHER_EDITOR_SECRET) as other:
+        for paper in ends:
+            other.ask(f"COMMENT {paper} Hello?")
+    follower.await_messages(2)
+    assert follower.tell("ROSTER nowhere") == "ERR missing\n"
+    assert follower.messages == [(paper, 1, "editor", "comment", "Hello?") for paper in ends]
+
+
+for count, batch_size in [(20_000, 20_000), (40_000, 1)]:
+    with running(f"papers{count}"):
+        papers = timed(new_papers, [f"p{i}" for i in range(count)])
+        timed(following_takes_seconds, papers, batch_size)
