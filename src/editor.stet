@@ -2,6 +2,7 @@
 import server/listener
 import ./accounts
 import ./names { Name, PaperId }
+import ./news { News }
 import ./papers
 import ./protocol { EditorCommand }
 import ./pseudonyms
@@ -20,10 +21,15 @@ pub fn serve(edit connection: listener.Connection) {
   claim Session.for_editor.calls.size <= 1
 
   var session = Session.for_editor(), unfinished = Unfinished()
+  var news = News(database.state().papers)
   connection.send("OK\n")
   loop {
-    send_backlog(edit session, edit connection)
-    line = wait_for_line(session, edit connection, edit unfinished) else continue
+    scope = news.collect(database.state().papers, session.feed)
+    send_backlog(edit session, edit connection, scope)
+    line = wait_for_line(session, edit connection, edit unfinished, state => {
+      not session.feed.is_empty() and news.is_stale(state.papers)
+    }) else continue
+
     upload = if protocol.starts_letter(line) {
       read_body(session, edit connection)
     } else {
@@ -31,9 +37,9 @@ pub fn serve(edit connection: listener.Connection) {
     }
 
     reply = {
-      upload.run(
-        body => answer(edit session, edit connection, protocol.parse_editor_command(line, body))
-      ) else return connection.send("BYE quit\n")
+      upload.run(body => {
+        answer(edit session, edit news, edit connection, protocol.parse_editor_command(line, body))
+      }) else return connection.send("BYE quit\n")
     } catch Rejection(reason) {
       if reason.ends_connection { fail reason }
       protocol.error_line(reason)
@@ -46,6 +52,7 @@ pub fn serve(edit connection: listener.Connection) {
 // Runs a command and returns its reply, or none if the client is leaving.
 fn answer(
   edit session: Session,
+  edit news: News,
   edit connection: listener.Connection,
   command: EditorCommand,
 ) -> Text? {
@@ -56,7 +63,7 @@ fn answer(
 
   // What's followed, written, decided or taken back is just what the editor sent.
   claim before papers.Papers.unassign(_, paper, name) { command == :unassign(paper, name) }
-  claim before follow(_, paper, after) { command == :follow(paper, after) }
+  claim before follow(_, _, paper, after) { command == :follow(paper, after) }
   claim before papers.Papers.add_editor_comment(_, paper, text) { command == :comment(paper, text) }
   claim before papers.Papers.decide(_, paper, last_read, verdict, letter) {
     command == :decide(paper, last_read, verdict, letter)
@@ -69,7 +76,7 @@ fn answer(
     :unassign(paper, name) => unassign(paper, name)
     :roster(paper) => protocol.roster(database.state().papers.roster(paper))
     :papers => list_papers(edit connection)
-    :follow(paper, after) => follow(edit session, paper, after)
+    :follow(paper, after) => follow(edit session, edit news, paper, after)
     :comment(paper, text) => "OK {save(state => state.papers.add_editor_comment(paper, text))}\n"
     :decide(paper, last_read, verdict, letter) => "OK {save(text_size: letter.size, state => state.papers.decide(paper, last_read, verdict, letter))}\n"
     :quit => none
@@ -95,9 +102,10 @@ fn list_papers(edit connection: listener.Connection) -> Text {
   part
 }
 
-fn follow(edit session: Session, paper: PaperId, after: Size) -> Text {
+fn follow(edit session: Session, edit news: News, paper: PaperId, after: Size) -> Text {
   state = database.state()
   state.papers.check_exists(paper)
+  news.add(paper)
   session.follow(state, paper, after)
 }
 

@@ -8,6 +8,13 @@ import ./rejection { Rejection }
 pub data Cursor { stint: Stint, last_sent: Size }
 pub type Feed { cursors: Map<PaperId, Cursor> = Map() }
 
+// Which papers to look at.
+pub type Scope = all | only(Set<PaperId>)
+
+pub spec fn Scope.covers(self, paper: PaperId) -> Bool {
+  if self is :only(chosen) { chosen.has(paper) } else { true }
+}
+
 pub fn Feed.new() -> Feed { Feed {} }
 
 // This is none if the paper isn't being followed.
@@ -77,31 +84,65 @@ spec fn Feed.waiting(self, papers: Papers, reader: Reader) -> List<(PaperId, Int
     .map(entry => (entry.key, owed(papers, reader, entry.key, entry.value)))
 }
 
+// Whether the list has all that's waiting in that scope and nothing else, and no paper twice.
+spec fn Feed.is_backlog(
+  self,
+  list: [(PaperId, Int)],
+  papers: Papers,
+  reader: Reader,
+  scope: Scope,
+) -> Bool {
+  (every paper, cursor in @cursors {
+    count = owed(papers, reader, paper, cursor)
+    if count > 0 and scope.covers(paper) { list.has((paper, count)) }
+  })
+    and (every (paper, count) in list {
+      count > 0 and @cursor(paper) is some(cursor) and count == owed(papers, reader, paper, cursor)
+    })
+    and every j in 0..list.size {
+      every i in 0..j { list[i].0 != list[j].0 }
+    }
+}
+
 // Returns each paper that's owed calls of `advance`, and how many.
 pub fn Feed.backlog(self, papers: Papers, reader: Reader) -> List<(PaperId, Int)> {
   claim result == @waiting(papers, reader)
-
-  // It has all that's waiting and nothing else, and no paper twice.
-  claim every paper, cursor in @cursors {
-    count = owed(papers, reader, paper, cursor)
-    if count > 0 { result.has((paper, count)) }
-  }
-
-  claim every (paper, count) in result {
-    count > 0 and @cursor(paper) is some(cursor) and count == owed(papers, reader, paper, cursor)
-  }
-
-  claim every j in 0..result.size {
-    every i in 0..j { result[i].0 != result[j].0 }
-  }
+  claim @is_backlog(result, papers, reader, :all)
 
   var backlog = List<(PaperId, Int)>()
   for paper, cursor in @cursors {
-    count = (papers.latest_for(paper, reader, cursor.stint) - cursor.last_sent) catch _ { 1 }
+    count = count_owed(papers, reader, paper, cursor)
     if count > 0 { backlog.push((paper, count)) }
   }
 
   backlog
+}
+
+// The same for just the chosen papers, which takes no longer however many others are followed.
+pub fn Feed.backlog_of(
+  self,
+  papers: Papers,
+  reader: Reader,
+  chosen: Set<PaperId>,
+) -> List<(PaperId, Int)> {
+  claim @is_backlog(result, papers, reader, :only(chosen))
+
+  var backlog = List<(PaperId, Int)>()
+  for paper in chosen {
+    invariant every each, cursor in @cursors {
+      due = owed(papers, reader, each, cursor)
+      if due > 0 and chosen.has(each) and not _rest.has(each) { backlog.has((each, due)) }
+    }
+
+    count = count_owed(papers, reader, paper, @cursors.get(paper) else continue)
+    if count > 0 { backlog.push((paper, count)) }
+  }
+
+  backlog
+}
+
+fn count_owed(papers: Papers, reader: Reader, paper: PaperId, cursor: Cursor) -> Int {
+  (papers.latest_for(paper, reader, cursor.stint) - cursor.last_sent) catch _ { 1 }
 }
 
 // Returns a pass for the next message of a paper that's in the backlog, and counts it as sent. If

@@ -42,7 +42,9 @@ SeatIndexes is store.Indexes<SeatKey, Seat> {
 pub type Papers {
   seats: store.Table<SeatKey, Seat, store.InMemory, SeatIndexes> = store.Table(),
   messages: store.Table<(PaperId, Number), Message> = store.Table(),
-  latest_numbers: store.Table<PaperId, Size> = store.Table(),  // There's no row for 0.
+
+  // There's no row for 0. The history is for `each_written_since`.
+  latest_numbers: store.Table<PaperId, Size> = store.Table(max_history: 1_000),
 
   // The total size of each reviewer's comments, apart from any saved before this table was added.
   comment_bytes: store.Table<Name, Size> = store.Table(),
@@ -337,6 +339,16 @@ pub fn Papers.latest_for(self, paper: PaperId, reader: Reader, stint: Stint) -> 
 
   @check_may_read(paper, reader, stint)
   @latest_number(paper)
+}
+
+// Changes whenever a message is saved, on any paper. A blind reviewer mustn't know of that, so this
+// and `each_written_since` are only for editors.
+pub fn Papers.mark(self) -> Int { @latest_numbers.watch_position() }
+
+// Visits the paper of each message since that mark. Returns false if there were too many to
+// remember.
+pub inline fn Papers.each_written_since(self, mark: Int, visit: fn(PaperId)) -> Bool {
+  @latest_numbers.edits_since(mark, (paper, _) => visit(paper))
 }
 
 // Lets its holder read one message, which a slow client is sent a part at a time. Only `pass_for`

@@ -20,6 +20,7 @@ pub fn serve(edit connection: listener.Connection, fingerprint: Fingerprint) {
   // Only the client can skip or repeat messages, and nothing replaces its session.
   claim never uses Session.follow except [answer]
   claim Session.for_reviewer.calls.size <= 1
+  claim before send_backlog(_, _, scope) { scope is :all }
 
   // Nothing is sent but what these functions made, so a new kind of line has to be added here, and
   // to blindness.stet if it reads the state.
@@ -44,8 +45,11 @@ pub fn serve(edit connection: listener.Connection, fingerprint: Fingerprint) {
   connection.send(session.greeting(database.state()))
 
   loop {
-    send_backlog(edit session, edit connection)
-    line = wait_for_line(session, edit connection, edit unfinished) else continue
+    send_backlog(edit session, edit connection, :all)
+    line = wait_for_line(session, edit connection, edit unfinished, state => {
+      session.has_news(state)
+    }) else continue
+
     upload = if protocol.starts_report(line) {
       read_body(session, edit connection)
     } else {

@@ -3,7 +3,7 @@
 // whose secret this is, so it can't act as anyone else, and it ends as soon as the secret is
 // replaced.
 import ./accounts { Fingerprint }
-import ./feed { Feed }
+import ./feed { Feed, Scope }
 import ./messages { Body }
 import ./names { Name, PaperId }
 import ./papers { Papers, Pass, Reader, Stint }
@@ -123,12 +123,15 @@ pub fn Session.follow(edit self, state: State, paper: PaperId, after: Size) -> T
 // This can't be refused, so it's safe to call after a change has been saved.
 pub fn Session.start_feed(edit self, paper: PaperId, stint: Stint) { @feed.start(paper, stint) }
 
-pub fn Session.backlog(self, state: State) -> List<(PaperId, Int)> {
+pub fn Session.backlog(self, state: State, scope: Scope = :all) -> List<(PaperId, Int)> {
   claim every reader: Reader {
     if @reads_as(state, reader) { succeeds }
   }
 
-  @feed.backlog(state.papers, @reader(state))
+  match scope {
+    :all => @feed.backlog(state.papers, @reader(state))
+    :only(chosen) => @feed.backlog_of(state.papers, @reader(state), chosen)
+  }
 }
 
 // A rejection counts as news, since sending the backlog has to report it.

@@ -1,6 +1,7 @@
 // Sends a session the messages that it follows, and reads its lines in between.
 import server/listener
 import server/saved_state
+import ./feed { Scope }
 import ./messages { max_comment_size }
 import ./names { Name, PaperId }
 import ./papers { Pass, Reader }
@@ -31,7 +32,7 @@ spec fn was_dropped(paper: PaperId) -> Bool { Session.advance(_, _, paper) retur
 
 // Sends the messages that are waiting now. Later ones are left for the next call, so that a busy
 // paper can't keep this client's commands from being read.
-pub fn send_backlog(edit session: Session, edit connection: listener.Connection) {
+pub fn send_backlog(edit session: Session, edit connection: listener.Connection, scope: Scope) {
   // **Blind review.** A message only goes out if it's on disk. Unless the session is an editor's,
   // so is a report on the same paper by the reviewer whose current secret it has. They're on the
   // paper in that same state, and haven't been taken off it since this connection began following.
@@ -58,12 +59,13 @@ pub fn send_backlog(edit session: Session, edit connection: listener.Connection)
   claim before send_message(_, pass) { last Session.advance returned some(next) and next == pass }
   claim never uses network except [send_message]
 
-  // Unless the connection ends, every paper that it follows is brought up to date, or has lapsed.
-  claim before Session.backlog(_, state) { is_synced(state) }
+  // Unless the connection ends, every paper in the scope that it follows is brought up to date, or
+  // has lapsed.
+  claim before Session.backlog(_, state, _) { is_synced(state) }
   claim if succeeds {
-    any Session.backlog(_, state) returned _ {
+    any Session.backlog(_, state, _) returned _ {
       every paper: PaperId {
-        if (old session).feed.position(paper) is some(before) {
+        if scope.covers(paper) and (old session).feed.position(paper) is some(before) {
           session.feed.position(paper) == max(before, state.papers.latest(paper))
             or was_dropped(paper)
             or any reader: Reader {
@@ -75,7 +77,7 @@ pub fn send_backlog(edit session: Session, edit connection: listener.Connection)
     }
   }
 
-  backlog = session.backlog(database.state())
+  backlog = session.backlog(database.state(), scope)
   for done, (paper, count) in backlog {
     invariant every i in 0..backlog.size {
       (each, waiting) = backlog[i]
@@ -189,11 +191,12 @@ fn Unfinished.finish(edit self, edit connection: listener.Connection) -> List<u8
   line
 }
 
-// Returns the next line, or none if there's something to send first.
+// Returns the next line, or none if there may be something to send first.
 pub fn wait_for_line(
   session: Session,
   edit connection: listener.Connection,
   edit unfinished: Unfinished,
+  has_news: pure fn(State) -> Bool,
 ) -> List<u8>? {
   // A reviewer, or an editor who follows a paper, may only listen. TCP keepalive drops a dead one.
   is_listening = session.role is :reviewer(_) or not session.feed.is_empty()
@@ -207,7 +210,7 @@ pub fn wait_for_line(
       none => if is_listening { forever } else { max_silence }
     }
 
-    news = watch(state => session.has_news(state))
+    news = watch(state => has_news(state))
     if not wait_for_input(edit connection, news, timeout) { return none }
   }
 
