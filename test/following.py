@@ -1,24 +1,9 @@
 #!/usr/bin/env python3
 # An editor follows every paper of a very large journal, on one connection.
 import time
-from concurrent.futures import ThreadPoolExecutor
 from statistics import median
 
-from relay import EDITOR_SECRET, OTHER_EDITOR_SECRET, Client, new_reviewer, running, timed
-
-
-def new_papers(papers):
-    count = len(papers) // 1000
-    with ThreadPoolExecutor(count) as pool:
-        list(pool.map(lambda i: new_reviewer(f"r{i}", papers[i::count]), range(count)))
-    return papers
-
-
-def follow(client, papers):
-    for done in range(0, len(papers), 1000):
-        batch = papers[done : done + 1000]
-        client.send("\n".join(f"FOLLOW {paper} 0" for paper in batch))
-        assert {client.reply() for _ in batch} == {"OK 0\n"}
+from relay import EDITOR_SECRET, OTHER_EDITOR_SECRET, Client, follow, new_papers, running, timed
 
 
 def following_takes_seconds(papers, batch_size):

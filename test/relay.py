@@ -123,6 +123,20 @@ def new_reviewer(name, papers, report=None):
     return secret
 
 
+def new_papers(papers):
+    count = len(papers) // 1000
+    with ThreadPoolExecutor(count) as pool:
+        list(pool.map(lambda i: new_reviewer(f"r{i}", papers[i::count]), range(count)))
+    return papers
+
+
+def follow(client, papers):
+    for done in range(0, len(papers), 1000):
+        batch = papers[done : done + 1000]
+        client.send("\n".join(f"FOLLOW {paper} 0" for paper in batch))
+        assert {client.reply() for _ in batch} == {"OK 0\n"}
+
+
 class Full(Exception):
     pass
 
