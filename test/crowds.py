@@ -5,5 +5,8 @@ from relay import running, store_ordinary_papers, timed
 
 with running("data"):
     panel = timed(new_panel)
-    assert 3600 < timed(store_ordinary_papers) < 3900  # README.md's table gives this.
+    timed(store_ordinary_papers)
     timed(nobody_is_cut_off, panel, 200)
+
+with running("only-ordinary"):
+    assert 3600 < timed(store_ordinary_papers) < 3900  # README.md's table gives this.
