@@ -24,8 +24,8 @@ pub fn serve(edit connection: listener.Connection) {
   var news = News(database.state().papers)
   connection.send("OK\n")
   loop {
-    scope = news.collect(database.state().papers, session.feed)
-    send_backlog(edit session, edit connection, scope)
+    due = news.collect(database.state().papers, session.feed)
+    send_backlog(edit session, edit connection, :only(due))
     line = wait_for_line(session, edit connection, edit unfinished, state => {
       not session.feed.is_empty() and news.is_stale(state.papers)
     }) else continue

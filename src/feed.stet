@@ -1,12 +1,12 @@
 // The papers that one connection follows, and how far it has got in each. A replay and a live
 // message are the same thing here: the next one in the store. So there's no switch between them at
 // which one could be lost, and a slow client needs no queue.
+import ./cursors { Cursor, Cursors }
 import ./names { PaperId }
 import ./papers { Papers, Pass, Reader, Stint }
 import ./rejection { Rejection }
 
-pub data Cursor { stint: Stint, last_sent: Size }
-pub type Feed { cursors: Map<PaperId, Cursor> = Map() }
+pub type Feed { cursors: Cursors }
 
 // Which papers to look at.
 pub type Scope = all | only(Set<PaperId>)
@@ -15,7 +15,9 @@ pub spec fn Scope.covers(self, paper: PaperId) -> Bool {
   if self is :only(chosen) { chosen.has(paper) } else { true }
 }
 
-pub fn Feed.new() -> Feed { Feed {} }
+pub fn Feed.new() -> Feed { Feed { cursors: :few(Map()) } }
+
+pub fn Feed.for_editor() -> Feed { Feed { cursors: :many(Map()) } }
 
 // This is none if the paper isn't being followed.
 pub spec fn Feed.cursor(self, paper: PaperId) -> Cursor? { @cursors.get(paper) }
@@ -28,14 +30,18 @@ pub spec fn Feed.has_lapsed(self, papers: Papers, reader: Reader, paper: PaperId
   @cursor(paper) is some(cursor) and not papers.admits(paper, reader, cursor.stint)
 }
 
+pub spec fn Feed.is_for_editor(self) -> Bool { @cursors is :many(_) }
+
 pub fn Feed.is_empty(self) -> Bool { @cursors.is_empty() }
 
-pub fn Feed.is_following(self, paper: PaperId) -> Bool { @cursors.has(paper) }
+pub fn Feed.is_following(self, paper: PaperId) -> Bool { @cursors.get(paper) is not none }
+
+pub fn Feed.papers_on_shelf(self, index: Int) -> List<PaperId> { @cursors.papers_on_shelf(index) }
 
 // Follows a paper from its first message, unless it's already followed in this stint. That unlocks
 // nothing, since `backlog` and `advance` check for the reviewer's seat and report each time.
 pub fn Feed.start(edit self, paper: PaperId, stint: Stint) {
-  if @cursors.get(paper)?.stint != stint { @cursors[paper] = Cursor { stint, last_sent: 0 } }
+  if @cursors.get(paper)?.stint != stint { @cursors.put(paper, Cursor { stint, last_sent: 0 }) }
 }
 
 // Starts or restarts a paper's feed after the given message, and returns its latest number.
@@ -63,7 +69,7 @@ pub fn Feed.follow(edit self, papers: Papers, reader: Reader, paper: PaperId, af
   stint = papers.stint_for(paper, reader)
   latest = papers.latest_for(paper, reader, stint)
   if after > latest { fail Rejection.ahead }
-  @cursors[paper] = Cursor { stint, last_sent: after }
+  @cursors.put(paper, Cursor { stint, last_sent: after })
   latest
 }
 
@@ -77,9 +83,13 @@ pub spec fn owed(papers: Papers, reader: Reader, paper: PaperId, cursor: Cursor)
   }
 }
 
+spec fn Feed.entries(self) -> List<MapEntry<PaperId, Cursor>> {
+  if @cursors is :few(followed) { followed.entry_list() } else { [] }
+}
+
 // What `backlog` should return, in the order that the papers were first followed.
 spec fn Feed.waiting(self, papers: Papers, reader: Reader) -> List<(PaperId, Int)> {
-  @cursors.entry_list()
+  @entries()
     .filter(entry => owed(papers, reader, entry.key, entry.value) > 0)
     .map(entry => (entry.key, owed(papers, reader, entry.key, entry.value)))
 }
@@ -92,9 +102,11 @@ spec fn Feed.is_backlog(
   reader: Reader,
   scope: Scope,
 ) -> Bool {
-  (every paper, cursor in @cursors {
-    count = owed(papers, reader, paper, cursor)
-    if count > 0 and scope.covers(paper) { list.has((paper, count)) }
+  (every paper: PaperId {
+    if @cursor(paper) is some(cursor) {
+      count = owed(papers, reader, paper, cursor)
+      if count > 0 and scope.covers(paper) { list.has((paper, count)) }
+    }
   })
     and (every (paper, count) in list {
       count > 0 and @cursor(paper) is some(cursor) and count == owed(papers, reader, paper, cursor)
@@ -104,13 +116,23 @@ spec fn Feed.is_backlog(
     }
 }
 
-// Returns each paper that's owed calls of `advance`, and how many.
+// Returns each of a reviewer's papers that's owed calls of `advance`, and how many.
 pub fn Feed.backlog(self, papers: Papers, reader: Reader) -> List<(PaperId, Int)> {
+  proved require not @is_for_editor()  // A list of all of theirs may not fit in memory.
   claim result == @waiting(papers, reader)
   claim @is_backlog(result, papers, reader, :all)
 
+  :few(followed) = @cursors else return []
+  list_owed(papers, reader, followed)
+}
+
+fn list_owed(
+  papers: Papers,
+  reader: Reader,
+  followed: Map<PaperId, Cursor>,
+) -> List<(PaperId, Int)> {
   var backlog = List<(PaperId, Int)>()
-  for paper, cursor in @cursors {
+  for paper, cursor in followed {
     count = count_owed(papers, reader, paper, cursor)
     if count > 0 { backlog.push((paper, count)) }
   }
@@ -129,9 +151,11 @@ pub fn Feed.backlog_of(
 
   var backlog = List<(PaperId, Int)>()
   for paper in chosen {
-    invariant every each, cursor in @cursors {
-      due = owed(papers, reader, each, cursor)
-      if due > 0 and chosen.has(each) and not _rest.has(each) { backlog.has((each, due)) }
+    invariant every each: PaperId {
+      if chosen.has(each) and not _rest.has(each) and @cursor(each) is some(cursor) {
+        due = owed(papers, reader, each, cursor)
+        if due > 0 { backlog.has((each, due)) }
+      }
     }
 
     count = count_owed(papers, reader, paper, @cursors.get(paper) else continue)
@@ -165,14 +189,14 @@ pub fn Feed.advance(edit self, papers: Papers, reader: Reader, paper: PaperId) -
 
   claim every other: PaperId { other == paper or @cursor(other) == (old self).cursor(other) }
 
-  cursor = @cursors[paper]
+  cursor = @cursors.get(paper) else panic("the paper is followed")
   number = cursor.last_sent + 1
   pass = papers.pass_for(paper, reader, cursor.stint, number) catch _ {
-    @cursors.retain((other, _) => other != paper)  // Unlike `swap_remove`, this keeps their order.
+    @cursors.remove(paper)
     return none
   }
 
-  @cursors[paper] = Cursor { ..cursor, last_sent: number }
+  @cursors.put(paper, Cursor { ..cursor, last_sent: number })
   pass
 }
 
@@ -185,7 +209,7 @@ pub proof fn Feed.waiting_is_local(self, here: Papers, there: Papers, reader: Re
   claim @waiting(here, reader) == @waiting(there, reader)
 
   filter_same(
-    @cursors.entry_list(),
+    @entries(),
     entry => owed(here, reader, entry.key, entry.value) > 0,
     entry => owed(there, reader, entry.key, entry.value) > 0,
   )

@@ -1,4 +1,4 @@
-// Tests that an editor's connection finds every new message, against the real main.
+// Tests that an editor's connection finds every new message.
 import tasks
 import server/scenarios
 import ./client { assign, receive, send, sign_in_editor }
@@ -47,4 +47,23 @@ test "an editor who follows papers while others write gets each message once, in
     received = replies[1] + receive("editor")
     expect numbers_in(received, "p") == one_to(4) and numbers_in(received, "q") == one_to(3)
   })
+}
+
+test "a sweep comes in small batches and misses no paper, whichever shelf it begins at" {
+  followed = List.filled_by(600, i => PaperId("p{i}"))
+  var papers = Papers(), feed = Feed.for_editor()
+  for paper in followed {
+    _ = papers.assign(paper, "ann", 0)
+    _ = feed.follow(papers, :editor, paper, 0)
+  }
+
+  var news = News { mark: papers.mark(), unswept: shelf_count, next_shelf: each(0, 1, 1_023) }
+  var swept = Set<PaperId>()
+  while news.is_stale(papers) {
+    batch = news.collect(papers, feed)
+    expect batch.size < 250
+    swept.add_all(batch)
+  }
+
+  expect swept == Set.of(followed)
 }

@@ -12,9 +12,11 @@ import ./rejection { Rejection }
 import ./state { State }
 
 pub type Role = editor | reviewer(Fingerprint)
-pub type Session { pub readonly role: Role, pub readonly feed: Feed = Feed() }
 
-pub fn Session.for_editor() -> Session { Session { role: :editor } }
+pub type Session { pub readonly role: Role, pub readonly feed: Feed = Feed() }
+  claim @feed.is_for_editor() == (@role is :editor)
+
+pub fn Session.for_editor() -> Session { Session { role: :editor, feed: Feed.for_editor() } }
 
 pub fn Session.for_reviewer(fingerprint: Fingerprint) -> Session {
   Session { role: :reviewer(fingerprint) }
@@ -124,6 +126,7 @@ pub fn Session.follow(edit self, state: State, paper: PaperId, after: Size) -> T
 pub fn Session.start_feed(edit self, paper: PaperId, stint: Stint) { @feed.start(paper, stint) }
 
 pub fn Session.backlog(self, state: State, scope: Scope = :all) -> List<(PaperId, Int)> {
+  proved require scope is :only(_) or @role is :reviewer(_)
   claim every reader: Reader {
     if @reads_as(state, reader) { succeeds }
   }
@@ -136,6 +139,8 @@ pub fn Session.backlog(self, state: State, scope: Scope = :all) -> List<(PaperId
 
 // A rejection counts as news, since sending the backlog has to report it.
 pub fn Session.has_news(self, state: State) -> Bool {
+  require @role is :reviewer(_)  // An editor's connection asks its News.
+
   // A connection that has something to be sent doesn't go on waiting.
   claim every paper: PaperId {
     if @feed.position(paper) is some(sent) and sent < state.papers.latest(paper) { result }

@@ -33,6 +33,8 @@ spec fn was_dropped(paper: PaperId) -> Bool { Session.advance(_, _, paper) retur
 // Sends the messages that are waiting now. Later ones are left for the next call, so that a busy
 // paper can't keep this client's commands from being read.
 pub fn send_backlog(edit session: Session, edit connection: listener.Connection, scope: Scope) {
+  proved require scope is :only(_) or session.role is :reviewer(_)
+
   // **Blind review.** A message only goes out if it's on disk. Unless the session is an editor's,
   // so is a report on the same paper by the reviewer whose current secret it has. They're on the
   // paper in that same state, and haven't been taken off it since this connection began following.
