@@ -54,6 +54,13 @@ pub fn Cursors.is_empty(self) -> Bool {
   }
 }
 
+pub fn Cursors.size(self) -> Int {
+  match self {
+    :few(cursors) => cursors.size
+    :many(shelves) => shelves.values().sum(shelf => shelf.value.size)
+  }
+}
+
 pub fn Cursors.papers_on_shelf(self, index: Int) -> List<PaperId> {
   if self is :many(shelves) and shelves.get(index) is some(shelf) { shelf.value.keys() } else { [] }
 }

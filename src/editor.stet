@@ -1,6 +1,7 @@
 // The session of an editor who has signed in.
 import server/listener
 import ./accounts
+import ./memory
 import ./names { Name, PaperId }
 import ./news { News }
 import ./papers
@@ -13,6 +14,7 @@ import ./traffic { read_body, send_backlog, Unfinished, wait_for_line }
 import ./upload { Upload }
 
 const listing_part_size = 32 << 10
+const papers_followed_when_full = 100  // Every connection has room for this many.
 
 pub fn serve(edit connection: listener.Connection) {
   // Only the editor's own FOLLOW starts a feed, or can skip or repeat messages.
@@ -105,6 +107,12 @@ fn list_papers(edit connection: listener.Connection) -> Text {
 fn follow(edit session: Session, edit news: News, paper: PaperId, after: Size) -> Text {
   state = database.state()
   state.papers.check_exists(paper)
+  if not memory.has_room_for_cursors()
+      and not session.feed.is_following(paper)
+      and session.feed.size() >= papers_followed_when_full {
+    fail Rejection.try_later
+  }
+
   news.add(paper)
   session.follow(state, paper, after)
 }

@@ -241,6 +241,23 @@ test "a full memory only refuses what would add to it" {
   })
 }
 
+test "with no memory to spare, an editor can follow 100 papers, and goes on hearing from those" {
+  with_panel(_ => {
+    for i in 1..=100 { _ = assign("q{i}", "ann") }
+
+    runtime.simulate_memory_shortage(true)
+    for i in 1..=100 { expect send("editor", "FOLLOW q{i} 0") == "OK 0\n" }
+    expect send("editor", "FOLLOW p 0") == "ERR try_later\n"
+    expect send("editor", "FOLLOW nowhere 0") == "ERR missing\n"
+    expect send("editor", "FOLLOW q1 0") == "OK 0\n"
+
+    runtime.simulate_memory_shortage(false)
+    expect send("editor", "COMMENT p Hi.") == "OK 1\n"
+    expect send("editor", "COMMENT q1 Hi.") == "OK 1\nMESSAGE q1 1 editor comment 1\n| Hi.\n"
+    expect send("editor", "FOLLOW p 1") == "OK 1\n"
+  })
+}
+
 test "a change whose sync fails is `uncertain`" {
   with_panel(_ => {
     set_disk_fault(:error)

@@ -34,6 +34,8 @@ pub spec fn Feed.is_for_editor(self) -> Bool { @cursors is :many(_) }
 
 pub fn Feed.is_empty(self) -> Bool { @cursors.is_empty() }
 
+pub fn Feed.size(self) -> Int { @cursors.size() }
+
 pub fn Feed.is_following(self, paper: PaperId) -> Bool { @cursors.get(paper) is not none }
 
 pub fn Feed.papers_on_shelf(self, index: Int) -> List<PaperId> { @cursors.papers_on_shelf(index) }

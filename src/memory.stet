@@ -5,11 +5,16 @@ import runtime { Reservation }
 import serving
 import ./messages { max_report_size }
 
-// The store itself would take 75%. What's left is for the connections, since reading is never
-// refused: at 128 MB, 64 that each follow 1,000 papers and stall take 20 MB.
+// The store itself would take 75%. What's left is for the connections, since a reviewer's reading
+// is never refused: at 128 MB, 64 that each follow 1,000 papers and stall take 20 MB.
 const percent_for_data = 65
 
+// Editors have no quota of papers, so their cursors can grow without end. They count with the data.
+const percent_for_data_and_cursors = 75
+
 pub fn is_full() -> Bool { serving.lasts_past(percent_for_data, 0) }
+
+pub fn has_room_for_cursors() -> Bool { not serving.lasts_past(percent_for_data_and_cursors, 0) }
 
 // Sets room aside, unless all that's used and reserved would then pass 25/32 of the limit. There a
 // task can still hold 1.5 MB of 128, which is enough to check the largest text.
