@@ -1,7 +1,14 @@
 # Notes
 
 ## Open questions
-None.
+- **Should editors have a quota of papers that they follow?** Without one, rules 6 and 16 clash, since
+  their connections could use up any amount of memory. So as a last resort an editor's `FOLLOW` gets
+  `ERR try_later`, as README.md says.
+- **Should that refusal come sooner?** It comes at 75% of the memory limit, so that editors can still
+  work on a folder that an earlier build filled that far. But above about 70%, rule 16 fails for the
+  heaviest crowd, in which dozens of connections each have about 1,000 papers with long ids. Only
+  such a folder, or editors following tens of thousands of papers on a full server, gets that high.
+  Raising `STET_MEMORY` by a fifth makes room.
 
 ## Rules that must always hold
 1. Until my own report on a paper is safely stored, nothing that colleagues wrote about it reaches
@@ -28,6 +35,10 @@ None.
 14. While I'm off a paper, nothing that's written on it since I left reaches me, and nothing that I
     send is added to it, even when commands race.
 15. Taking me off one paper changes nothing on my others.
+16. With at least 128 MB, once I'm signed in and keep to the limits, nothing that other clients send or
+    leave unread gets me cut off, however full the server is. An editor's `RESET` of my secret is the
+    one exception.
+17. However many reviewers are signed in, there's room for an editor.
 
 ## Other rules
 - Any text that isn't blank is a report. Judging its worth is the editor's job.
@@ -68,4 +79,10 @@ None.
   towards the 1,000 on their paper.
 - Every other fault in a comment is reported before `ERR quota`. But one that's over the allowance
   isn't offered to the disk, so it gets `ERR quota` even when the disk or memory is full.
-- Nothing is ever deleted. When the disk or memory is full, changes get `ERR try_later`.
+- Nothing is ever deleted. When the disk is full, changes get `ERR try_later`. When memory is, only
+  those that add a reviewer, a new assignment or a message do, so `RESET` and `UNASSIGN` still work.
+- When memory is very short, a report or a letter of over 16 KiB gets `ERR try_later` before it's
+  checked, even if it's a repeat or has another fault. Only `too_long` comes first.
+- For an editor's `FOLLOW`, `ERR try_later` comes after `bad` and `missing`, and before `ahead`. A paper
+  that the connection already follows never gets it.
+- The server sets no limit on the connections from one address.

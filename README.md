@@ -25,18 +25,21 @@ Everything is saved in the `--data` folder and also kept in memory. After the fi
 `DATA_THERE=1`, so that a missing folder stops the server instead of starting it empty.
 
 `STET_MEMORY` sets the memory limit, which is otherwise the container's or the machine's. Give the
-server at least 128 MB, or it may be unable to replay the largest reports once it's full. An ordinary
-paper here has three reports of 5 KB and six comments of 500 bytes.
+server at least 128 MB, or a crowd may get clients cut off once it's full. An ordinary paper here has
+three reports of 5 KB and six comments of 500 bytes.
 
-| `STET_MEMORY` | Connections, counting editors' | Ordinary papers |
-|-|-|-|
-| `128M` | 64 | about 4,300 |
-| `256M` | 128 | about 9,000 |
+| `STET_MEMORY` | Connections | Of those, reviewers may hold | Ordinary papers |
+|-|-|-|-|
+| `128M` | 64 | 60 | about 3,700 |
+| `256M` | 128 | 124 | about 8,000 |
 
 Beyond those, new connections get `BYE busy`, and changes get `ERR try_later`. Nothing is ever
 deleted, so for more of either, restart on the same folder with a higher `STET_MEMORY`. Each further
 128 MB holds about as much again. The log warns when half of the memory is used. For many hundreds of
 connections, raise the limit on open files too.
+
+A folder that an earlier build filled, with about 4,300 papers at 128 MB, still opens with the same
+limit and can be read. It needs a higher one to take anything new.
 
 Connect with any line client, such as `nc 127.0.0.1 7000`. Here `>` marks what you type, and your
 secrets and pseudonyms will differ. An editor sets up a paper:
@@ -105,6 +108,10 @@ Up to 8 connections can be signed in with one reviewer's secret. Another gets `E
 `OK name`, and is closed. After `RESET`, the new secret has all 8 places at once. Editors have no such
 limit.
 
+Reviewers together may hold all but 4 of the server's connections, and always at least one. Another
+gets `BYE busy` in place of `OK name`, and is closed. `ERR denied` and `ERR quota` come first. Editors
+can use any free connection, and nobody who has signed in is dropped to make room.
+
 | Editor's command | Reply | |
 |-|-|-|
 | `ENROLL name` | `OK secret` | The secret is shown only this once. |
@@ -155,16 +162,24 @@ as before, and the same verdict and letter get the same `OK`, whatever `last` is
 | `ahead`, `stale` | There's no such message yet, or there's a later one than the decision's `last`. |
 | `closed` | The paper is decided, and takes no comment, first report or change of reviewers. |
 | `quota` | Over 8 connections for a secret, 100 reviewers on a paper, 1,000 papers for a reviewer, 1,000 comments on one paper by one reviewer or by all the editors together, or a reviewer's allowance. |
-| `try_later`, `uncertain` | The change wasn't saved, or may not have been. |
+| `try_later`, `uncertain` | The change wasn't saved, or may not have been. `try_later` can also mean that there's no memory for an editor to follow another paper. |
 
 A report or a letter may have 256 KiB, and a comment 16 KiB. After `uncertain` or a lost reply, it's
 safe to send the same report or decision again. A comment would be posted twice, so look at the replay
 first.
 
+When many large reports or letters arrive together at a server that's nearly full, some get
+`ERR try_later`. The session goes on, and they can be sent again.
+
+Each paper that an editor's connection follows takes 100 to 150 bytes of the room for papers, until it
+closes. Even a full server has a tenth of its memory for these, which at 128 MB is over 80,000 between
+all the editors. Once that's used, a connection that follows 100 papers gets `ERR try_later` for
+another.
+
 One reviewer's comments, over all their papers, may total 4 MiB (4,194,304 bytes of UTF-8 text). One
 that would go over that allowance gets `ERR quota` and uses none of it, so a shorter one may still
 fit. The total survives restarts and `RESET`. Reports don't count, editors have no allowance, and
-reading is never limited.
+reading uses none.
 
 A slow client delays nobody else and misses nothing. But one that's far behind may be dropped if it
 reads less than about 360 KB in a minute, and then has to reconnect and ask for the rest. The server
@@ -237,9 +252,10 @@ The numbers are those of the rules in NOTES.md. The proofs share these limits:
 - A reviewer who is on a paper and has committed can follow from 0 or from any message that exists.
   Sending the report follows from 0, unless that connection already follows the paper. An editor only
   starts following by `FOLLOW`.
-- Once the server starts sending, it sends all the messages that were waiting, once and in order,
-  unless the connection ends or its reviewer is taken off that paper. That it does start, for a replay
-  or for a new message, is only tested.
+- Once the server starts sending a paper's messages, it sends all that were waiting, once and in order,
+  unless the connection ends or its reviewer is taken off that paper. For a reviewer it then does so
+  for every paper that they follow. That it does start, for a replay or for a new message, is only
+  tested, and so is finding which of an editor's papers have news.
 - A message is only skipped or repeated at the client's request: by `FOLLOW`, or by sending the report
   again after being put back on the paper.
 
@@ -250,8 +266,9 @@ The numbers are those of the rules in NOTES.md. The proofs share these limits:
   secret is 16 random bytes, and is saved as a hash. That the hash is SHA-256 is only tested.
 - An editor's session only starts once the library has accepted its secret as one of the editors'.
 
-**Connections (8).**
-- A reviewer is only served after the library has given the connection one of that secret's 8 places.
+**Connections (8, 17).**
+- A reviewer is only served after the library has given the connection one of that secret's 8 places,
+  and one of those that reviewers share: all but 4 of the server's connections, and at least one.
   That it counts them rightly, and frees one however its connection ends, is only tested.
 
 **Allowances (9).**
@@ -277,16 +294,21 @@ saves each change, that no pseudonym, report, message or closed paper was altere
 - That replays and live messages arrive, including to slow clients, and that a reset closes a
   connection that's idle or partway through a command.
 - That what was confirmed or shown survives crashes, power cuts and a failing disk.
+- That a crowd gets nobody cut off (16), that editors can sign in when reviewers have taken all that
+  they may (17), and that an editor's commands are no slower for following more papers.
 
 src/model.tests compares the whole server with a plain model, and test/run.py runs the built one with
 100 clients, a flood of sign-ins, the largest messages, 20,001 papers, 3,000 reviewers in turn on one
-paper and a full memory.
+paper and a full memory. The other scripts in test/ run it at 128 MB with crowds of writers, slow
+readers and editors. slow/crowds.py has the heaviest crowd, and is run by hand.
 
 ## The code
 
-talk.stet signs a connection in, limits each secret's connections, and hands the connection to
-editor.stet or reviewer.stet. Both use traffic.stet to read lines and send messages, and protocol.stet
-to parse and write them. session.stet works out what a reviewer is told and which messages anyone
-gets, from the rules in papers.stet, accounts.stet and feed.stet, and none of those four waits for
-anything. state.stet saves the data, and checks every change. blindness.stet never runs: it's the
-proof that replies hide what they should, and that a reviewer can't act as an editor.
+talk.stet signs a connection in, limits reviewers' connections, and hands the connection to
+editor.stet or reviewer.stet. Both use traffic.stet to read lines and send messages, upload.stet to
+collect a report or a letter, and protocol.stet to parse and write them. session.stet works out what a
+reviewer is told and which messages anyone gets, from the rules in papers.stet, accounts.stet and
+feed.stet, and none of those four waits for anything. cursors.stet holds a feed's places, and news.stet
+finds which of an editor's papers to look at. state.stet saves the data, and checks every change.
+memory.stet says what there's room for. blindness.stet never runs: it's the proof that replies hide
+what they should, and that a reviewer can't act as an editor.
