@@ -8,7 +8,7 @@
   work on a folder that an earlier build filled that far. But above about 70%, rule 16 fails for the
   heaviest crowd, in which dozens of connections each have about 1,000 papers with long ids. Only
   such a folder, or editors following tens of thousands of papers on a full server, gets that high.
-  Raising `STET_MEMORY` by a fifth makes room.
+  A higher `STET_MEMORY` makes room for both.
 
 ## Rules that must always hold
 1. Until my own report on a paper is safely stored, nothing that colleagues wrote about it reaches
