@@ -197,7 +197,7 @@ The numbers are those of the rules in NOTES.md. The proofs share these limits:
   is proved sound, and so is every change to it, but data that's loaded isn't checked for this.
 - None says that a command finishes, or that a connection isn't cut off by a panic or lack of memory.
 
-**Blind review (1, 5, 12).**
+**Blind review (1, 5).**
 - A message is only sent once it's on disk. It only goes to a reviewer whose own report on that paper
   is on disk too, and whose secret is still current.
 - A reviewer's replies and messages depend only on their own assignments and allowance, on which of
@@ -266,7 +266,7 @@ The numbers are those of the rules in NOTES.md. The proofs share these limits:
   secret is 16 random bytes, and is saved as a hash. That the hash is SHA-256 is only tested.
 - An editor's session only starts once the library has accepted its secret as one of the editors'.
 
-**Connections (8, 17).**
+**Connections (8, 12).**
 - A reviewer is only served after the library has given the connection one of that secret's 8 places,
   and one of those that reviewers share: all but 4 of the server's connections, and at least one.
   That it counts them rightly, and frees one however its connection ends, is only tested.
@@ -295,7 +295,7 @@ saves each change, that no pseudonym, report, message or closed paper was altere
   connection that's idle or partway through a command.
 - That what was confirmed or shown survives crashes, power cuts and a failing disk.
 - That a crowd gets nobody cut off (16), that editors can sign in when reviewers have taken all that
-  they may (17), and that an editor's commands are no slower for following more papers.
+  they may (12), and that an editor's commands are no slower for following more papers.
 
 src/model.tests compares the whole server with a plain model, and test/run.py runs the built one with
 100 clients, a flood of sign-ins, the largest messages, 20,001 papers, 3,000 reviewers in turn on one
