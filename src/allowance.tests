@@ -1,7 +1,7 @@
 // Tests of the limit on the total size of one reviewer's comments, against the real main.
 import tasks
-import server/scenarios { close, kill, power_loss, set_disk_fault, start }
-import ./client { assign, receive, report, send, sign_in, value_of }
+import server/scenarios { set_disk_fault }
+import ./client { assign, crash, lose_power, receive, reconnect, report, send, value_of }
 import ./panel { first_line, with_panel }
 
 with scenarios
@@ -52,10 +52,8 @@ test "the total outlasts a new secret and a restart" {
   with_panel(_ => {
     use_up_allowance()
     secret = value_of(send("editor", "RESET ann"))
-    kill()
-    start([])
-    close("ann")
-    sign_in("ann", secret)
+    crash()
+    reconnect("ann", secret)
     expect send("ann", "COMMENT p x") == "ERR quota\n"
 
     replay = send("ann", "FOLLOW q 0")
@@ -80,10 +78,8 @@ test "whatever fails, two comments can't share the last byte, and it's only gone
     expect send("laptop", "REVIEWER {panel.ann.secret}") == "OK ann\n"
     replies = simulate(() => tasks.map(["ann", "laptop"], on => send(on, "COMMENT q x")))
 
-    power_loss()
-    start([])
-    close("ann")
-    sign_in("ann", panel.ann.secret)
+    lose_power()
+    reconnect("ann", panel.ann.secret)
     expect send("ann", "FOLLOW q 59") == "ERR ahead\n"
     if send("ann", "FOLLOW q 58") == "OK 58\n" {
       expect send("ann", "COMMENT p x") == "ERR quota\n"

@@ -1,5 +1,5 @@
 // Helpers for the tests that run the real main on a simulated network, disk and clock.
-import server/scenarios { write_bytes }
+import server/scenarios { close, kill, power_loss, start, write_bytes }
 
 pub const editor_secret = "0123456789abcdef0123456789abcdef"
 pub const settings: List<Str> = ["--listen", "127.0.0.1:8090", "EDITORS=eve:{editor_secret}"]
@@ -31,6 +31,29 @@ pub fn enroll(name: Str) -> Text { value_of(send("editor", "ENROLL {name}")) }
 // Signs in on a connection that has the reviewer's name.
 pub fn sign_in(name: Str, secret: Str) { expect send(name, "REVIEWER {secret}") == "OK {name}\n" }
 
+pub fn reconnect(name: Str, secret: Str) {
+  close(name)
+  sign_in(name, secret)
+}
+
+// This and `lose_power` start the server again, and sign the editor back in. Only a loss of power
+// loses what wasn't synced.
+pub fn crash() {
+  kill()
+  restart([])
+}
+
+pub fn lose_power(arguments: List<Text> = []) {
+  power_loss()
+  restart(arguments)
+}
+
+fn restart(arguments: List<Text>) {
+  start(arguments)
+  close("editor")
+  sign_in_editor()
+}
+
 // Returns the reviewer's pseudonym.
 pub fn assign(paper: Str, name: Str) -> Text { value_of(send("editor", "ASSIGN {paper} {name}")) }
 
@@ -45,4 +68,9 @@ pub fn decide(connection: Str, arguments: Str, letter: Str) -> Text {
 
 pub fn unassign(paper: Str, name: Str) {
   expect send("editor", "UNASSIGN {paper} {name}") == "OK\n"
+}
+
+// What a follower is sent for a message of one line.
+pub fn message(paper: Str, number: Int, author: Str, kind: Str, text: Str) -> Text {
+  "MESSAGE {paper} {number} {author} {kind} 1\n| {text}\n"
 }

@@ -1,6 +1,9 @@
 // Tests of how an editor decides a paper, and of what that closes, against the real main.
-import server/scenarios { close, kill, start }
-import ./client { assign, decide, enroll, receive, report, send, send_raw, sign_in, sign_in_editor }
+import server/scenarios { close }
+import ./client {
+  assign, crash, decide, enroll, receive, reconnect, report, send, send_raw, sign_in,
+  sign_in_editor,
+}
 import ./panel { editor_commented, Panel, with_panel }
 
 with scenarios
@@ -52,11 +55,8 @@ test "a report that arrives while the letter is being written makes it stale" {
 
 test "a closed paper stays closed after a restart, and only repeats and replays work" {
   with_closed_paper(panel => {
-    kill()
-    start([])
-    for on in ["ann", "editor"] { close(on) }
-    sign_in_editor()
-    sign_in("ann", panel.ann.secret)
+    crash()
+    reconnect("ann", panel.ann.secret)
 
     for last in [3, 0, 9] {
       expect decide("editor", "p {last} revise", letter) == "OK 4\n"

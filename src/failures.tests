@@ -1,25 +1,14 @@
 // Tests of the real main with a bad disk, crashes, races and slow clients.
 import runtime
 import tasks
-import server/scenarios { checkpoint, close, power_loss, set_disk_fault, start, wait }
+import server/scenarios { checkpoint, set_disk_fault, wait }
 import ./client {
-  assign, decide, receive, report, send, send_raw, sign_in, sign_in_editor, unassign,
+  assign, decide, lose_power, message, receive, reconnect, report, send, sign_in, sign_in_editor,
+  unassign,
 }
 import ./panel { editor_commented, first_line, has_committed, Member, with_panel }
 
 with scenarios
-
-fn reconnect(name: Str, member: Member) {
-  close(name)
-  sign_in(name, member.secret)
-}
-
-fn lose_power() {
-  power_loss()
-  start([])
-  close("editor")
-  sign_in_editor()
-}
 
 test "a report that's still being synced unlocks nothing, on any connection" {
   with_panel(panel => {
@@ -68,7 +57,7 @@ test "whatever fails, whoever saw a colleague's report can't then commit a diffe
     )
 
     lose_power()
-    reconnect("bob", panel.bob)
+    reconnect("bob", panel.bob.secret)
     if has_committed("bob") {
       expect report("bob", "p", "Yes.") == "ERR final\n"
       expect send("bob", "FOLLOW p 0") == "OK 2\n{first}{second}"
@@ -88,10 +77,10 @@ test "whatever fails, a comment that was confirmed or shown keeps its number, an
     _ = receive("ann")
     seen = simulate(() => send("ann", "COMMENT p Why?") + receive("bob"))
 
-    reconnect("cy", panel.cy)
+    reconnect("cy", panel.cy.secret)
     reply = first_line(report("cy", "p", "Maybe."))
     lose_power()
-    reconnect("bob", panel.bob)
+    reconnect("bob", panel.bob.secret)
     replay = send("bob", "FOLLOW p 2")
     if reply == "OK 4" {
       expect replay == "OK 4\n{panel.ann.commented(3, "Why?")}{panel.cy.reported(4, "Maybe.")}"
@@ -332,7 +321,7 @@ test "reviewers who all write at once, during each other's replays, see one orde
       send(name, "REPORT p\nFrom {name}.\n.\nCOMMENT p One.\nCOMMENT p Two.") + receive(name)
     }))
 
-    reconnect("ann", panel.ann)
+    reconnect("ann", panel.ann.secret)
     replay = without_replies(send("ann", "FOLLOW p 0"))
     numbers =
       replay.lines().filter_map(line => line.strip_prefix("MESSAGE p ")?.cut(' ').0.to_int())
@@ -352,9 +341,9 @@ fn leave_bob_behind(ann: Member) -> Text {
 
   var owed = ""
   for number in 3..15 {
-    message = ann.commented(number, long_comment)
-    expect send("ann", "COMMENT p {long_comment}") == "OK {number}\n{message}"
-    owed.add(message)
+    comment = ann.commented(number, long_comment)
+    expect send("ann", "COMMENT p {long_comment}") == "OK {number}\n{comment}"
+    owed.add(comment)
   }
 
   owed
@@ -406,7 +395,8 @@ test "being taken off stops a backlog after a whole message, and the next paper'
   with_panel(panel => {
     _ = leave_bob_behind(panel.ann)
     _ = receive("bob")
-    on_q = "MESSAGE q 1 {assign("q", "bob")} report 1\n| Fine.\n"
+    pseudonym = assign("q", "bob")
+    on_q = message("q", 1, pseudonym, "report", "Fine.")
     expect report("bob", "q", "Fine.") == "OK 1\n{on_q}"
 
     // The slow disk holds the replay back until Bob has stopped reading.
@@ -421,7 +411,7 @@ test "being taken off stops a backlog after a whole message, and the next paper'
     arrived = receive("bob")
     count = arrived.count("MESSAGE p ")
     replay = List.filled_by(count, i => panel.ann.commented(3 + i, long_comment)).join("")
-    also = on_q.replace("q 1", "q 2").replace("report", "comment").replace("Fine", "Also")
+    also = message("q", 2, pseudonym, "comment", "Also.")
     expect 0 < count < 12 and arrived == "OK 2\n{also}OK 14\n{replay}OK 2\n{on_q}{also}"
   })
 }
@@ -435,7 +425,7 @@ test "a connection that was busy while its reviewer was off and back doesn't go 
     unassign("p", "ann")
     _ = report("bob", "p", "No.")
     _ = assign("p", "ann")
-    expect send("ann", ".") == "OK 1\nMESSAGE q 1 {on_q} report 1\n| Fine.\n"
+    expect send("ann", ".") == "OK 1\n" + message("q", 1, on_q, "report", "Fine.")
     _ = send("bob", "COMMENT p Ann?")
     expect receive("ann") == ""
   })
@@ -513,7 +503,7 @@ test "whatever fails, a reviewer who anyone was told is off a paper stays off" {
     )
 
     lose_power()
-    reconnect("ann", panel.ann)
+    reconnect("ann", panel.ann.secret)
     if send("ann", "PAPERS") == "OK 0\n" {
       expect not reply.starts_with("ERR") or reply.starts_with("ERR uncertain\n")
     } else {
@@ -526,7 +516,7 @@ test "whatever fails, a reviewer who anyone was told is off a paper stays off" {
 test "the log has no secret and nothing that a reviewer wrote" {
   with_panel(panel => {
     since = checkpoint()
-    reconnect("ann", panel.ann)
+    reconnect("ann", panel.ann.secret)
     set_disk_fault(:full)
     expect report("ann", "p", "Confidential.") == "ERR try_later\n"
     expect since.was_logged("can't save")

@@ -1,7 +1,9 @@
 // Tests of signing in, of the editor's commands and of how connections end.
 import tasks
-import server/scenarios { close, power_loss, send_sigterm, set_disk_fault, start, wait }
-import ./client { assign, editor_secret, enroll, receive, send, sign_in, sign_in_editor }
+import server/scenarios { send_sigterm, set_disk_fault, wait }
+import ./client {
+  assign, editor_secret, enroll, lose_power, receive, send, sign_in, sign_in_editor,
+}
 
 with scenarios
 
@@ -17,10 +19,7 @@ test "each reviewer is enrolled once, with a secret of their own" {
     secret = enroll("ann")
     expect secret.size == 32 and enroll("bob") != secret
 
-    power_loss()
-    start([])
-    close("editor")
-    sign_in_editor()
+    lose_power()
     expect send("editor", "ENROLL ann") == "ERR exists\n"
     sign_in("ann", secret)
   })
@@ -34,10 +33,7 @@ test "a pseudonym outlasts a repeated assignment, a new secret and a restart" {
     expect assign("p", "ann") == on_p
     secret = client.value_of(send("editor", "RESET ann"))
 
-    power_loss()
-    start([])
-    close("editor")
-    sign_in_editor()
+    lose_power()
     sign_in("ann", secret)
     expect send("ann", "PAPERS") == "OK 2\n| p {on_p} pending\n| q {on_q} pending\n"
     expect send("editor", "ROSTER p") == "OK 2\n| ann {on_p} pending\n| bob {bob} pending\n"
@@ -57,10 +53,7 @@ test "one reviewer's pseudonyms are drawn afresh for each paper" {
 test "the same commands on another server give other pseudonyms and secrets" {
   with_server(() => {
     runs = ["here", "there"].map(folder => {
-      power_loss()
-      start(["--listen", "127.0.0.1:8090", "--data", folder])
-      close("editor")
-      sign_in_editor()
+      lose_power(["--listen", "127.0.0.1:8090", "--data", folder])
       secrets = [enroll("ann"), client.value_of(send("editor", "RESET ann"))]
       (secrets, List.filled_by(20, i => assign("p{i}", "ann")))
     })

@@ -1,7 +1,7 @@
 // Runs generated actions on the real main and on a plain model, which is written from the spec and
 // the README, and compares every byte that each reviewer and the editor is sent.
-import server/scenarios { close, power_loss, start }
-import ./client { assign, enroll, receive, send, sign_in, sign_in_editor, value_of }
+import server/scenarios { close }
+import ./client { assign, enroll, lose_power, receive, send, sign_in, sign_in_editor, value_of }
 import ./main
 
 type Person = ann | bob | cy
@@ -283,10 +283,7 @@ fn perform(edit model: Model, action: Action) {
       connect(edit model, person)
     }
     :lose_power => {
-      power_loss()
-      start([])
-      close("editor")
-      sign_in_editor()
+      lose_power()
       model.seen_by_editor.clear()
       for person in Person.all { reconnect(edit model, person) }
     }

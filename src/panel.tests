@@ -1,6 +1,6 @@
 // Helpers for the tests that begin with three reviewers on one paper.
 import server/scenarios
-import ./client { assign, enroll, send, sign_in, sign_in_editor }
+import ./client { assign, enroll, message, send, sign_in, sign_in_editor }
 import ./main
 
 pub data Member { secret: Text, pseudonym: Text }
@@ -28,16 +28,16 @@ pub fn has_committed(name: Str) -> Bool {
 
 // What a follower of p is sent for a report of one line.
 pub fn Member.reported(self, number: Int, text: Str) -> Text {
-  "MESSAGE p {number} {@pseudonym} report 1\n| {text}\n"
+  message("p", number, @pseudonym, "report", text)
 }
 
 pub fn Member.commented(self, number: Int, text: Str) -> Text {
-  "MESSAGE p {number} {@pseudonym} comment 1\n| {text}\n"
+  message("p", number, @pseudonym, "comment", text)
 }
 
 // Returns the reply without the messages that follow it.
 pub fn first_line(text: Str) -> Text { text.cut('\n').0 }
 
 pub fn editor_commented(number: Int, text: Str) -> Text {
-  "MESSAGE p {number} editor comment 1\n| {text}\n"
+  message("p", number, "editor", "comment", text)
 }

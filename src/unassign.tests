@@ -1,6 +1,8 @@
 // Tests of how an editor takes a reviewer off a paper and puts them back, against the real main.
-import server/scenarios { close, kill, start }
-import ./client { assign, decide, enroll, receive, report, send, sign_in, sign_in_editor, unassign }
+import server/scenarios
+import ./client {
+  assign, crash, decide, enroll, message, receive, reconnect, report, send, unassign,
+}
 import ./panel { editor_commented, first_line, with_panel }
 
 with scenarios
@@ -9,11 +11,8 @@ test "a reviewer who is taken off is refused and unlisted, also after a restart"
   with_panel(panel => {
     unassign("p", "cy")
     if each(false, true) {
-      kill()
-      start([])
-      for on in ["cy", "editor"] { close(on) }
-      sign_in_editor()
-      sign_in("cy", panel.cy.secret)
+      crash()
+      reconnect("cy", panel.cy.secret)
     }
 
     expect send("cy", "PAPERS") == "OK 0\n"
@@ -44,7 +43,7 @@ test "their connections go on with their other papers, and what they wrote stays
     expect first_line(send("bob", "COMMENT p x")) == "OK 3"
     expect first_line(send("bob", "COMMENT q y")) == "OK 3"
     for on in ["ann", "laptop"] {
-      expect receive(on) == "MESSAGE q 3 {bob_on_q} comment 1\n| y\n"
+      expect receive(on) == message("q", 3, bob_on_q, "comment", "y")
     }
 
     expect send("editor", "PAPERS") == "OK 2\n| p 2 1 3\n| q 2 2 3\n"
