@@ -74,3 +74,13 @@ pub fn unassign(paper: Str, name: Str) {
 pub fn message(paper: Str, number: Int, author: Str, kind: Str, text: Str) -> Text {
   "MESSAGE {paper} {number} {author} {kind} 1\n| {text}\n"
 }
+
+pub fn without_messages(text: Str) -> Text {
+  text.lines()
+    .filter(line => not line.starts_with("MESSAGE ") and not line.starts_with("| "))
+    .join("\n")
+}
+
+pub fn without_replies(text: Str) -> Text {
+  text.lines().filter(line => not line.starts_with("OK ")).map(line => "{line}\n").join("")
+}
