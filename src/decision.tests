@@ -94,6 +94,17 @@ test "a reviewer who hadn't committed stays blind for good" {
   })
 }
 
+test "a closed paper counts towards its reviewer's 1,000 for good" {
+  set_time_limit(120s)
+  with_panel(_ => {
+    for i in 1..=999 { _ = assign("q{i}", "ann") }
+    expect decide("editor", "p 0 reject", "No.") == "OK 1\n"
+    expect send("editor", "ASSIGN r ann") == "ERR quota\n"
+    expect send("editor", "UNASSIGN p ann") == "ERR closed\n"
+    expect send("editor", "ROSTER r") == "ERR missing\n"
+  })
+}
+
 test "a malformed command on a closed paper is refused for that" {
   with_closed_paper(_ => {
     for on in ["ann", "editor"] {

@@ -141,6 +141,22 @@ test "a decision that doesn't fit on the disk closes nothing" {
   })
 }
 
+test "a full disk refuses RESET and UNASSIGN, while reading goes on" {
+  with_panel(panel => {
+    _ = report("ann", "p", "Yes.")
+    set_disk_fault(:full)
+    for request in ["RESET ann", "UNASSIGN p ann"] {
+      expect send("editor", request) == "ERR try_later\n"
+    }
+
+    expect send("ann", "FOLLOW p 0") == "OK 1\n{panel.ann.reported(1, "Yes.")}"
+
+    set_disk_fault(:ok)
+    expect send("editor", "UNASSIGN p ann") == "OK\n"
+    expect send("ann", "FOLLOW p 0") == "ERR unassigned\n"
+  })
+}
+
 test "a change whose sync fails is `uncertain`" {
   with_panel(_ => {
     set_disk_fault(:error)

@@ -100,6 +100,14 @@ test "a wrong secret or an unknown line ends the connection, and later lines are
   })
 }
 
+test "an empty line in place of a command ends the session" {
+  with_server(() => {
+    sign_in("ann", enroll("ann"))
+    _ = assign("p", "ann")
+    for on in ["ann", "editor"] { expect send(on, "") == "ERR unknown\n[closed]" }
+  })
+}
+
 test "a secret that's nearly right is wrong" {
   with_server(() => {
     for (role, secret) in [("REVIEWER", enroll("ann")), ("EDITOR", Text(editor_secret))] {

@@ -33,7 +33,12 @@ test "with no memory to spare, an editor can follow 100 papers, and goes on hear
 
     runtime.simulate_memory_shortage(true)
     for i in 1..=100 { expect send("editor", "FOLLOW q{i} 0") == "OK 0\n" }
-    expect send("editor", "FOLLOW p 0") == "ERR try_later\n"
+    for after in [0, 5] {
+      expect send("editor", "FOLLOW p {after}") == "ERR try_later\n"
+    }
+
+    expect send("editor", "FOLLOW q1 5") == "ERR ahead\n"
+    expect send("editor", "FOLLOW P 0") == "ERR bad\n"
     expect send("editor", "FOLLOW nowhere 0") == "ERR missing\n"
     expect send("editor", "FOLLOW q1 0") == "OK 0\n"
 

@@ -81,6 +81,26 @@ test "a report keeps its lines, and none of them can pass for the server's" {
   })
 }
 
+test "a pasted report ends at a lone dot, for good, and a leading ellipsis loses a dot" {
+  with_panel(panel => {
+    expect send("ann", "REPORT p\n... and so on\n.\nthe rest")
+      == "OK 1\n{panel.ann.reported(1, ".. and so on")}ERR unknown\n[closed]"
+    sign_in("ann", panel.ann.secret)
+    expect report("ann", "p", "... and so on\n..\nthe rest") == "ERR final\n"
+  })
+}
+
+test "a report can't hold a form feed, or U+10FE80 to U+10FEFF" {
+  with_panel(panel => {
+    for c in ['\u{c}', '\u{10fe80}', '\u{10feff}'] {
+      expect report("ann", "p", "a{c}b") == "ERR text\n"
+    }
+
+    text = "a\u{10fe7f}\u{10ff00}b"
+    expect report("ann", "p", text) == "OK 1\n{panel.ann.reported(1, text)}"
+  })
+}
+
 test "a report is final, and only the same one can be sent again" {
   with_panel(panel => {
     expect report("ann", "p", "Accept.") == "OK 1\n{panel.ann.reported(1, "Accept.")}"
