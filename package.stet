@@ -9,9 +9,13 @@ limits src/main.stet
   // Only editors may see who is behind a pseudonym, or decide who reviews what.
   only src/editor may use src/papers.Papers.roster, src/papers.Papers.assign
   only src/editor may use src/papers.Papers.each_open, src/papers.Papers.check_exists
-  only src/editor may use src/papers.Papers.unassign, src/news.stet
-  only src/news may use src/papers.Papers.mark, src/papers.Papers.each_written_since
+  only src/editor may use src/papers.Papers.unassign
   only src/editor may use src/accounts.Accounts.enroll, src/accounts.Accounts.replace_secret
+
+  // Only editors may read a paper without having reported, or know where something was written.
+  only src/editor_feed may use src/papers.Papers.pass_for_editor, src/papers.Papers.latest_number
+  only src/editor_feed may use src/papers.Papers.mark, src/papers.Papers.written_since
+  only src/editor, src/traffic may use src/editor_feed.stet
 
   // Only editors may write as one, or close a paper.
   only src/editor may use src/papers.Papers.add_editor_comment, src/papers.Papers.decide
@@ -21,5 +25,5 @@ limits src/main.stet
   only src/session may use src/papers.Papers.seats_of
   only src/session may use src/feed.Feed.start, src/feed.Feed.follow
   only src/session may use src/feed.Feed.backlog, src/feed.Feed.backlog_of, src/feed.Feed.advance
-  only src/session, src/feed, src/editor, src/news, src/state may use src/papers.stet except src/papers.SeatIndexes.add_keys
+  only src/session, src/feed, src/editor, src/editor_feed, src/state may use src/papers.stet except src/papers.SeatIndexes.add_keys
   nobody may use saved_state.Tx.skip_proof

@@ -1,16 +1,15 @@
 // The session of an editor who has signed in.
 import server/listener
 import ./accounts
+import ./editor_feed { EditorFeed }
 import ./memory
 import ./names { Name, PaperId }
-import ./news { News }
 import ./papers
 import ./protocol { EditorCommand }
 import ./pseudonyms
 import ./rejection { Rejection }
-import ./session { Session }
 import ./state { database, has_saved, save }
-import ./traffic { read_body, send_backlog, Unfinished, wait_for_line }
+import ./traffic { read_body, send_news, Unfinished, wait_for_line }
 import ./upload { Upload }
 
 const listing_part_size = 32 << 10
@@ -18,29 +17,20 @@ const papers_followed_when_full = 100  // Every connection has room for this man
 
 pub fn serve(edit connection: listener.Connection) {
   // Only the editor's own FOLLOW starts a feed, or can skip or repeat messages.
-  claim never uses Session.follow except [follow]
-  claim Session.start_feed never called
-  claim Session.for_editor.calls.size <= 1
+  claim never uses EditorFeed.follow except [follow]
+  claim never uses EditorFeed.advance except [send_news]
+  claim EditorFeed.new.calls.size <= 1
 
-  var session = Session.for_editor(), unfinished = Unfinished()
-  var news = News(database.state().papers)
+  var feed = EditorFeed(database.state().papers), unfinished = Unfinished()
   connection.send("OK\n")
   loop {
-    due = news.collect(database.state().papers, session.feed)
-    send_backlog(edit session, edit connection, :only(due))
-    line = wait_for_line(session, edit connection, edit unfinished, state => {
-      not session.feed.is_empty() and news.is_stale(state.papers)
-    }) else continue
-
-    upload = if protocol.starts_letter(line) {
-      read_body(session, edit connection)
-    } else {
-      Upload()
-    }
+    send_news(edit feed, edit connection)
+    line = wait_for_line(feed, edit connection, edit unfinished) else continue
+    upload = if protocol.starts_letter(line) { read_body(feed, edit connection) } else { Upload() }
 
     reply = {
       upload.run(body => {
-        answer(edit session, edit news, edit connection, protocol.parse_editor_command(line, body))
+        answer(edit feed, edit connection, protocol.parse_editor_command(line, body))
       }) else return connection.send("BYE quit\n")
     } catch Rejection(reason) {
       if reason.ends_connection { fail reason }
@@ -53,8 +43,7 @@ pub fn serve(edit connection: listener.Connection) {
 
 // Runs a command and returns its reply, or none if the client is leaving.
 fn answer(
-  edit session: Session,
-  edit news: News,
+  edit feed: EditorFeed,
   edit connection: listener.Connection,
   command: EditorCommand,
 ) -> Text? {
@@ -65,7 +54,7 @@ fn answer(
 
   // What's followed, written, decided or taken back is just what the editor sent.
   claim before papers.Papers.unassign(_, paper, name) { command == :unassign(paper, name) }
-  claim before follow(_, _, paper, after) { command == :follow(paper, after) }
+  claim before follow(_, paper, after) { command == :follow(paper, after) }
   claim before papers.Papers.add_editor_comment(_, paper, text) { command == :comment(paper, text) }
   claim before papers.Papers.decide(_, paper, last_read, verdict, letter) {
     command == :decide(paper, last_read, verdict, letter)
@@ -78,7 +67,7 @@ fn answer(
     :unassign(paper, name) => unassign(paper, name)
     :roster(paper) => protocol.roster(database.state().papers.roster(paper))
     :papers => list_papers(edit connection)
-    :follow(paper, after) => follow(edit session, edit news, paper, after)
+    :follow(paper, after) => follow(edit feed, paper, after)
     :comment(paper, text) => "OK {save(state => state.papers.add_editor_comment(paper, text))}\n"
     :decide(paper, last_read, verdict, letter) => "OK {save(text_size: letter.size, state => state.papers.decide(paper, last_read, verdict, letter))}\n"
     :quit => none
@@ -104,17 +93,22 @@ fn list_papers(edit connection: listener.Connection) -> Text {
   part
 }
 
-fn follow(edit session: Session, edit news: News, paper: PaperId, after: Size) -> Text {
+fn follow(edit feed: EditorFeed, paper: PaperId, after: Size) -> Text {
+  claim if succeeds {
+    any EditorFeed.follow(_, _, asked, start) returned latest {
+      asked == paper and start == after and result == "OK {latest}\n"
+    }
+  }
+
   state = database.state()
   state.papers.check_exists(paper)
   if not memory.has_room_for_cursors()
-      and not session.feed.is_following(paper)
-      and session.feed.size() >= papers_followed_when_full {
+      and not feed.is_following(paper)
+      and feed.size() >= papers_followed_when_full {
     fail Rejection.try_later
   }
 
-  news.add(paper)
-  session.follow(state, paper, after)
+  "OK {feed.follow(state.papers, paper, after)}\n"
 }
 
 // Whether that's the hash of a secret which was drawn at random for this command.

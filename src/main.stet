@@ -12,16 +12,20 @@ import server/saved_state
 import server/slots
 import ./blindness
 import ./editor
+import ./editor_feed
 import ./papers
 import ./reviewer
-import ./session
 import ./state { database }
 import ./talk
 import ./traffic
 
-// The one function that can fetch a message to show is the one that's proved to keep reviews blind.
+// The one function that can fetch a reviewer's message is the one that's proved to keep them blind.
 claim never uses papers.Papers.pass_for except [traffic.send_backlog]
-claim never uses papers.Papers.read except [traffic.send_backlog]
+claim never uses papers.Papers.read except [traffic.send_backlog, traffic.send_news]
+
+// Only an editor's connection gets a message without that check.
+claim never uses papers.Papers.pass_for_editor except [traffic.send_news]
+claim never uses traffic.send_news except [editor.serve]
 
 // The one function that can give out a pseudonym is the one that's proved to leave it to chance.
 claim never uses papers.Papers.assign except [editor.assign]
@@ -29,7 +33,7 @@ claim never uses papers.Papers.assign except [editor.assign]
 // Neither role's commands can be reached without signing in for it.
 claim never uses editor.serve except [talk.run_session]
 claim never uses reviewer.serve except [talk.run_session]
-claim never uses session.Session.for_editor except [editor.serve]
+claim never uses editor_feed.EditorFeed.new except [editor.serve]
 
 // A reviewer is only served while their connection holds a place of their secret's, and a shared
 // one.

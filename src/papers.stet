@@ -43,7 +43,7 @@ pub type Papers {
   seats: store.Table<SeatKey, Seat, store.InMemory, SeatIndexes> = store.Table(),
   messages: store.Table<(PaperId, Number), Message> = store.Table(),
 
-  // There's no row for 0. The history is for `each_written_since`.
+  // There's no row for 0. The history is for `written_since`.
   latest_numbers: store.Table<PaperId, Size> = store.Table(max_history: 1_000),
 
   // The total size of each reviewer's comments, apart from any saved before this table was added.
@@ -342,17 +342,18 @@ pub fn Papers.latest_for(self, paper: PaperId, reader: Reader, stint: Stint) -> 
 }
 
 // Changes whenever a message is saved, on any paper. A blind reviewer mustn't know of that, so this
-// and `each_written_since` are only for editors.
+// and `written_since` are only for editors.
 pub fn Papers.mark(self) -> Int { @latest_numbers.watch_position() }
 
-// Visits the paper of each message since that mark. Returns false if there were too many to
-// remember.
-pub inline fn Papers.each_written_since(self, mark: Int, visit: fn(PaperId)) -> Bool {
-  @latest_numbers.edits_since(mark, (paper, _) => visit(paper))
+// Returns the paper of each message since that mark, or none if there were too many to remember.
+pub fn Papers.written_since(self, mark: Int) -> List<PaperId>? {
+  var written = List<PaperId>()
+  is_complete = @latest_numbers.edits_since(mark, (paper, _) => written.push(paper))
+  if is_complete { written } else { none }
 }
 
-// Lets its holder read one message, which a slow client is sent a part at a time. Only `pass_for`
-// makes one. It outlasts a removal or a reset, so that a message that's on its way arrives whole.
+// Lets its holder read one message, which a slow client is sent a part at a time. It outlasts a
+// removal or a reset, so that a message that's on its way arrives whole.
 pub type Pass { pub readonly paper: PaperId, pub readonly number: Number }
 
 // The number has to be from 1 to what `latest_for` returned.
@@ -367,6 +368,13 @@ pub fn Papers.pass_for(self, paper: PaperId, reader: Reader, stint: Stint, numbe
   }
 
   @check_may_read(paper, reader, stint)
+  @pass(paper, number)
+}
+
+// Nothing is hidden from an editor.
+pub fn Papers.pass_for_editor(self, paper: PaperId, number: Number) -> Pass { @pass(paper, number) }
+
+fn Papers.pass(self, paper: PaperId, number: Number) -> Pass {
   if not @messages.has((paper, number)) { panic("a number that was given out has a message") }
   Pass { paper, number }
 }
@@ -500,7 +508,8 @@ fn Papers.append(edit self, paper: PaperId, take message: Message) -> Number {
   number
 }
 
-fn Papers.latest_number(self, paper: PaperId) -> Size { @latest_numbers.get(paper) else 0 }
+// A blind reviewer mustn't know this, so theirs comes from `latest_for`.
+pub fn Papers.latest_number(self, paper: PaperId) -> Size { @latest_numbers.get(paper) else 0 }
 
 fn Papers.message(self, paper: PaperId, number: Number) -> Message {
   @messages.get((paper, number)) else panic("a number that was given out has a message")

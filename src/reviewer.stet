@@ -46,10 +46,7 @@ pub fn serve(edit connection: listener.Connection, fingerprint: Fingerprint) {
 
   loop {
     send_backlog(edit session, edit connection, :all)
-    line = wait_for_line(session, edit connection, edit unfinished, state => {
-      session.has_news(state)
-    }) else continue
-
+    line = wait_for_line(session, edit connection, edit unfinished) else continue
     upload = if protocol.starts_report(line) {
       read_body(session, edit connection)
     } else {

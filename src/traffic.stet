@@ -1,10 +1,11 @@
 // Sends a session the messages that it follows, and reads its lines in between.
 import server/listener
 import server/saved_state
+import ./editor_feed { EditorFeed }
 import ./feed { Scope }
 import ./messages { max_comment_size }
 import ./names { Name, PaperId }
-import ./papers { Pass, Reader }
+import ./papers { Papers, Pass, Reader }
 import ./protocol
 import ./rejection { Rejection }
 import ./session { part_of, Session }
@@ -18,6 +19,11 @@ const max_silence = 30m
 // report that's still being written unlocks nothing.
 pub spec fn is_synced(state: State) -> Bool {
   last saved_state.Database<State>.state(_) returned saved and identical(saved.value, state)
+}
+
+// The same for that state's papers.
+pub spec fn has_synced(papers: Papers) -> Bool {
+  last saved_state.Database<State>.state(_) returned saved and identical(saved.papers, papers)
 }
 
 // ## Sending messages
@@ -113,6 +119,48 @@ pub fn send_backlog(edit session: Session, edit connection: listener.Connection,
   }
 }
 
+// How many of an editor's messages have been counted as sent.
+spec fn fetched_for_editor() -> Int {
+  EditorFeed.advance.calls.count(call => call.result is some(some(_)))
+}
+
+// The same for an editor, except that a sweep may leave some papers for the next calls.
+pub fn send_news(edit feed: EditorFeed, edit connection: listener.Connection) {
+  // A message only goes out if it's on disk.
+  claim before send_message(_, pass) {
+    last saved_state.Database<State>.state(_) returned saved
+      and saved.papers.stored(pass.paper, pass.number) is not none
+  }
+
+  // Each message that's counted as sent is sent, once, before the next is fetched.
+  claim before EditorFeed.advance { send_message.calls.size == fetched_for_editor() }
+  claim if succeeds {
+    send_message.calls.size == fetched_for_editor() and send_message never failed
+  }
+
+  claim before send_message(_, pass) {
+    last EditorFeed.advance returned some(next) and next == pass
+  }
+
+  claim never uses network except [send_message]
+
+  // Unless the connection ends, every paper in the backlog is brought up to date.
+  claim before EditorFeed.take_backlog(_, papers) { has_synced(papers) }
+  claim if succeeds {
+    any EditorFeed.take_backlog returned backlog {
+      every (paper, latest) in backlog { feed.position(paper) is some(sent) and sent >= latest }
+    }
+  }
+
+  backlog = feed.take_backlog(database.state().papers)
+  for (paper, latest) in backlog {
+    loop {
+      pass = feed.advance(database.state().papers, paper, latest) else break
+      send_message(edit connection, pass)
+    }
+  }
+}
+
 // Sends a message a part at a time, so that a client that stops reading ties up only one part. The
 // state is read afresh for each, since holding an old one would waste memory too.
 fn send_message(edit connection: listener.Connection, pass: Pass) {
@@ -146,6 +194,31 @@ fn send_message(edit connection: listener.Connection, pass: Pass) {
 }
 
 // ## Reading
+
+// What a wait for input needs to know about whoever has signed in.
+pub trait Client {
+  // Whether they may stay silent between commands for ever. TCP keepalive drops a dead connection.
+  may_only_listen(self) -> Bool uses nothing
+
+  // Whether there may be something to send them.
+  should_wake(self, state: State) -> Bool uses nothing
+
+  is_shut_out(self, state: State) -> Bool uses nothing
+}
+
+pub Session is Client {
+  fn may_only_listen(self) -> Bool { true }
+  fn should_wake(self, state: State) -> Bool { @has_news(state) }
+  fn is_shut_out(self, state: State) -> Bool { @is_revoked(state) }
+}
+
+pub EditorFeed is Client {
+  fn may_only_listen(self) -> Bool { not @is_empty() }
+  fn should_wake(self, state: State) -> Bool { @may_have_news(state.papers) }
+
+  // The editors' secrets only change when the server restarts.
+  fn is_shut_out(self, _state: State) -> Bool { false }
+}
 
 fn watch(test: pure fn(State) -> Bool) -> saved_state.Watch {
   database.watch(state => test(state)) catch failure {
@@ -195,24 +268,20 @@ fn Unfinished.finish(edit self, edit connection: listener.Connection) -> List<u8
 
 // Returns the next line, or none if there may be something to send first.
 pub fn wait_for_line(
-  session: Session,
+  client: any Client,
   edit connection: listener.Connection,
   edit unfinished: Unfinished,
-  has_news: pure fn(State) -> Bool,
 ) -> List<u8>? {
-  // A reviewer, or an editor who follows a paper, may only listen. TCP keepalive drops a dead one.
-  is_listening = session.role is :reviewer(_) or not session.feed.is_empty()
-
   connection.flush()  // Replies that were held back would take up memory too.
   if unfinished.bytes.is_empty() { connection.mark_idle() }
   while not connection.buffered().has('\n') {
     unfinished.take_input(edit connection)
     timeout = match unfinished.deadline {
       some(deadline) => deadline - Clock.monotonic()
-      none => if is_listening { forever } else { max_silence }
+      none => if client.may_only_listen() { forever } else { max_silence }
     }
 
-    news = watch(state => has_news(state))
+    news = watch(state => client.should_wake(state))
     if not wait_for_input(edit connection, news, timeout) { return none }
   }
 
@@ -220,15 +289,15 @@ pub fn wait_for_line(
 }
 
 // Messages wait until the report or letter has arrived, but a reset doesn't.
-pub fn read_body(session: Session, edit connection: listener.Connection) -> Upload {
+pub fn read_body(client: any Client, edit connection: listener.Connection) -> Upload {
   var upload = Upload()
   loop {
     connection.skip(upload.add(connection.buffered()))
     if upload.is_whole { return upload }
 
-    reset = watch(state => session.is_revoked(state))
+    reset = watch(state => client.is_shut_out(state))
     if not wait_for_input(edit connection, reset, max_silence) {
-      if session.is_revoked(database.state()) { fail Rejection.denied }
+      if client.is_shut_out(database.state()) { fail Rejection.denied }
     }
   }
 }

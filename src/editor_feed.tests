@@ -49,21 +49,24 @@ test "an editor who follows papers while others write gets each message once, in
   })
 }
 
-test "a sweep comes in small batches and misses no paper, whichever shelf it begins at" {
+test "when the store forgets what changed, the news comes in small batches and misses no paper" {
   followed = List.filled_by(600, i => PaperId("p{i}"))
-  var papers = Papers(), feed = Feed.for_editor()
+  var papers = Papers(), feed = EditorFeed(papers)
   for paper in followed {
     _ = papers.assign(paper, "ann", 0)
-    _ = feed.follow(papers, :editor, paper, 0)
+    _ = feed.follow(papers, paper, 0)
   }
 
-  var news = News { mark: papers.mark(), unswept: shelf_count, next_shelf: each(0, 1, 1_023) }
-  var swept = Set<PaperId>()
-  while news.is_stale(papers) {
-    batch = news.collect(papers, feed)
+  expect feed.take_backlog(papers).is_empty()
+  for paper in followed { _ = papers.add_editor_comment(paper, "Hello?") }
+  feed.sweep.restart()
+
+  var found = Set<PaperId>()
+  while feed.may_have_news(papers) {
+    batch = feed.take_backlog(papers)
     expect batch.size < 250
-    swept.add_all(batch)
+    for (paper, _) in batch { found.add(paper) }
   }
 
-  expect swept == Set.of(followed)
+  expect found == Set.of(followed)
 }
