@@ -23,7 +23,8 @@ limits src/main.stet
   // What a reviewer reads or writes goes through the module that checks their secret.
   only src/session may use src/papers.Papers.commit_report, src/papers.Papers.add_comment
   only src/session may use src/papers.Papers.seats_of
-  only src/session may use src/feed.Feed.start, src/feed.Feed.follow
-  only src/session may use src/feed.Feed.backlog, src/feed.Feed.backlog_of, src/feed.Feed.advance
-  only src/session, src/feed, src/editor, src/editor_feed, src/state may use src/papers.stet except src/papers.SeatIndexes.add_keys
+  only src/session may use src/reviewer_feed.ReviewerFeed.start, src/reviewer_feed.ReviewerFeed.follow
+  only src/session may use src/reviewer_feed.ReviewerFeed.backlog, src/reviewer_feed.ReviewerFeed.advance
+  only src/session, src/reviewer_feed, src/editor, src/editor_feed, src/state may use src/papers.stet except src/papers.SeatIndexes.add_keys, src/papers.Papers.read
+  only src/traffic may use src/papers.Papers.read
   nobody may use saved_state.Tx.skip_proof

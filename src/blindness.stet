@@ -6,8 +6,9 @@ import ./names { Name, PaperId }
 import ./papers { look_alike, Papers, Pass }
 import ./protocol { Part, ReviewerCommand }
 import ./rejection { Rejection }
-import ./session { part_of, Session }
+import ./session { Session }
 import ./state { State }
+import ./traffic { part_of }
 
 // A refusal can give a secret away too, so it's compared like any reply.
 type Outcome<T> = replied(T) | refused(Rejection)
@@ -127,7 +128,7 @@ pub proof fn backlog_is_blind(session: Session, reviewer: Name, here: State, the
   claim session.has_news(here) == session.has_news(there)
   claim if session.backlog(here) returns waiting { session.backlog(there) == waiting }
 
-  session.feed.waiting_is_local(here.papers, there.papers, :reviewer(reviewer))
+  session.feed.waiting_is_local(here.papers, there.papers, reviewer)
 }
 
 proof fn listing_is_blind(reviewer: Name, here: Papers, there: Papers) {

@@ -266,8 +266,6 @@ pub fn Papers.check_exists(self, paper: PaperId) {
 
 // ## Reading
 
-pub type Reader = editor | reviewer(Name)
-
 // Why the reviewer may not see the paper's discussion, or none if they may. Nothing that a
 // colleague does has any part in it.
 pub spec fn Papers.blinds(self, paper: PaperId, reviewer: Name) -> Rejection? {
@@ -275,19 +273,13 @@ pub spec fn Papers.blinds(self, paper: PaperId, reviewer: Name) -> Rejection? {
   if seat.report is none { :blind } else { none }
 }
 
-// The same for any reader. Nothing is hidden from an editor.
-pub spec fn Papers.bars(self, paper: PaperId, reader: Reader) -> Rejection? {
-  if reader is :reviewer(name) { @blinds(paper, name) } else { none }
-}
-
-// An editor is never taken off, and so only has the one stint.
-pub spec fn Papers.stint(self, paper: PaperId, reader: Reader) -> Stint {
-  if reader is :reviewer(name) { @seats.row((paper, name))?.stint else 0 } else { 0 }
+pub spec fn Papers.stint(self, paper: PaperId, reviewer: Name) -> Stint {
+  @seats.row((paper, reviewer))?.stint else 0
 }
 
 // Whether a feed that began in that stint may go on.
-pub spec fn Papers.admits(self, paper: PaperId, reader: Reader, stint: Stint) -> Bool {
-  @bars(paper, reader) is none and @stint(paper, reader) == stint
+pub spec fn Papers.admits(self, paper: PaperId, reviewer: Name, stint: Stint) -> Bool {
+  @blinds(paper, reviewer) is none and @stint(paper, reviewer) == stint
 }
 
 pub spec fn Papers.stored(self, paper: PaperId, number: Number) -> Message? {
@@ -319,25 +311,25 @@ fn Papers.committed_seat(self, paper: PaperId, reviewer: Name) -> Seat {
   seat
 }
 
-// Returns the stint that the reader is in, which they need in order to read anything.
-pub fn Papers.stint_for(self, paper: PaperId, reader: Reader) -> Stint {
-  claim match @bars(paper, reader) {
+// Returns the stint that the reviewer is in, which they need in order to read anything.
+pub fn Papers.stint_for(self, paper: PaperId, reviewer: Name) -> Stint {
+  claim match @blinds(paper, reviewer) {
     some(reason) => fails e and e == reason
-    none => succeeds and result == @stint(paper, reader)
+    none => succeeds and result == @stint(paper, reviewer)
   }
 
-  if reader is :reviewer(name) { @committed_seat(paper, name).stint } else { 0 }
+  @committed_seat(paper, reviewer).stint
 }
 
-fn Papers.check_may_read(self, paper: PaperId, reader: Reader, stint: Stint) {
-  if @stint_for(paper, reader) != stint { fail Rejection.unassigned }
+fn Papers.check_may_read(self, paper: PaperId, reviewer: Name, stint: Stint) {
+  if @stint_for(paper, reviewer) != stint { fail Rejection.unassigned }
 }
 
 // Returns the number of the paper's latest message.
-pub fn Papers.latest_for(self, paper: PaperId, reader: Reader, stint: Stint) -> Size {
-  claim if @admits(paper, reader, stint) { succeeds and result == @latest(paper) } else { fails }
+pub fn Papers.latest_for(self, paper: PaperId, reviewer: Name, stint: Stint) -> Size {
+  claim if @admits(paper, reviewer, stint) { succeeds and result == @latest(paper) } else { fails }
 
-  @check_may_read(paper, reader, stint)
+  @check_may_read(paper, reviewer, stint)
   @latest_number(paper)
 }
 
@@ -357,8 +349,8 @@ pub fn Papers.written_since(self, mark: Int) -> List<PaperId>? {
 pub type Pass { pub readonly paper: PaperId, pub readonly number: Number }
 
 // The number has to be from 1 to what `latest_for` returned.
-pub fn Papers.pass_for(self, paper: PaperId, reader: Reader, stint: Stint, number: Number) -> Pass {
-  claim if @admits(paper, reader, stint) {
+pub fn Papers.pass_for(self, paper: PaperId, reviewer: Name, stint: Stint, number: Number) -> Pass {
+  claim if @admits(paper, reviewer, stint) {
     succeeds
       and result.paper == paper
       and result.number == number
@@ -367,7 +359,7 @@ pub fn Papers.pass_for(self, paper: PaperId, reader: Reader, stint: Stint, numbe
     fails
   }
 
-  @check_may_read(paper, reader, stint)
+  @check_may_read(paper, reviewer, stint)
   @pass(paper, number)
 }
 
@@ -676,8 +668,7 @@ pub spec fn Papers.shuts_out_those_off(self, before: Papers) -> Bool {
 pub spec fn Papers.counts_stints(self, before: Papers) -> Bool {
   every paper: PaperId, name: Name {
     has_left = before.seat_row(paper, name) is not none and @seat_row(paper, name) is none
-    @stint(paper, :reviewer(name))
-      == before.stint(paper, :reviewer(name)) + if has_left { 1 } else { 0 }
+    @stint(paper, name) == before.stint(paper, name) + if has_left { 1 } else { 0 }
   }
 }
 

@@ -7,20 +7,18 @@ import ./names { Name, PaperId }
 import ./papers { Stint }
 import ./protocol { ReviewerCommand }
 import ./rejection { Rejection }
-import ./session { part_of, Session }
+import ./session { Session }
 import ./state { database, has_saved, save, State }
-import ./traffic { is_synced, read_body, send_backlog, Unfinished, wait_for_line }
+import ./traffic { is_synced, part_of, read_body, send_backlog, Unfinished, wait_for_line }
 import ./upload { Upload }
 
 pub fn serve(edit connection: listener.Connection, fingerprint: Fingerprint) {
   // Everything that's read or written is done with the secret that signed in.
-  claim before Session.reviewer(session, _) { session.role == :reviewer(fingerprint) }
-  claim before Session.reader(session, _) { session.role == :reviewer(fingerprint) }
+  claim before Session.reviewer(session, _) { session.fingerprint == fingerprint }
 
   // Only the client can skip or repeat messages, and nothing replaces its session.
   claim never uses Session.follow except [answer]
-  claim Session.for_reviewer.calls.size <= 1
-  claim before send_backlog(_, _, scope) { scope is :all }
+  claim Session.new.calls.size <= 1
 
   // Nothing is sent but what these functions made, so a new kind of line has to be added here, and
   // to blindness.stet if it reads the state.
@@ -41,11 +39,11 @@ pub fn serve(edit connection: listener.Connection, fingerprint: Fingerprint) {
     listener.Connection.wait_for_input_or,
   ]
 
-  var session = Session.for_reviewer(fingerprint), unfinished = Unfinished()
+  var session = Session(fingerprint), unfinished = Unfinished()
   connection.send(session.greeting(database.state()))
 
   loop {
-    send_backlog(edit session, edit connection, :all)
+    send_backlog(edit session, edit connection)
     line = wait_for_line(session, edit connection, edit unfinished) else continue
     upload = if protocol.starts_report(line) {
       read_body(session, edit connection)

@@ -1,49 +1,32 @@
-// What a reviewer is told, and the messages that anyone follows, worked out from the state that's
-// passed in. Nothing here waits. A reviewer's session keeps no name: each step asks that same state
-// whose secret this is, so it can't act as anyone else, and it ends as soon as the secret is
-// replaced.
+// What a reviewer is told, and which messages they get, worked out from the state that's passed in.
+// Nothing here waits. A session keeps no name: each step asks that same state whose secret this is,
+// so it can't act as anyone else, and it ends as soon as the secret is replaced.
 import ./accounts { Fingerprint }
-import ./feed { Feed, Scope }
 import ./messages { Body }
 import ./names { Name, PaperId }
-import ./papers { Papers, Pass, Reader, Stint }
-import ./protocol { Part }
-import ./rejection { Rejection }
+import ./papers { Papers, Pass, Stint }
+import ./protocol
+import ./reviewer_feed { ReviewerFeed }
 import ./state { State }
 
-pub type Role = editor | reviewer(Fingerprint)
-
-pub type Session { pub readonly role: Role, pub readonly feed: Feed = Feed() }
-  claim @feed.is_for_editor() == (@role is :editor)
-
-pub fn Session.for_editor() -> Session { Session { role: :editor, feed: Feed.for_editor() } }
-
-pub fn Session.for_reviewer(fingerprint: Fingerprint) -> Session {
-  Session { role: :reviewer(fingerprint) }
+pub type Session {
+  pub readonly fingerprint: Fingerprint,
+  pub readonly feed: ReviewerFeed = ReviewerFeed(),
 }
+
+pub fn Session.new(fingerprint: Fingerprint) -> Session { Session { fingerprint } }
 
 // Whether the session has that reviewer's current secret.
 pub spec fn Session.is_for(self, state: State, reviewer: Name) -> Bool {
-  @role is :reviewer(fingerprint) and state.accounts.has_secret(reviewer, fingerprint)
+  state.accounts.has_secret(reviewer, @fingerprint)
 }
 
-pub spec fn Session.reads_as(self, state: State, reader: Reader) -> Bool {
-  if reader is :reviewer(name) { @is_for(state, name) } else { @role is :editor }
-}
-
-fn Session.reviewer(self, state: State) -> Name {
-  :reviewer(fingerprint) = @role else fail Rejection.unknown
-  state.accounts.identify(fingerprint)
-}
-
-fn Session.reader(self, state: State) -> Reader {
-  if @role is :editor { :editor } else { :reviewer(@reviewer(state)) }
-}
+fn Session.reviewer(self, state: State) -> Name { state.accounts.identify(@fingerprint) }
 
 pub fn Session.is_revoked(self, state: State) -> Bool {
-  claim result == not any reader: Reader { @reads_as(state, reader) }
+  claim result == not any reviewer: Name { @is_for(state, reviewer) }
 
-  _ = @reader(state) catch _ { return true }
+  _ = @reviewer(state) catch _ { return true }
   false
 }
 
@@ -77,14 +60,12 @@ pub fn Session.commit_report(self, edit state: State, paper: PaperId, body: Body
   }
 
   claim every reviewer: Name {
-    if succeeds and @is_for(old state, reviewer) {
-      state.papers.admits(paper, :reviewer(reviewer), result.1)
-    }
+    if succeeds and @is_for(old state, reviewer) { state.papers.admits(paper, reviewer, result.1) }
   }
 
   reviewer = @reviewer(state)
   number = state.papers.commit_report(paper, reviewer, body)
-  ("OK {number}\n", state.papers.stint_for(paper, :reviewer(reviewer)))
+  ("OK {number}\n", state.papers.stint_for(paper, reviewer))
 }
 
 pub fn Session.add_comment(self, edit state: State, paper: PaperId, body: Body) -> Text {
@@ -104,20 +85,19 @@ pub fn Session.add_comment(self, edit state: State, paper: PaperId, body: Body) 
 }
 
 pub fn Session.follow(edit self, state: State, paper: PaperId, after: Size) -> Text {
-  // An editor, or a reviewer who has committed, can start after any message, and the feed then
-  // starts just there.
-  claim every reader: Reader {
-    if @reads_as(state, reader)
-        and state.papers.bars(paper, reader) is none
+  // A reviewer who has committed can start after any message, and the feed then starts just there.
+  claim every reviewer: Name {
+    if @is_for(state, reviewer)
+        and state.papers.blinds(paper, reviewer) is none
         and after <= state.papers.latest(paper) {
       succeeds
         and @feed.position(paper) == after
-        and not @feed.has_lapsed(state.papers, reader, paper)
+        and not @feed.has_lapsed(state.papers, reviewer, paper)
         and result == "OK {Size(state.papers.latest(paper))}\n"
     }
   }
 
-  "OK {@feed.follow(state.papers, @reader(state), paper, after)}\n"
+  "OK {@feed.follow(state.papers, @reviewer(state), paper, after)}\n"
 }
 
 // ## Messages
@@ -125,35 +105,29 @@ pub fn Session.follow(edit self, state: State, paper: PaperId, after: Size) -> T
 // This can't be refused, so it's safe to call after a change has been saved.
 pub fn Session.start_feed(edit self, paper: PaperId, stint: Stint) { @feed.start(paper, stint) }
 
-pub fn Session.backlog(self, state: State, scope: Scope = :all) -> List<(PaperId, Int)> {
-  proved require scope is :only(_) or @role is :reviewer(_)
-  claim every reader: Reader {
-    if @reads_as(state, reader) { succeeds }
+pub fn Session.backlog(self, state: State) -> List<(PaperId, Int)> {
+  claim every reviewer: Name {
+    if @is_for(state, reviewer) { succeeds }
   }
 
-  match scope {
-    :all => @feed.backlog(state.papers, @reader(state))
-    :only(chosen) => @feed.backlog_of(state.papers, @reader(state), chosen)
-  }
+  @feed.backlog(state.papers, @reviewer(state))
 }
 
 // A rejection counts as news, since sending the backlog has to report it.
 pub fn Session.has_news(self, state: State) -> Bool {
-  require @role is :reviewer(_)  // An editor's connection asks its News.
-
   // A connection that has something to be sent doesn't go on waiting.
   claim every paper: PaperId {
     if @feed.position(paper) is some(sent) and sent < state.papers.latest(paper) { result }
   }
 
   // Nor does one whose secret has been replaced.
-  claim result or any reader: Reader { @reads_as(state, reader) }
+  claim result or any reviewer: Name { @is_for(state, reviewer) }
 
   // Any other connection does, once it has dropped its lapsed papers, and isn't kept busy.
-  claim every reader: Reader {
-    if @reads_as(state, reader) and result {
+  claim every reviewer: Name {
+    if @is_for(state, reviewer) and result {
       any paper: PaperId {
-        @feed.has_lapsed(state.papers, reader, paper)
+        @feed.has_lapsed(state.papers, reviewer, paper)
           or (@feed.position(paper) is some(sent) and sent < state.papers.latest(paper))
       }
     }
@@ -164,22 +138,11 @@ pub fn Session.has_news(self, state: State) -> Bool {
 
 pub fn Session.advance(edit self, state: State, paper: PaperId) -> Pass? {
   // Being taken off a paper ends that feed, and never the session.
-  claim every reader: Reader {
-    if @reads_as(state, reader) {
-      succeeds and (result is none) == (old self).feed.has_lapsed(state.papers, reader, paper)
+  claim every reviewer: Name {
+    if @is_for(state, reviewer) {
+      succeeds and (result is none) == (old self).feed.has_lapsed(state.papers, reviewer, paper)
     }
   }
 
-  @feed.advance(state.papers, @reader(state), paper)
-}
-
-// Returns one part of what's sent for a message, counting from 0.
-pub fn part_of(state: State, pass: Pass, index: Size) -> Part {
-  claim state.papers.stored(pass.paper, pass.number) is some(message)
-    and result == protocol.delivery_part(pass.paper, pass.number, message, index)
-
-  state.papers.read(
-    pass,
-    message => protocol.delivery_part(pass.paper, pass.number, message, index),
-  )
+  @feed.advance(state.papers, @reviewer(state), paper)
 }

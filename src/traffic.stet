@@ -2,13 +2,12 @@
 import server/listener
 import server/saved_state
 import ./editor_feed { EditorFeed }
-import ./feed { Scope }
 import ./messages { max_comment_size }
 import ./names { Name, PaperId }
-import ./papers { Papers, Pass, Reader }
-import ./protocol
+import ./papers { Papers, Pass }
+import ./protocol { Part }
 import ./rejection { Rejection }
-import ./session { part_of, Session }
+import ./session { Session }
 import ./state { database, State }
 import ./upload { Upload }
 
@@ -38,23 +37,18 @@ spec fn was_dropped(paper: PaperId) -> Bool { Session.advance(_, _, paper) retur
 
 // Sends the messages that are waiting now. Later ones are left for the next call, so that a busy
 // paper can't keep this client's commands from being read.
-pub fn send_backlog(edit session: Session, edit connection: listener.Connection, scope: Scope) {
-  proved require scope is :only(_) or session.role is :reviewer(_)
-
-  // **Blind review.** A message only goes out if it's on disk. Unless the session is an editor's,
-  // so is a report on the same paper by the reviewer whose current secret it has. They're on the
-  // paper in that same state, and haven't been taken off it since this connection began following.
+pub fn send_backlog(edit session: Session, edit connection: listener.Connection) {
+  // **Blind review.** A message only goes out if it's on disk, and so is a report on the same paper
+  // by the reviewer whose current secret the session has. They're on the paper in that same state,
+  // and haven't been taken off it since this connection began following.
   claim before send_message(_, pass) {
     paper = pass.paper
     last saved_state.Database<State>.state(_) returned saved
       and saved.papers.stored(paper, pass.number) is not none
-      and if old session.role is :reviewer(fingerprint) {
-        any reviewer: Name {
-          saved.accounts.has_secret(reviewer, fingerprint)
-            and saved.papers.blinds(paper, reviewer) is none
-            and (old session).feed.cursor(paper)?.stint
-              == saved.papers.stint(paper, :reviewer(reviewer))
-        }
+      and any reviewer: Name {
+        saved.accounts.has_secret(reviewer, (old session).fingerprint)
+          and saved.papers.blinds(paper, reviewer) is none
+          and (old session).feed.cursor(paper)?.stint == saved.papers.stint(paper, reviewer)
       }
   }
 
@@ -67,25 +61,24 @@ pub fn send_backlog(edit session: Session, edit connection: listener.Connection,
   claim before send_message(_, pass) { last Session.advance returned some(next) and next == pass }
   claim never uses network except [send_message]
 
-  // Unless the connection ends, every paper in the scope that it follows is brought up to date, or
-  // has lapsed.
-  claim before Session.backlog(_, state, _) { is_synced(state) }
+  // Unless the connection ends, every paper that it follows is brought up to date, or has lapsed.
+  claim before Session.backlog(_, state) { is_synced(state) }
   claim if succeeds {
-    any Session.backlog(_, state, _) returned _ {
+    any Session.backlog(_, state) returned _ {
       every paper: PaperId {
-        if scope.covers(paper) and (old session).feed.position(paper) is some(before) {
+        if (old session).feed.position(paper) is some(before) {
           session.feed.position(paper) == max(before, state.papers.latest(paper))
             or was_dropped(paper)
-            or any reader: Reader {
-              (old session).reads_as(state, reader)
-                and (old session).feed.has_lapsed(state.papers, reader, paper)
+            or any reviewer: Name {
+              (old session).is_for(state, reviewer)
+                and (old session).feed.has_lapsed(state.papers, reviewer, paper)
             }
         }
       }
     }
   }
 
-  backlog = session.backlog(database.state(), scope)
+  backlog = session.backlog(database.state())
   for done, (paper, count) in backlog {
     invariant every i in 0..backlog.size {
       (each, waiting) = backlog[i]
@@ -191,6 +184,17 @@ fn send_message(edit connection: listener.Connection, pass: Pass) {
     if part.is_last { return connection.mark_idle() }
     index += 1
   }
+}
+
+// Returns one part of what's sent for a message, counting from 0.
+pub fn part_of(state: State, pass: Pass, index: Size) -> Part {
+  claim state.papers.stored(pass.paper, pass.number) is some(message)
+    and result == protocol.delivery_part(pass.paper, pass.number, message, index)
+
+  state.papers.read(
+    pass,
+    message => protocol.delivery_part(pass.paper, pass.number, message, index),
+  )
 }
 
 // ## Reading
