@@ -13,7 +13,6 @@ import ./traffic { read_body, send_news, Unfinished, wait_for_line }
 import ./upload { Upload }
 
 const listing_part_size = 32 << 10
-const papers_followed_when_full = 100  // Every connection has room for this many.
 
 pub fn serve(edit connection: listener.Connection) {
   // Only the editor's own FOLLOW starts a feed, or can skip or repeat messages.
@@ -102,9 +101,7 @@ fn follow(edit feed: EditorFeed, paper: PaperId, after: Size) -> Text {
 
   state = database.state()
   state.papers.check_exists(paper)
-  if not memory.has_room_for_cursors()
-      and not feed.is_following(paper)
-      and feed.size() >= papers_followed_when_full {
+  if not memory.has_room_to_follow(feed.size()) and not feed.is_following(paper) {
     fail Rejection.try_later
   }
 

@@ -5,7 +5,6 @@ import server/saved_state
 import server/store
 import ./accounts { Accounts }
 import ./memory
-import ./messages { max_comment_size }
 import ./papers { Papers }
 import ./rejection { Rejection }
 
@@ -64,13 +63,11 @@ pub inline fn save<T: Copy + Owned>(
   text_size: Size = 0,
   change: pure fn(edit State) -> T fails Rejection,
 ) -> T {
-  is_large = text_size > max_comment_size
-  room = if is_large { memory.reserve_for_large_save() } else { none }
-  is_short = memory.is_full() or (is_large and room is none)
+  room = memory.room_to_save(text_size)
   database.change(rules.no_caller(), (state, _) => {
     row_count = state.row_count()
     outcome = change(edit state)
-    if is_short and state.row_count() > row_count {
+    if not room.may_add and state.row_count() > row_count {
       Log.line("can't save a change: memory is short")
       fail Rejection.try_later
     }

@@ -1,19 +1,13 @@
 // Collects the text of a report or a letter, from whatever pieces it arrives in. If there's no
 // memory for it, it's still read to its end, so that the session can go on.
-import runtime { Reservation }
-import server/slots
-import ./memory
-import ./messages { max_comment_size, max_report_size }
+import ./memory { HeldText }
+import ./messages { max_report_size }
 import ./protocol
 import ./rejection { Rejection }
 
-// Any connection has room for a text as long as a comment.
-type Storage = small | large(Reservation) | dropped
-
 pub unique type Upload {
-  text: List<u8> = [],
+  text: HeldText = :small([]),  // It ends with its last line's break, which isn't part of it.
   size: Size = 0,  // What the size of `text` would be if it hadn't been dropped.
-  storage: Storage = :small,
   undecided: List<u8> = [],  // The last few bytes, which may be a closing dot or part of a CR LF.
   is_mid_line: Bool = false,
   pub readonly is_whole: Bool = false,
@@ -45,9 +39,7 @@ fn Upload.end_line(edit self, line: [u8]) {
   @extend_line(line.strip_suffix("\r") else line)
   @undecided.clear()
   @is_mid_line = false
-
-  // The last line's break isn't part of the text.
-  if @is_whole { _ = @text.pop() } else { @keep("\n") }
+  if not @is_whole { @keep("\n") }
 }
 
 fn Upload.extend_line(edit self, bytes: [u8]) {
@@ -63,28 +55,10 @@ fn Upload.extend_line(edit self, bytes: [u8]) {
 
 fn Upload.keep(edit self, bytes: [u8]) {
   @size += bytes.size
-  if @storage is :small and @size > max_comment_size {
-    if memory.reserve_for_upload() is some(room) {
-      @storage = :large(room)
-      @text.reserve(max_report_size + 1 - @text.size)  // Growing would take twice as much.
-    } else {
-      @storage = :dropped
-      @text = []
-    }
-  }
-
-  if @storage is not :dropped { @text.extend(bytes) }
+  @text.extend(bytes)
 }
 
-// Passes the text to `command`, or refuses if memory is short. Checking and saving a text makes
-// several copies of it, so large ones take turns. A turn never waits for a client.
+// Passes the whole text to `command`, or refuses if memory is short.
 pub fn Upload.run<R: Owned, E>(self, command: fn([u8]) -> R fails E | Rejection) -> R {
-  match @storage {
-    :small => command(@text)
-    :dropped => fail Rejection.try_later
-    :large(_) => slots.run_when_free("large texts", () => 1, forever, () => {
-      if not memory.has_room_to_check_upload() { fail Rejection.try_later }
-      command(@text)
-    }) else fail Rejection.try_later
-  }
+  @text.run(lines => command(lines.strip_suffix("\n") else lines))
 }

@@ -46,10 +46,10 @@ test "doubled dots, CRs and the last line's break don't count towards the limit"
 }
 
 test "a text that was dropped is read to its end, and is still held to the limit" {
-  var upload = Upload { storage: :dropped }
+  var upload = Upload { text: :dropped }
   expect upload.add("QUIT\n..\n.\nPAPERS\n") == 10 and upload.is_whole
   expect upload.run(text => text.size) fails :try_later
 
-  upload = Upload { storage: :dropped }
+  upload = Upload { text: :dropped }
   expect upload.add("x".repeat(max_report_size + 2)) fails :too_long
 }
