@@ -15,7 +15,7 @@ limits src/main.stet
   // Only editors may read a paper without having reported, or know where something was written.
   only src/editor_feed may use src/papers.Papers.pass_for_editor, src/papers.Papers.latest_number
   only src/editor_feed may use src/papers.Papers.mark, src/papers.Papers.written_since
-  only src/editor, src/traffic may use src/editor_feed.stet
+  only src/editor, src/delivery, src/requests may use src/editor_feed.stet
 
   // Only editors may write as one, or close a paper.
   only src/editor may use src/papers.Papers.add_editor_comment, src/papers.Papers.decide
@@ -26,5 +26,5 @@ limits src/main.stet
   only src/session may use src/reviewer_feed.ReviewerFeed.start, src/reviewer_feed.ReviewerFeed.follow
   only src/session may use src/reviewer_feed.ReviewerFeed.backlog, src/reviewer_feed.ReviewerFeed.advance
   only src/session, src/reviewer_feed, src/editor, src/editor_feed, src/state may use src/papers.stet except src/papers.SeatIndexes.add_keys, src/papers.Papers.read
-  only src/traffic may use src/papers.Papers.read
+  only src/delivery may use src/papers.Papers.read
   nobody may use saved_state.Tx.skip_proof

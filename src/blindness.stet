@@ -1,6 +1,7 @@
 // Proves that nothing a reviewer is told depends on what they may not see, which includes their
 // colleagues' names. Each proof takes one step of a session on two states, and compares what comes
 // out. Nothing calls this code.
+import ./delivery { part_of }
 import ./messages { Number }
 import ./names { Name, PaperId }
 import ./papers { look_alike, Papers, Pass }
@@ -8,7 +9,6 @@ import ./protocol { Part, ReviewerCommand }
 import ./rejection { Rejection }
 import ./session { Session }
 import ./state { State }
-import ./traffic { part_of }
 
 // A refusal can give a secret away too, so it's compared like any reply.
 type Outcome<T> = replied(T) | refused(Rejection)

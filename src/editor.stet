@@ -1,6 +1,7 @@
 // The session of an editor who has signed in.
 import server/listener
 import ./accounts
+import ./delivery { send_news }
 import ./editor_feed { EditorFeed }
 import ./memory
 import ./names { Name, PaperId }
@@ -8,9 +9,8 @@ import ./papers
 import ./protocol { EditorCommand }
 import ./pseudonyms
 import ./rejection { Rejection }
+import ./requests { read_request, Unfinished }
 import ./state { database, has_saved, save }
-import ./traffic { read_body, send_news, Unfinished, wait_for_line }
-import ./upload { Upload }
 
 const listing_part_size = 32 << 10
 
@@ -24,19 +24,12 @@ pub fn serve(edit connection: listener.Connection) {
   connection.send("OK\n")
   loop {
     send_news(edit feed, edit connection)
-    line = wait_for_line(feed, edit connection, edit unfinished) else continue
-    upload = if protocol.starts_letter(line) { read_body(feed, edit connection) } else { Upload() }
+    request = read_request(feed, edit connection, edit unfinished) else continue
+    is_staying = request.reply(edit connection, (output, line, text) => {
+      answer(edit feed, edit output, protocol.parse_editor_command(line, text))
+    })
 
-    reply = {
-      upload.run(body => {
-        answer(edit feed, edit connection, protocol.parse_editor_command(line, body))
-      }) else return connection.send("BYE quit\n")
-    } catch Rejection(reason) {
-      if reason.ends_connection { fail reason }
-      protocol.error_line(reason)
-    }
-
-    connection.send(reply)
+    if not is_staying { return }
   }
 }
 

@@ -11,21 +11,21 @@ import server/listener
 import server/saved_state
 import server/slots
 import ./blindness
+import ./delivery
 import ./editor
 import ./editor_feed
 import ./papers
 import ./reviewer
 import ./state { database }
 import ./talk
-import ./traffic
 
 // The one function that can fetch a reviewer's message is the one that's proved to keep them blind.
-claim never uses papers.Papers.pass_for except [traffic.send_backlog]
-claim never uses papers.Papers.read except [traffic.send_backlog, traffic.send_news]
+claim never uses papers.Papers.pass_for except [delivery.send_backlog]
+claim never uses papers.Papers.read except [delivery.send_backlog, delivery.send_news]
 
 // Only an editor's connection gets a message without that check.
-claim never uses papers.Papers.pass_for_editor except [traffic.send_news]
-claim never uses traffic.send_news except [editor.serve]
+claim never uses papers.Papers.pass_for_editor except [delivery.send_news]
+claim never uses delivery.send_news except [editor.serve]
 
 // The one function that can give out a pseudonym is the one that's proved to leave it to chance.
 claim never uses papers.Papers.assign except [editor.assign]

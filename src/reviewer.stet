@@ -2,15 +2,14 @@
 import server/listener
 import server/saved_state
 import ./accounts { Fingerprint }
+import ./delivery { is_synced, part_of, send_backlog }
 import ./messages { Body }
 import ./names { Name, PaperId }
 import ./papers { Stint }
 import ./protocol { ReviewerCommand }
-import ./rejection { Rejection }
+import ./requests { read_request, Unfinished }
 import ./session { Session }
 import ./state { database, has_saved, save, State }
-import ./traffic { is_synced, part_of, read_body, send_backlog, Unfinished, wait_for_line }
-import ./upload { Upload }
 
 pub fn serve(edit connection: listener.Connection, fingerprint: Fingerprint) {
   // Everything that's read or written is done with the secret that signed in.
@@ -35,7 +34,7 @@ pub fn serve(edit connection: listener.Connection, fingerprint: Fingerprint) {
   claim never uses network except [
     listener.Connection.send,
     listener.Connection.flush,
-    traffic.Unfinished.finish,
+    Unfinished.finish,
     listener.Connection.wait_for_input_or,
   ]
 
@@ -44,22 +43,12 @@ pub fn serve(edit connection: listener.Connection, fingerprint: Fingerprint) {
 
   loop {
     send_backlog(edit session, edit connection)
-    line = wait_for_line(session, edit connection, edit unfinished) else continue
-    upload = if protocol.starts_report(line) {
-      read_body(session, edit connection)
-    } else {
-      Upload()
-    }
+    request = read_request(session, edit connection, edit unfinished) else continue
+    is_staying = request.reply(edit connection, (_, line, text) => {
+      answer(edit session, protocol.parse_reviewer_command(line, text))
+    })
 
-    reply = {
-      upload.run(body => answer(edit session, protocol.parse_reviewer_command(line, body)))
-        else return connection.send("BYE quit\n")
-    } catch Rejection(reason) {
-      if reason.ends_connection { fail reason }
-      protocol.error_line(reason)
-    }
-
-    connection.send(reply)
+    if not is_staying { return }
   }
 }
 

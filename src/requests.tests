@@ -10,7 +10,7 @@ table bytes_of(piece: Piece) -> Str {
 
 // Returns the text and what's left over, when the input arrives that many bytes at a time.
 fn receive(input: [u8], step: Int) -> (List<u8>, List<u8>) {
-  var upload = Upload(), taken = 0
+  var upload = Upload {}, taken = 0
   while not upload.is_whole { taken += upload.add(input[taken..].first_items(step)) }
   (upload.run(text => copy text), copy input[taken..])
 }

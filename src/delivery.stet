@@ -1,18 +1,12 @@
-// Sends a session the messages that it follows, and reads its lines in between.
+// Sends a connection the messages that it follows.
 import server/listener
 import server/saved_state
 import ./editor_feed { EditorFeed }
-import ./messages { max_comment_size }
 import ./names { Name, PaperId }
 import ./papers { Papers, Pass }
 import ./protocol { Part }
-import ./rejection { Rejection }
 import ./session { Session }
 import ./state { database, State }
-import ./upload { Upload }
-
-const max_line_size = max_comment_size + 1_024
-const max_silence = 30m
 
 // Whether that's the latest state that was read from the disk. It has only what's been synced, so a
 // report that's still being written unlocks nothing.
@@ -25,7 +19,7 @@ pub spec fn has_synced(papers: Papers) -> Bool {
   last saved_state.Database<State>.state(_) returned saved and identical(saved.papers, papers)
 }
 
-// ## Sending messages
+// ## To a reviewer
 
 // How many messages have been counted as sent.
 spec fn fetched() -> Int {
@@ -112,6 +106,8 @@ pub fn send_backlog(edit session: Session, edit connection: listener.Connection)
   }
 }
 
+// ## To an editor
+
 // How many of an editor's messages have been counted as sent.
 spec fn fetched_for_editor() -> Int {
   EditorFeed.advance.calls.count(call => call.result is some(some(_)))
@@ -154,6 +150,8 @@ pub fn send_news(edit feed: EditorFeed, edit connection: listener.Connection) {
   }
 }
 
+// ## One message
+
 // Sends a message a part at a time, so that a client that stops reading ties up only one part. The
 // state is read afresh for each, since holding an old one would waste memory too.
 fn send_message(edit connection: listener.Connection, pass: Pass) {
@@ -195,113 +193,4 @@ pub fn part_of(state: State, pass: Pass, index: Size) -> Part {
     pass,
     message => protocol.delivery_part(pass.paper, pass.number, message, index),
   )
-}
-
-// ## Reading
-
-// What a wait for input needs to know about whoever has signed in.
-pub trait Client {
-  // Whether they may stay silent between commands for ever. TCP keepalive drops a dead connection.
-  may_only_listen(self) -> Bool uses nothing
-
-  // Whether there may be something to send them.
-  should_wake(self, state: State) -> Bool uses nothing
-
-  is_shut_out(self, state: State) -> Bool uses nothing
-}
-
-pub Session is Client {
-  fn may_only_listen(self) -> Bool { true }
-  fn should_wake(self, state: State) -> Bool { @has_news(state) }
-  fn is_shut_out(self, state: State) -> Bool { @is_revoked(state) }
-}
-
-pub EditorFeed is Client {
-  fn may_only_listen(self) -> Bool { not @is_empty() }
-  fn should_wake(self, state: State) -> Bool { @may_have_news(state.papers) }
-
-  // The editors' secrets only change when the server restarts.
-  fn is_shut_out(self, _state: State) -> Bool { false }
-}
-
-fn watch(test: pure fn(State) -> Bool) -> saved_state.Watch {
-  database.watch(state => test(state)) catch failure {
-    Log.line("can't watch for news: {failure}")
-    fail listener.EndReason.aborted
-  }
-}
-
-// Returns false if the watch comes due first.
-fn wait_for_input(
-  edit connection: listener.Connection,
-  watched: saved_state.Watch,
-  timeout: Duration,
-) -> Bool {
-  match connection.wait_for_input_or(watched.key, timeout, () => watched.is_due()) {
-    :input => true
-    :condition_met => false
-    :timed_out => fail listener.EndReason.idle
-  }
-}
-
-// The start of a line whose end hasn't arrived. Input is always taken as it comes, since when
-// memory is short the listener drops clients who pause in one of its own reads.
-pub type Unfinished { bytes: List<u8> = [], deadline: MonotonicTime? = none }
-
-pub fn Unfinished.new() -> Unfinished { Unfinished {} }
-
-fn Unfinished.take_input(edit self, edit connection: listener.Connection) {
-  size = connection.buffered_size()
-  if size == 0 { return }
-
-  // The last byte may be the CR of a CR LF.
-  if @bytes.size + size > max_line_size + 1 { fail listener.EndReason.too_long }
-  @bytes.extend(connection.buffered())
-  connection.skip(size)
-  @deadline = Clock.monotonic() + max_silence
-}
-
-// The line's break has to have arrived.
-fn Unfinished.finish(edit self, edit connection: listener.Connection) -> List<u8> {
-  var line = replace(edit self, Unfinished()).bytes
-  line.extend(connection.read_until('\n', max_line_size + 1))
-  if line.ends_with("\r") { _ = line.pop() }
-  if line.size > max_line_size { fail listener.EndReason.too_long }
-  line
-}
-
-// Returns the next line, or none if there may be something to send first.
-pub fn wait_for_line(
-  client: any Client,
-  edit connection: listener.Connection,
-  edit unfinished: Unfinished,
-) -> List<u8>? {
-  connection.flush()  // Replies that were held back would take up memory too.
-  if unfinished.bytes.is_empty() { connection.mark_idle() }
-  while not connection.buffered().has('\n') {
-    unfinished.take_input(edit connection)
-    timeout = match unfinished.deadline {
-      some(deadline) => deadline - Clock.monotonic()
-      none => if client.may_only_listen() { forever } else { max_silence }
-    }
-
-    news = watch(state => client.should_wake(state))
-    if not wait_for_input(edit connection, news, timeout) { return none }
-  }
-
-  unfinished.finish(edit connection)
-}
-
-// Messages wait until the report or letter has arrived, but a reset doesn't.
-pub fn read_body(client: any Client, edit connection: listener.Connection) -> Upload {
-  var upload = Upload()
-  loop {
-    connection.skip(upload.add(connection.buffered()))
-    if upload.is_whole { return upload }
-
-    reset = watch(state => client.is_shut_out(state))
-    if not wait_for_input(edit connection, reset, max_silence) {
-      if client.is_shut_out(database.state()) { fail Rejection.denied }
-    }
-  }
 }
