@@ -13,7 +13,7 @@ limits src/main.stet
   only src/editor may use src/accounts.Accounts.enroll, src/accounts.Accounts.replace_secret
 
   // Only editors may read a paper without having reported, or know where something was written.
-  only src/editor_feed may use src/papers.Papers.pass_for_editor, src/papers.Papers.latest_number
+  only src/editor_feed may use src/papers.Papers.pass_for_editor, src/papers.Papers.latest
   only src/editor_feed may use src/papers.Papers.mark, src/papers.Papers.written_since
   only src/editor, src/delivery, src/requests may use src/editor_feed.stet
 

@@ -43,7 +43,7 @@ pub fn writing_is_hidden(
 ) -> ProofOnly<Bool> fails nothing {
   proved require colleague.is_for(state, author) and author != reviewer
   proved require if command is :report(paper, _) | :comment(paper, _) {
-    state.papers.blinds(paper, reviewer) is not none
+    state.papers.refusal_to_read(paper, reviewer) is not none
   }
 
   claim result
@@ -57,12 +57,12 @@ pub fn reviewer_is_never_editor(edit session: Session, edit state: State, comman
     fails nothing {
   proved require state.papers.has_no_false_editor()
   claim every paper: PaperId {
-    state.papers.is_decided(paper) == (old state).papers.is_decided(paper)
+    state.papers.is_closed_spec(paper) == (old state).papers.is_closed_spec(paper)
   }
 
   claim every paper: PaperId, number: Number {
-    if state.papers.stored(paper, number) is some(message)
-        and (old state).papers.stored(paper, number) != message {
+    if state.papers.message_spec(paper, number) is some(message)
+        and (old state).papers.message_spec(paper, number) != message {
       message.author != "editor" and message.kind is :report | :comment
     }
   }
@@ -84,8 +84,8 @@ pub fn replies_are_blind(
   // A first report on an open paper is always accepted. Its number counts the earlier messages, but
   // it's only sent once the report is on disk.
   spec is_first_report = command is :report(paper, _)
-    and here.papers.blinds(paper, reviewer) == :blind
-    and not here.papers.is_decided(paper)
+    and here.papers.refusal_to_read(paper, reviewer) == :blind
+    and not here.papers.is_closed_spec(paper)
 
   proof listing_is_blind(reviewer, here.papers, there.papers)
   var one = copy session, other = copy session
@@ -128,7 +128,7 @@ pub proof fn backlog_is_blind(session: Session, reviewer: Name, here: State, the
   claim session.has_news(here) == session.has_news(there)
   claim if session.backlog(here) returns waiting { session.backlog(there) == waiting }
 
-  session.feed.waiting_is_local(here.papers, there.papers, reviewer)
+  session.feed.backlog_is_local(here.papers, there.papers, reviewer)
 }
 
 proof fn listing_is_blind(reviewer: Name, here: Papers, there: Papers) {

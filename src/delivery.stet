@@ -38,11 +38,11 @@ pub fn send_backlog(edit session: Session, edit connection: listener.Connection)
   claim before send_message(_, pass) {
     paper = pass.paper
     last saved_state.Database<State>.state(_) returned saved
-      and saved.papers.stored(paper, pass.number) is not none
+      and saved.papers.message_spec(paper, pass.number) is not none
       and any reviewer: Name {
         saved.accounts.has_secret(reviewer, (old session).fingerprint)
-          and saved.papers.blinds(paper, reviewer) is none
-          and (old session).feed.cursor(paper)?.stint == saved.papers.stint(paper, reviewer)
+          and saved.papers.refusal_to_read(paper, reviewer) is none
+          and (old session).feed.cursor(paper)?.stint == saved.papers.stint_spec(paper, reviewer)
       }
   }
 
@@ -61,7 +61,7 @@ pub fn send_backlog(edit session: Session, edit connection: listener.Connection)
     any Session.backlog(_, state) returned _ {
       every paper: PaperId {
         if (old session).feed.position(paper) is some(before) {
-          session.feed.position(paper) == max(before, state.papers.latest(paper))
+          session.feed.position(paper) == max(before, state.papers.latest_spec(paper))
             or was_dropped(paper)
             or any reviewer: Name {
               (old session).is_for(state, reviewer)
@@ -118,7 +118,7 @@ pub fn send_news(edit feed: EditorFeed, edit connection: listener.Connection) {
   // A message only goes out if it's on disk.
   claim before send_message(_, pass) {
     last saved_state.Database<State>.state(_) returned saved
-      and saved.papers.stored(pass.paper, pass.number) is not none
+      and saved.papers.message_spec(pass.paper, pass.number) is not none
   }
 
   // Each message that's counted as sent is sent, once, before the next is fetched.
@@ -186,7 +186,7 @@ fn send_message(edit connection: listener.Connection, pass: Pass) {
 
 // Returns one part of what's sent for a message, counting from 0.
 pub fn part_of(state: State, pass: Pass, index: Size) -> Part {
-  claim state.papers.stored(pass.paper, pass.number) is some(message)
+  claim state.papers.message_spec(pass.paper, pass.number) is some(message)
     and result == protocol.delivery_part(pass.paper, pass.number, message, index)
 
   state.papers.read(

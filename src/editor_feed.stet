@@ -27,10 +27,10 @@ pub fn EditorFeed.is_following(self, paper: PaperId) -> Bool { @positions.get(pa
 // Starts or restarts a paper's feed after the given message, and returns its latest number.
 pub fn EditorFeed.follow(edit self, papers: Papers, paper: PaperId, after: Size) -> Size {
   // An editor can ask for what follows any message that exists, and the feed starts just there.
-  claim if after > papers.latest(paper) {
+  claim if after > papers.latest_spec(paper) {
     fails :ahead and @position(paper) == (old self).position(paper)
   } else {
-    succeeds and result == papers.latest(paper) and @position(paper) == after
+    succeeds and result == papers.latest_spec(paper) and @position(paper) == after
   }
 
   claim every other: PaperId {
@@ -38,7 +38,7 @@ pub fn EditorFeed.follow(edit self, papers: Papers, paper: PaperId, after: Size)
   }
 
   @requested.add(paper)
-  latest = papers.latest_number(paper)
+  latest = papers.latest(paper)
   if after > latest { fail Rejection.ahead }
   @positions.put(paper, after)
   latest
@@ -63,7 +63,7 @@ pub fn EditorFeed.take_backlog(edit self, papers: Papers) -> List<(PaperId, Size
   @mark = papers.mark()
   @sweep.add_next_batch(@positions, edit due)
   due.filter_map(paper => {
-    latest = papers.latest_number(paper)
+    latest = papers.latest(paper)
     if (try @positions.get(paper)) < latest { (paper, latest) } else { none }
   })
 }
@@ -80,7 +80,7 @@ pub fn EditorFeed.advance(edit self, papers: Papers, paper: PaperId, last: Size)
       and pass.paper == paper
       and pass.number == sent + 1
       and @position(paper) == pass.number
-      and papers.stored(paper, pass.number) is not none
+      and papers.message_spec(paper, pass.number) is not none
     none => sent >= last and @position(paper) == sent
   }
 

@@ -1,5 +1,8 @@
 // Who reviews each paper, and what they've written. The tables are private, so the functions here
 // are the only way to a message.
+//
+// A spec function named `x_spec` says for the claims what the function `x` works out. The two are
+// written apart on purpose, so that one slip can't change both.
 import server/store
 import ./messages { Body, Message, Number, Verdict }
 import ./names { Name, PaperId }
@@ -63,24 +66,24 @@ pub fn Papers.row_count(self) -> Int { @seats.size() + @messages.size() }
 
 // Returns the reviewer's pseudonym, which is the same as before if they've ever had one here.
 pub fn Papers.assign(edit self, paper: PaperId, reviewer: Name, roll: Size) -> Pseudonym {
-  claim if succeeds { @seat_row(paper, reviewer)?.pseudonym == result }
+  claim if succeeds { @seat_spec(paper, reviewer)?.pseudonym == result }
 
   // Only someone who isn't on the paper is ever refused, and only if it's closed or over one of the
   // two quotas.
   claim if fails {
-    (old self).seat_row(paper, reviewer) is none
-      and ((old self).is_decided(paper)
-        or (old self).head_count(paper) >= 100
+    (old self).seat_spec(paper, reviewer) is none
+      and ((old self).is_closed_spec(paper)
+        or (old self).reviewer_count_spec(paper) >= 100
         or (old @seats).rows_with(it => it.reviewer, reviewer).size() >= 1_000)
   }
 
-  claim if (old self).seat_row(paper, reviewer) is none and (old self).is_decided(paper) {
+  claim if (old self).seat_spec(paper, reviewer) is none and (old self).is_closed_spec(paper) {
     fails :closed
   }
 
   // Someone who is put back finds their seat as they left it.
   claim if succeeds and (old @seats).row((paper, reviewer)) is some(seat) {
-    @seat_row(paper, reviewer) == Seat { ..seat, is_off: false }
+    @seat_spec(paper, reviewer) == Seat { ..seat, is_off: false }
   }
 
   // A newcomer never gets a colleague's pseudonym, even that of one who was taken off.
@@ -110,12 +113,12 @@ pub fn Papers.assign(edit self, paper: PaperId, reviewer: Name, roll: Size) -> P
 pub fn Papers.unassign(edit self, paper: PaperId, reviewer: Name) {
   claim if not (old self).exists(paper) {
     fails :missing
-  } else if (old self).seat_row(paper, reviewer) is none {
+  } else if (old self).seat_spec(paper, reviewer) is none {
     fails :unassigned
-  } else if (old self).is_decided(paper) {
+  } else if (old self).is_closed_spec(paper) {
     fails :closed
   } else {
-    succeeds and @blinds(paper, reviewer) == :unassigned and @exists(paper)
+    succeeds and @refusal_to_read(paper, reviewer) == :unassigned and @exists(paper)
   }
 
   // Nothing changes but that one seat, so their other papers and their allowance are as they were.
@@ -132,7 +135,7 @@ pub fn Papers.unassign(edit self, paper: PaperId, reviewer: Name) {
 }
 
 // How many reviewers are on the paper now.
-spec fn Papers.head_count(self, paper: PaperId) -> Int {
+spec fn Papers.reviewer_count_spec(self, paper: PaperId) -> Int {
   @seats.count_in(:under(paper)) - @seats.rows_with(it => it.vacated, paper).size()
 }
 
@@ -196,11 +199,13 @@ pub fn Papers.roster(self, paper: PaperId) -> List<(Text, Seat)> {
 pub fn Papers.seats_of(self, reviewer: Name) -> List<(PaperId, Seat, Bool)> {
   // It has just their own seats, and all of them, in order of id.
   claim every (paper, seat, is_closed) in result {
-    @seat_row(paper, reviewer) == seat and is_closed == @is_decided(paper)
+    @seat_spec(paper, reviewer) == seat and is_closed == @is_closed_spec(paper)
   }
 
   claim every paper: PaperId {
-    if @seat_row(paper, reviewer) is some(seat) { result.has((paper, seat, @is_decided(paper))) }
+    if @seat_spec(paper, reviewer) is some(seat) {
+      result.has((paper, seat, @is_closed_spec(paper)))
+    }
   }
 
   claim every i in 1..result.size { result[i - 1].0 < result[i].0 }
@@ -231,7 +236,7 @@ fn Papers.paper_after(self, previous: PaperId?) -> PaperId? {
 
 // There's no limit on a paper's vacated seats, so this doesn't make a list of them.
 fn Papers.progress(self, paper: PaperId) -> Progress {
-  var progress = Progress { paper, reviewers: 0, reports: 0, latest: @latest_number(paper) }
+  var progress = Progress { paper, reviewers: 0, reports: 0, latest: @latest(paper) }
   for row in @seats.all().under(paper) {
     seat = row.value()
     if seat.is_off { continue }
@@ -243,7 +248,7 @@ fn Papers.progress(self, paper: PaperId) -> Progress {
 }
 
 // The reviewer's seat, if they're on the paper now.
-pub spec fn Papers.seat_row(self, paper: PaperId, reviewer: Name) -> Seat? {
+pub spec fn Papers.seat_spec(self, paper: PaperId, reviewer: Name) -> Seat? {
   seat = @seats.row((paper, reviewer)) else return none
   if seat.is_off { none } else { seat }
 }
@@ -268,41 +273,42 @@ pub fn Papers.check_exists(self, paper: PaperId) {
 
 // Why the reviewer may not see the paper's discussion, or none if they may. Nothing that a
 // colleague does has any part in it.
-pub spec fn Papers.blinds(self, paper: PaperId, reviewer: Name) -> Rejection? {
-  seat = @seat_row(paper, reviewer) else return :unassigned
+pub spec fn Papers.refusal_to_read(self, paper: PaperId, reviewer: Name) -> Rejection? {
+  seat = @seat_spec(paper, reviewer) else return :unassigned
   if seat.report is none { :blind } else { none }
 }
 
-pub spec fn Papers.stint(self, paper: PaperId, reviewer: Name) -> Stint {
+pub spec fn Papers.stint_spec(self, paper: PaperId, reviewer: Name) -> Stint {
   @seats.row((paper, reviewer))?.stint else 0
 }
 
-// Whether a feed that began in that stint may go on.
-pub spec fn Papers.admits(self, paper: PaperId, reviewer: Name, stint: Stint) -> Bool {
-  @blinds(paper, reviewer) is none and @stint(paper, reviewer) == stint
+// Whether they may see it, and haven't been taken off the paper since that stint began.
+pub spec fn Papers.may_read_in_stint(self, paper: PaperId, reviewer: Name, stint: Stint) -> Bool {
+  @refusal_to_read(paper, reviewer) is none and @stint_spec(paper, reviewer) == stint
 }
 
-pub spec fn Papers.stored(self, paper: PaperId, number: Number) -> Message? {
+pub spec fn Papers.message_spec(self, paper: PaperId, number: Number) -> Message? {
   @messages.row((paper, number))
 }
 
-pub spec fn Papers.latest(self, paper: PaperId) -> Int { @latest_numbers.row(paper) else 0 }
+pub spec fn Papers.latest_spec(self, paper: PaperId) -> Int { @latest_numbers.row(paper) else 0 }
 
 // Whether two stores agree on all that the reviewer may know: their own seats and allowance, which
 // of their papers are closed, and the discussion of each of those that they've reported on.
 // Anything else may differ, in any way, including all of a paper that they've been taken off.
 pub spec fn look_alike(here: Papers, there: Papers, reviewer: Name) -> Bool {
   here.spent(reviewer) == there.spent(reviewer) and every paper: PaperId {
-    seat = here.seat_row(paper, reviewer)
-    there.seat_row(paper, reviewer) == seat
-      and (seat is none or here.is_decided(paper) == there.is_decided(paper))
+    seat = here.seat_spec(paper, reviewer)
+    there.seat_spec(paper, reviewer) == seat
+      and (seat is none or here.is_closed_spec(paper) == there.is_closed_spec(paper))
       and (seat?.report is none or have_same_discussion(here, there, paper))
   }
 }
 
 spec fn have_same_discussion(here: Papers, there: Papers, paper: PaperId) -> Bool {
-  here.latest(paper) == there.latest(paper)
-    and every number: Number { here.stored(paper, number) == there.stored(paper, number) }
+  here.latest_spec(paper) == there.latest_spec(paper) and every number: Number {
+    here.message_spec(paper, number) == there.message_spec(paper, number)
+  }
 }
 
 fn Papers.committed_seat(self, paper: PaperId, reviewer: Name) -> Seat {
@@ -312,25 +318,29 @@ fn Papers.committed_seat(self, paper: PaperId, reviewer: Name) -> Seat {
 }
 
 // Returns the stint that the reviewer is in, which they need in order to read anything.
-pub fn Papers.stint_for(self, paper: PaperId, reviewer: Name) -> Stint {
-  claim match @blinds(paper, reviewer) {
+pub fn Papers.stint(self, paper: PaperId, reviewer: Name) -> Stint {
+  claim match @refusal_to_read(paper, reviewer) {
     some(reason) => fails e and e == reason
-    none => succeeds and result == @stint(paper, reviewer)
+    none => succeeds and result == @stint_spec(paper, reviewer)
   }
 
   @committed_seat(paper, reviewer).stint
 }
 
-fn Papers.check_may_read(self, paper: PaperId, reviewer: Name, stint: Stint) {
-  if @stint_for(paper, reviewer) != stint { fail Rejection.unassigned }
+fn Papers.check_may_read_in_stint(self, paper: PaperId, reviewer: Name, stint: Stint) {
+  if @stint(paper, reviewer) != stint { fail Rejection.unassigned }
 }
 
 // Returns the number of the paper's latest message.
 pub fn Papers.latest_for(self, paper: PaperId, reviewer: Name, stint: Stint) -> Size {
-  claim if @admits(paper, reviewer, stint) { succeeds and result == @latest(paper) } else { fails }
+  claim if @may_read_in_stint(paper, reviewer, stint) {
+    succeeds and result == @latest_spec(paper)
+  } else {
+    fails
+  }
 
-  @check_may_read(paper, reviewer, stint)
-  @latest_number(paper)
+  @check_may_read_in_stint(paper, reviewer, stint)
+  @latest(paper)
 }
 
 // Changes whenever a message is saved, on any paper. A blind reviewer mustn't know of that, so this
@@ -350,16 +360,16 @@ pub type Pass { pub readonly paper: PaperId, pub readonly number: Number }
 
 // The number has to be from 1 to what `latest_for` returned.
 pub fn Papers.pass_for(self, paper: PaperId, reviewer: Name, stint: Stint, number: Number) -> Pass {
-  claim if @admits(paper, reviewer, stint) {
+  claim if @may_read_in_stint(paper, reviewer, stint) {
     succeeds
       and result.paper == paper
       and result.number == number
-      and @stored(paper, number) is not none
+      and @message_spec(paper, number) is not none
   } else {
     fails
   }
 
-  @check_may_read(paper, reviewer, stint)
+  @check_may_read_in_stint(paper, reviewer, stint)
   @pass(paper, number)
 }
 
@@ -383,10 +393,10 @@ pub inline fn Papers.read<R: Owned>(self, pass: Pass, view: fn(Message) -> R) ->
 pub fn Papers.commit_report(edit self, paper: PaperId, reviewer: Name, body: Body) -> Number {
   // An assigned reviewer can commit their first report until the paper is closed, and it's stored
   // as they wrote it.
-  claim match (old self).seat_row(paper, reviewer) {
+  claim match (old self).seat_spec(paper, reviewer) {
     none => fails :unassigned
     some(seat) => if seat.report is none {
-      if (old self).is_decided(paper) {
+      if (old self).is_closed_spec(paper) {
         fails :closed
       } else {
         succeeds
@@ -397,8 +407,12 @@ pub fn Papers.commit_report(edit self, paper: PaperId, reviewer: Name, body: Bod
   }
 
   // After that, the same text is confirmed again and any other is refused.
-  claim if (old self).seat_row(paper, reviewer)?.report is some(number) {
-    if @stored(paper, number)?.body == body { succeeds and result == number } else { fails :final }
+  claim if (old self).seat_spec(paper, reviewer)?.report is some(number) {
+    if @message_spec(paper, number)?.body == body {
+      succeeds and result == number
+    } else {
+      fails :final
+    }
   }
 
   // Success is only ever reported for the text that stands as their report.
@@ -423,18 +437,18 @@ pub spec fn Papers.spent(self, reviewer: Name) -> Int { @comment_bytes.row(revie
 
 // Returns the comment's number.
 pub fn Papers.add_comment(edit self, paper: PaperId, reviewer: Name, body: Body) -> Number {
-  claim if (old self).blinds(paper, reviewer) is some(reason) { fails e and e == reason }
+  claim if (old self).refusal_to_read(paper, reviewer) is some(reason) { fails e and e == reason }
 
   // A reviewer who has committed can always comment, until the paper is closed, they've done so
   // 1,000 times on it, or this comment would take them over 4 MiB in all.
-  claim if (old self).seat_row(paper, reviewer) is some(seat) and seat.report is not none {
-    if (old self).is_decided(paper) {
+  claim if (old self).seat_spec(paper, reviewer) is some(seat) and seat.report is not none {
+    if (old self).is_closed_spec(paper) {
       fails :closed
     } else if seat.comment_count >= 1_000 or (old self).spent(reviewer) + body.size > 4_194_304 {
       fails :quota
     } else {
       succeeds
-        and result == (old self).latest(paper) + 1
+        and result == (old self).latest_spec(paper) + 1
         and @seats.row((paper, reviewer))?.comment_count == seat.comment_count + 1
     }
   }
@@ -442,7 +456,7 @@ pub fn Papers.add_comment(edit self, paper: PaperId, reviewer: Name, body: Body)
   // A comment is stored as it was written, under its author's own pseudonym.
   claim if succeeds {
     @seats.row((paper, reviewer)) is some(seat)
-      and @stored(paper, result) == Message { author: seat.pseudonym, kind: :comment, body }
+      and @message_spec(paper, result) == Message { author: seat.pseudonym, kind: :comment, body }
   }
 
   seat = @committed_seat(paper, reviewer)
@@ -465,20 +479,22 @@ pub fn Papers.add_editor_comment(edit self, paper: PaperId, body: Body) -> Numbe
   // Editors can always comment on a paper that's open, until they've done so 1,000 times.
   claim if not (old self).exists(paper) {
     fails :missing
-  } else if (old self).is_decided(paper) {
+  } else if (old self).is_closed_spec(paper) {
     fails :closed
   } else if (old self).editor_comments_on(paper) >= 1_000 {
     fails :quota
   } else {
     succeeds
-      and result == (old self).latest(paper) + 1
-      and @stored(paper, result) == Message { author: "editor", kind: :comment, body }
+      and result == (old self).latest_spec(paper) + 1
+      and @message_spec(paper, result) == Message { author: "editor", kind: :comment, body }
       and @editor_comments_on(paper) == (old self).editor_comments_on(paper) + 1
   }
 
   // Nothing changes for a reviewer who hasn't reported on the paper.
   claim every reviewer: Name {
-    if (old self).blinds(paper, reviewer) is not none { look_alike(old self, self, reviewer) }
+    if (old self).refusal_to_read(paper, reviewer) is not none {
+      look_alike(old self, self, reviewer)
+    }
   }
 
   // Editors use up nothing of any reviewer's.
@@ -494,14 +510,14 @@ pub fn Papers.add_editor_comment(edit self, paper: PaperId, body: Body) -> Numbe
 }
 
 fn Papers.append(edit self, paper: PaperId, take message: Message) -> Number {
-  number = @latest_number(paper) + 1
+  number = @latest(paper) + 1
   @messages.insert((paper, number), message)
   @latest_numbers.put(paper, number)
   number
 }
 
 // A blind reviewer mustn't know this, so theirs comes from `latest_for`.
-pub fn Papers.latest_number(self, paper: PaperId) -> Size { @latest_numbers.get(paper) else 0 }
+pub fn Papers.latest(self, paper: PaperId) -> Size { @latest_numbers.get(paper) else 0 }
 
 fn Papers.message(self, paper: PaperId, number: Number) -> Message {
   @messages.get((paper, number)) else panic("a number that was given out has a message")
@@ -510,14 +526,14 @@ fn Papers.message(self, paper: PaperId, number: Number) -> Message {
 // ## Deciding
 
 // Whether the paper's latest message is a decision. Nothing else records that it's closed.
-pub spec fn Papers.is_decided(self, paper: PaperId) -> Bool {
-  @stored(paper, @latest(paper)) is some(message) and message.kind is :decision(_)
+pub spec fn Papers.is_closed_spec(self, paper: PaperId) -> Bool {
+  @message_spec(paper, @latest_spec(paper)) is some(message) and message.kind is :decision(_)
 }
 
 fn Papers.is_closed(self, paper: PaperId) -> Bool {
-  claim result == @is_decided(paper)
+  claim result == @is_closed_spec(paper)
 
-  @messages.read((paper, @latest_number(paper)), message => message.kind is :decision(_)) else false
+  @messages.read((paper, @latest(paper)), message => message.kind is :decision(_)) else false
 }
 
 fn Papers.check_open(self, paper: PaperId) {
@@ -533,12 +549,12 @@ pub fn Papers.decide(
   verdict: Verdict,
   letter: Body,
 ) -> Number {
-  spec latest = (old self).latest(paper)
+  spec latest = (old self).latest_spec(paper)
   spec wanted = Message { author: "editor", kind: :decision(verdict), body: letter }
   claim if not (old self).exists(paper) { fails :missing }
 
   // A first decision comes directly after the message that its editor named, or isn't made.
-  claim if (old self).exists(paper) and not (old self).is_decided(paper) {
+  claim if (old self).exists(paper) and not (old self).is_closed_spec(paper) {
     if last_read < latest {
       fails :stale
     } else if last_read > latest {
@@ -549,8 +565,8 @@ pub fn Papers.decide(
   }
 
   // After that, the same one is confirmed again and any other is refused.
-  claim if (old self).exists(paper) and (old self).is_decided(paper) {
-    if (old self).stored(paper, latest) == wanted {
+  claim if (old self).exists(paper) and (old self).is_closed_spec(paper) {
+    if (old self).message_spec(paper, latest) == wanted {
       succeeds and result == latest
     } else {
       fails :final
@@ -559,12 +575,12 @@ pub fn Papers.decide(
 
   // Success is only ever reported for the decision that closes the paper.
   claim if succeeds {
-    @stored(paper, result) == wanted and result == @latest(paper)
+    @message_spec(paper, result) == wanted and result == @latest_spec(paper)
   }
 
   @check_exists(paper)
   decision = Message { author: pseudonyms.editor, kind: :decision(verdict), body: letter }
-  number = @latest_number(paper)
+  number = @latest(paper)
   if @is_closed(paper) {
     if @message(paper, number) != decision { fail Rejection.final }
     return number
@@ -585,7 +601,8 @@ pub fn decision_is_hidden(
   other: (Size, Verdict, Body),
   reviewer: Name,
 ) -> ProofOnly<Bool> fails Rejection {
-  proved require look_alike(here, there, reviewer) and here.blinds(paper, reviewer) is not none
+  proved require look_alike(here, there, reviewer)
+    and here.refusal_to_read(paper, reviewer) is not none
   claim if succeeds { result }
 
   _ = here.decide(paper, one.0, one.1, one.2)
@@ -619,8 +636,8 @@ pub inline fn Papers.keeps_closed_papers(self, before: Papers) -> Bool {
 // A decision is an editor's, and is its paper's last message.
 pub spec fn Papers.ends_at_decisions(self) -> Bool {
   every paper: PaperId, number: Number {
-    if @stored(paper, number) is some(message) and message.kind is :decision(_) {
-      message.author == "editor" and number == @latest(paper)
+    if @message_spec(paper, number) is some(message) and message.kind is :decision(_) {
+      message.author == "editor" and number == @latest_spec(paper)
     }
   }
 }
@@ -628,7 +645,7 @@ pub spec fn Papers.ends_at_decisions(self) -> Bool {
 // Each paper's messages are numbered from 1 to its latest number, with none missing.
 pub spec fn Papers.has_no_gaps(self) -> Bool {
   every paper: PaperId, number: Number {
-    (@messages.row((paper, number)) is not none) == (1 <= number <= @latest(paper))
+    (@messages.row((paper, number)) is not none) == (1 <= number <= @latest_spec(paper))
   }
 }
 
@@ -659,7 +676,8 @@ pub spec fn Papers.has_no_false_editor(self) -> Bool {
 pub spec fn Papers.shuts_out_those_off(self, before: Papers) -> Bool {
   every paper: PaperId, reviewer: Name, number: Number {
     if before.seats.row((paper, reviewer)) is some(seat) and seat.is_off {
-      @stored(paper, number)?.author != seat.pseudonym or before.stored(paper, number) is not none
+      @message_spec(paper, number)?.author != seat.pseudonym
+        or before.message_spec(paper, number) is not none
     }
   }
 }
@@ -667,8 +685,8 @@ pub spec fn Papers.shuts_out_those_off(self, before: Papers) -> Bool {
 // A stint ends just when its reviewer is taken off the paper, and never comes round again.
 pub spec fn Papers.counts_stints(self, before: Papers) -> Bool {
   every paper: PaperId, name: Name {
-    has_left = before.seat_row(paper, name) is not none and @seat_row(paper, name) is none
-    @stint(paper, name) == before.stint(paper, name) + if has_left { 1 } else { 0 }
+    has_left = before.seat_spec(paper, name) is not none and @seat_spec(paper, name) is none
+    @stint_spec(paper, name) == before.stint_spec(paper, name) + if has_left { 1 } else { 0 }
   }
 }
 
@@ -684,9 +702,9 @@ spec fn Papers.added_by(
   paper: PaperId,
   number: Number,
 ) -> Int {
-  message = @stored(paper, number) else return 0
+  message = @message_spec(paper, number) else return 0
   is_theirs = @seats.row((paper, reviewer))?.pseudonym == message.author
-  is_new = before.stored(paper, number) is none
+  is_new = before.message_spec(paper, number) is none
   if is_theirs and is_new and message.kind is :comment { message.body.size } else { 0 }
 }
 
@@ -699,7 +717,7 @@ pub spec fn Papers.charges_for_comments(self, before: Papers) -> Bool {
   })
     and (every reviewer: Name {
       @spent(reviewer) == before.spent(reviewer)
-        or any paper: PaperId { @added_by(before, reviewer, paper, @latest(paper)) > 0 }
+        or any paper: PaperId { @added_by(before, reviewer, paper, @latest_spec(paper)) > 0 }
     })
     and @messages.count_in(:all) <= before.messages.count_in(:all) + 1
 }

@@ -18,7 +18,7 @@ pub spec fn ReviewerFeed.position(self, paper: PaperId) -> Size? { @cursor(paper
 
 // Whether the paper is followed, but its reviewer has been taken off it since they began.
 pub spec fn ReviewerFeed.has_lapsed(self, papers: Papers, reviewer: Name, paper: PaperId) -> Bool {
-  @cursor(paper) is some(cursor) and not papers.admits(paper, reviewer, cursor.stint)
+  @cursor(paper) is some(cursor) and not papers.may_read_in_stint(paper, reviewer, cursor.stint)
 }
 
 pub fn ReviewerFeed.is_following(self, paper: PaperId) -> Bool { @cursors.has(paper) }
@@ -38,14 +38,14 @@ pub fn ReviewerFeed.follow(
   after: Size,
 ) -> Size {
   // Before a reviewer commits, the error depends only on their own seat, whatever they ask for.
-  claim if papers.blinds(paper, reviewer) is some(reason) { fails e and e == reason }
+  claim if papers.refusal_to_read(paper, reviewer) is some(reason) { fails e and e == reason }
 
   // Anyone else can ask for what follows any message that exists.
-  claim if papers.blinds(paper, reviewer) is none {
-    if after > papers.latest(paper) {
+  claim if papers.refusal_to_read(paper, reviewer) is none {
+    if after > papers.latest_spec(paper) {
       fails :ahead
     } else {
-      succeeds and result == papers.latest(paper)
+      succeeds and result == papers.latest_spec(paper)
     }
   }
 
@@ -57,7 +57,7 @@ pub fn ReviewerFeed.follow(
 
   claim every other: PaperId { other == paper or @cursor(other) == (old self).cursor(other) }
 
-  stint = papers.stint_for(paper, reviewer)
+  stint = papers.stint(paper, reviewer)
   latest = papers.latest_for(paper, reviewer, stint)
   if after > latest { fail Rejection.ahead }
   @cursors.put(paper, Cursor { stint, last_sent: after })
@@ -66,34 +66,36 @@ pub fn ReviewerFeed.follow(
 
 // How many calls of `advance` a paper is owed: one for each message that's waiting, or just the one
 // that drops it if it has lapsed.
-pub spec fn owed(papers: Papers, reviewer: Name, paper: PaperId, cursor: Cursor) -> Int {
-  if papers.admits(paper, reviewer, cursor.stint) {
-    papers.latest(paper) - cursor.last_sent
+pub spec fn owed_spec(papers: Papers, reviewer: Name, paper: PaperId, cursor: Cursor) -> Int {
+  if papers.may_read_in_stint(paper, reviewer, cursor.stint) {
+    papers.latest_spec(paper) - cursor.last_sent
   } else {
     1
   }
 }
 
-// What `backlog` should return, in the order that the papers were first followed.
-spec fn ReviewerFeed.waiting(self, papers: Papers, reviewer: Name) -> List<(PaperId, Int)> {
+// The papers are in the order that they were first followed.
+spec fn ReviewerFeed.backlog_spec(self, papers: Papers, reviewer: Name) -> List<(PaperId, Int)> {
   @cursors.entry_list()
-    .filter(entry => owed(papers, reviewer, entry.key, entry.value) > 0)
-    .map(entry => (entry.key, owed(papers, reviewer, entry.key, entry.value)))
+    .filter(entry => owed_spec(papers, reviewer, entry.key, entry.value) > 0)
+    .map(entry => (entry.key, owed_spec(papers, reviewer, entry.key, entry.value)))
 }
 
 // Returns each paper that's owed calls of `advance`, and how many. It looks at them all, since a
 // reviewer has at most 1,000, and mustn't be woken by what's written on any other.
 pub fn ReviewerFeed.backlog(self, papers: Papers, reviewer: Name) -> List<(PaperId, Int)> {
-  claim result == @waiting(papers, reviewer)
+  claim result == @backlog_spec(papers, reviewer)
 
   // It has all that's waiting and nothing else, and no paper twice.
   claim every paper, cursor in @cursors {
-    count = owed(papers, reviewer, paper, cursor)
+    count = owed_spec(papers, reviewer, paper, cursor)
     if count > 0 { result.has((paper, count)) }
   }
 
   claim every (paper, count) in result {
-    count > 0 and @cursor(paper) is some(cursor) and count == owed(papers, reviewer, paper, cursor)
+    count > 0
+      and @cursor(paper) is some(cursor)
+      and count == owed_spec(papers, reviewer, paper, cursor)
   }
 
   claim every j in 0..result.size {
@@ -102,14 +104,14 @@ pub fn ReviewerFeed.backlog(self, papers: Papers, reviewer: Name) -> List<(Paper
 
   var backlog = List<(PaperId, Int)>()
   for paper, cursor in @cursors {
-    count = count_owed(papers, reviewer, paper, cursor)
+    count = owed(papers, reviewer, paper, cursor)
     if count > 0 { backlog.push((paper, count)) }
   }
 
   backlog
 }
 
-fn count_owed(papers: Papers, reviewer: Name, paper: PaperId, cursor: Cursor) -> Int {
+fn owed(papers: Papers, reviewer: Name, paper: PaperId, cursor: Cursor) -> Int {
   (papers.latest_for(paper, reviewer, cursor.stint) - cursor.last_sent) catch _ { 1 }
 }
 
@@ -127,7 +129,7 @@ pub fn ReviewerFeed.advance(edit self, papers: Papers, reviewer: Name, paper: Pa
       and (old self).position(paper) == pass.number - 1
       and @position(paper) == pass.number
       and @cursor(paper)?.stint == (old self).cursor(paper)?.stint
-      and papers.stored(paper, pass.number) is not none
+      and papers.message_spec(paper, pass.number) is not none
     none => @cursor(paper) is none
   }
 
@@ -145,16 +147,16 @@ pub fn ReviewerFeed.advance(edit self, papers: Papers, reviewer: Name, paper: Pa
 }
 
 // Only what each paper is owed has any part in the backlog.
-pub proof fn ReviewerFeed.waiting_is_local(self, here: Papers, there: Papers, reviewer: Name) {
+pub proof fn ReviewerFeed.backlog_is_local(self, here: Papers, there: Papers, reviewer: Name) {
   require every paper: PaperId, cursor: Cursor {
-    owed(here, reviewer, paper, cursor) == owed(there, reviewer, paper, cursor)
+    owed_spec(here, reviewer, paper, cursor) == owed_spec(there, reviewer, paper, cursor)
   }
 
-  claim @waiting(here, reviewer) == @waiting(there, reviewer)
+  claim @backlog_spec(here, reviewer) == @backlog_spec(there, reviewer)
 
   filter_same(
     @cursors.entry_list(),
-    entry => owed(here, reviewer, entry.key, entry.value) > 0,
-    entry => owed(there, reviewer, entry.key, entry.value) > 0,
+    entry => owed_spec(here, reviewer, entry.key, entry.value) > 0,
+    entry => owed_spec(there, reviewer, entry.key, entry.value) > 0,
   )
 }

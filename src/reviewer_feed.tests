@@ -29,6 +29,6 @@ test "a paper that has lapsed is started afresh in a new stint, whether or not i
   _ = papers.assign("p", "ann", 0)
   if each(false, true) { _ = feed.advance(papers, "ann", "p") }
 
-  feed.start("p", papers.stint_for("p", "ann"))
+  feed.start("p", papers.stint("p", "ann"))
   expect feed.advance(papers, "ann", "p")?.number == 1
 }

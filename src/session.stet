@@ -60,12 +60,14 @@ pub fn Session.commit_report(self, edit state: State, paper: PaperId, body: Body
   }
 
   claim every reviewer: Name {
-    if succeeds and @is_for(old state, reviewer) { state.papers.admits(paper, reviewer, result.1) }
+    if succeeds and @is_for(old state, reviewer) {
+      state.papers.may_read_in_stint(paper, reviewer, result.1)
+    }
   }
 
   reviewer = @reviewer(state)
   number = state.papers.commit_report(paper, reviewer, body)
-  ("OK {number}\n", state.papers.stint_for(paper, reviewer))
+  ("OK {number}\n", state.papers.stint(paper, reviewer))
 }
 
 pub fn Session.add_comment(self, edit state: State, paper: PaperId, body: Body) -> Text {
@@ -88,12 +90,12 @@ pub fn Session.follow(edit self, state: State, paper: PaperId, after: Size) -> T
   // A reviewer who has committed can start after any message, and the feed then starts just there.
   claim every reviewer: Name {
     if @is_for(state, reviewer)
-        and state.papers.blinds(paper, reviewer) is none
-        and after <= state.papers.latest(paper) {
+        and state.papers.refusal_to_read(paper, reviewer) is none
+        and after <= state.papers.latest_spec(paper) {
       succeeds
         and @feed.position(paper) == after
         and not @feed.has_lapsed(state.papers, reviewer, paper)
-        and result == "OK {Size(state.papers.latest(paper))}\n"
+        and result == "OK {Size(state.papers.latest_spec(paper))}\n"
     }
   }
 
@@ -117,7 +119,7 @@ pub fn Session.backlog(self, state: State) -> List<(PaperId, Int)> {
 pub fn Session.has_news(self, state: State) -> Bool {
   // A connection that has something to be sent doesn't go on waiting.
   claim every paper: PaperId {
-    if @feed.position(paper) is some(sent) and sent < state.papers.latest(paper) { result }
+    if @feed.position(paper) is some(sent) and sent < state.papers.latest_spec(paper) { result }
   }
 
   // Nor does one whose secret has been replaced.
@@ -128,7 +130,7 @@ pub fn Session.has_news(self, state: State) -> Bool {
     if @is_for(state, reviewer) and result {
       any paper: PaperId {
         @feed.has_lapsed(state.papers, reviewer, paper)
-          or (@feed.position(paper) is some(sent) and sent < state.papers.latest(paper))
+          or (@feed.position(paper) is some(sent) and sent < state.papers.latest_spec(paper))
       }
     }
   }
