@@ -115,6 +115,8 @@ spec fn fetched_for_editor() -> Int {
 
 // The same for an editor, except that a sweep may leave some papers for the next calls.
 pub fn send_news(edit feed: EditorFeed, edit connection: listener.Connection) {
+  proved require feed.is_on_track()
+
   // A message only goes out if it's on disk.
   claim before send_message(_, pass) {
     last saved_state.Database<State>.state(_) returned saved
@@ -133,17 +135,34 @@ pub fn send_news(edit feed: EditorFeed, edit connection: listener.Connection) {
 
   claim never uses network except [send_message]
 
-  // Unless the connection ends, every paper in the backlog is brought up to date.
+  // Unless the connection ends, every paper that it follows is brought up to date, or a sweep comes
+  // nearer to it.
   claim before EditorFeed.take_backlog(_, papers) { has_synced(papers) }
   claim if succeeds {
-    any EditorFeed.take_backlog returned backlog {
-      every (paper, latest) in backlog { feed.position(paper) is some(sent) and sent >= latest }
+    any EditorFeed.take_backlog(_, papers) returned _ {
+      every paper: PaperId {
+        if (old feed).can_trust(papers) and (old feed).position(paper) is some(before) {
+          feed.position(paper) == max(before, papers.latest_spec(paper))
+            or (feed.position(paper) == before and feed.is_nearing(old feed, paper))
+        }
+      }
     }
   }
 
+  claim if succeeds { feed.is_on_track() }
+
   backlog = feed.take_backlog(database.state().papers)
-  for (paper, latest) in backlog {
+  spec start = feed
+  for done, (paper, latest) in backlog {
+    invariant send_message.calls.size == fetched_for_editor() and send_message never failed
+    invariant feed.has_only_sent(start, backlog)
+    invariant every i in 0..done { feed.position(backlog[i].0) == backlog[i].1 }
+
     loop {
+      invariant send_message.calls.size == fetched_for_editor() and send_message never failed
+      invariant feed.has_only_sent(start, backlog)
+      invariant every i in 0..done { feed.position(backlog[i].0) == backlog[i].1 }
+
       pass = feed.advance(database.state().papers, paper, latest) else break
       send_message(edit connection, pass)
     }

@@ -1,7 +1,7 @@
 // The session of an editor who has signed in.
 import server/listener
 import ./accounts
-import ./delivery { send_news }
+import ./delivery { has_synced, send_news }
 import ./editor_feed { EditorFeed }
 import ./memory
 import ./names { Name, PaperId }
@@ -20,9 +20,25 @@ pub fn serve(edit connection: listener.Connection) {
   claim never uses EditorFeed.advance except [send_news]
   claim EditorFeed.new.calls.size <= 1
 
+  // The feed's news is sent before each command is read, and before each wait for one. The wait
+  // watches that same feed for more, unless it's for the rest of a letter.
+  claim before EditorFeed.new(papers) { has_synced(papers) }
+  claim before read_request { send_news.calls.size == read_request.calls.size + 1 }
+  claim before EditorFeed.may_have_news(watched, _) {
+    last send_news(sent, _) returned _ and identical(sent, watched) and watched.is_on_track()
+  }
+
+  claim before requests.wait_for_input {
+    after send_news returned _ {
+      EditorFeed.may_have_news called or protocol.starts_letter returned true
+    }
+  }
+
   var feed = EditorFeed(database.state().papers), unfinished = Unfinished()
   connection.send("OK\n")
   loop {
+    invariant feed.is_on_track() and send_news.calls.size == read_request.calls.size
+
     send_news(edit feed, edit connection)
     request = read_request(feed, edit connection, edit unfinished) else continue
     is_staying = request.reply(edit connection, (output, line, text) => {

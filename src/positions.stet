@@ -39,14 +39,43 @@ pub type Sweep { next_shelf: Size = 0, shelves_left: Size = 0 } where next_shelf
 // A new one has nothing left to do.
 pub fn Sweep.new() -> Sweep { Sweep {} }
 
+// How many shelves come before the paper's.
+pub spec fn Sweep.distance_to(self, paper: PaperId) -> Int {
+  ahead = shelf_of(paper) - @next_shelf
+  if ahead < 0 { ahead + shelf_count } else { ahead }
+}
+
+pub spec fn Sweep.will_reach(self, paper: PaperId) -> Bool { @distance_to(paper) < @shelves_left }
+
 pub fn Sweep.is_done(self) -> Bool { @shelves_left == 0 }
 
 // It goes round from where it has got to, so frequent restarts can't keep it from any paper.
 pub fn Sweep.restart(edit self) { @shelves_left = shelf_count }
 
 pub fn Sweep.add_next_batch(edit self, positions: Positions, edit papers: Set<PaperId>) {
+  claim every paper in old papers { papers.has(paper) }
+
+  // Each paper that it had yet to reach is in this batch, or has come nearer.
+  claim every paper: PaperId {
+    if positions.get(paper) is not none and (old self).will_reach(paper) {
+      papers.has(paper)
+        or (@will_reach(paper) and @distance_to(paper) < (old self).distance_to(paper))
+    }
+  }
+
   max_size = papers.size + batch_size
   while @shelves_left > 0 and papers.size < max_size {
+    invariant every paper in old papers { papers.has(paper) }
+    invariant @shelves_left < old @shelves_left
+      or (@shelves_left == old @shelves_left and papers.size < max_size)
+    invariant every paper: PaperId {
+      if positions.get(paper) is not none and (old self).will_reach(paper) {
+        papers.has(paper)
+          or @shelves_left - @distance_to(paper)
+            == old @shelves_left - (old self).distance_to(paper)
+      }
+    }
+
     if positions.shelves.get(@next_shelf) is some(shelf) { papers.extend(shelf.value.keys()) }
     @next_shelf = (@next_shelf + 1) % shelf_count
     @shelves_left -= 1

@@ -37,7 +37,12 @@ pub Session is Client {
 pub EditorFeed is Client {
   fn starts_text(self, line: [u8]) -> Bool { protocol.starts_letter(line) }
   fn may_only_listen(self) -> Bool { not @is_empty() }
-  fn should_wake(self, state: State) -> Bool { @may_have_news(state.papers) }
+
+  fn should_wake(self, state: State) -> Bool {
+    claim result == @may_have_news(state.papers)
+
+    @may_have_news(state.papers)
+  }
 
   // The editors' secrets only change when the server restarts.
   fn is_shut_out(self, _state: State) -> Bool { false }

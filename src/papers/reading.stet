@@ -92,3 +92,17 @@ pub fn Papers.written_since(self, mark: Int) -> List<PaperId>? {
   is_complete = @latest_numbers.edits_since(mark, (paper, _) => written.push(paper))
   if is_complete { written } else { none }
 }
+
+// What the proofs trust of the store's history, given a state that it showed earlier. If a paper
+// has been written on since, the mark has changed, and any list that's remembered has that paper.
+pub spec fn Papers.has_history_since(self, earlier: Papers) -> Bool {
+  earlier.mark() returns _
+    and @mark() returns _
+    and @written_since(earlier.mark()) returns _
+    and every paper: PaperId {
+      if @latest_spec(paper) != earlier.latest_spec(paper) {
+        @mark() != earlier.mark()
+          and if @written_since(earlier.mark()) is some(written) { written.has(paper) }
+      }
+    }
+}
