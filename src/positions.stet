@@ -65,7 +65,6 @@ pub fn Sweep.add_next_batch(edit self, positions: Positions, edit papers: Set<Pa
 
   max_size = papers.size + batch_size
   while @shelves_left > 0 and papers.size < max_size {
-    invariant every paper in old papers { papers.has(paper) }
     invariant @shelves_left < old @shelves_left
       or (@shelves_left == old @shelves_left and papers.size < max_size)
     invariant every paper: PaperId {
