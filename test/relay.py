@@ -3,9 +3,11 @@ import os
 import secrets
 import socket
 import subprocess
+import tarfile
 import time
 from concurrent.futures import ThreadPoolExecutor
 from contextlib import contextmanager, suppress
+from pathlib import Path
 
 PORT = int(os.environ["PORT"])
 EDITOR_SECRET = secrets.token_hex(16)
@@ -19,24 +21,37 @@ TALL = "x" + "\n" * ((256 << 10) - 1)
 ONE_LINE = "x" * (256 << 10)
 
 
-def start(data="data", **settings):
+@contextmanager
+def running(data, memory="128M", **settings):
+    """Starts a server on that folder, and kills it afterwards. None sets no limit on memory."""
+    limit = {"STET_MEMORY": memory} if memory else {}
     server = subprocess.Popen(
         [os.environ["PROGRAM"], "--listen", f"127.0.0.1:{PORT}", "--data", data],
-        env={**os.environ, "EDITORS": EDITORS, **settings},
+        env={**os.environ, "EDITORS": EDITORS, **limit, **settings},
         stdout=subprocess.PIPE,
     )
-    assert server.stdout.readline().startswith(b"listening"), "the server didn't start"
-    return server
-
-
-@contextmanager
-def running(data, memory="128M"):
-    server = start(data, STET_MEMORY=memory)
     try:
-        yield
+        assert server.stdout.readline().startswith(b"listening"), "the server didn't start"
+        yield server
     finally:
         server.kill()
         server.wait()
+
+
+def on_new_server(check, memory="128M"):
+    with running(check.__name__, memory):
+        timed(check)
+
+
+def on_old_data(check):
+    """Runs a check on its own copy of a folder from the last build that had no allowances.
+
+    In it, Ann has a report and 16 MB of comments on p1.
+    """
+    with tarfile.open(Path(__file__).with_name("data-before-allowances.tar.xz")) as archive:
+        archive.extractall(check.__name__)
+    with running(f"{check.__name__}/data", DATA_THERE="1"):
+        timed(check)
 
 
 class Client:
@@ -104,13 +119,6 @@ class Client:
         return [message[4] for message in self.await_messages(count)]
 
 
-def join(editor, name, papers):
-    secret = editor.ask(f"ENROLL {name}")
-    for paper in papers:
-        editor.ask(f"ASSIGN {paper} {name}")
-    return Client("REVIEWER", secret)
-
-
 def new_reviewer(name, papers, report=None):
     """Returns the secret of a reviewer who has those papers, and any report on each."""
     with Client("EDITOR", EDITOR_SECRET) as editor:
@@ -121,6 +129,10 @@ def new_reviewer(name, papers, report=None):
         with Client("REVIEWER", secret) as client:
             client.ask(f"REPORT {paper}\n{report}\n.")
     return secret
+
+
+def new_client(name, papers):
+    return Client("REVIEWER", new_reviewer(name, papers))
 
 
 def new_papers(papers):

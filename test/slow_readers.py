@@ -4,7 +4,7 @@ import select
 import time
 
 from relay import (
-    EDITOR_SECRET, PROSE, TALL, Client, new_reviewer, running, store_ordinary_papers, timed,
+    EDITOR_SECRET, PROSE, TALL, Client, new_reviewer, on_new_server, store_ordinary_papers,
 )
 
 
@@ -57,10 +57,6 @@ def fifty_nine_stall_on_tall_reports():
     assert all(client.reply() == "OK 8\n" for client in stalled)
 
 
-for check in [
-    thirty_stall_on_24_reports,
-    one_reviewer_stalls_on_a_tall_report,
-    fifty_nine_stall_on_tall_reports,
-]:
-    with running(check.__name__):
-        timed(check)
+on_new_server(thirty_stall_on_24_reports)
+on_new_server(one_reviewer_stalls_on_a_tall_report)
+on_new_server(fifty_nine_stall_on_tall_reports)

@@ -1,9 +1,10 @@
 #!/usr/bin/env python3
-# Reviewers can't take the connections that are kept for editors.
+# A secret has 8 connections, and reviewers can't take those kept for editors (rules 8 and 12).
+import threading
 import time
 from concurrent.futures import ThreadPoolExecutor
 
-from relay import EDITOR_SECRET, Client, new_reviewer, running, timed
+from relay import EDITOR_SECRET, Client, new_reviewer, on_new_server, running, timed
 
 
 def is_refused(secret, reply):
@@ -11,6 +12,31 @@ def is_refused(secret, reply):
     refused = client.tell(f"REVIEWER {secret}") == reply and client.is_closed()
     client.close()
     return refused
+
+
+def one_secret_leaves_room_for_others():
+    ann, bob = new_reviewer("ann", []), new_reviewer("bob", [])
+    together = threading.Barrier(200)
+
+    def sign_in(_):
+        together.wait()
+        client = Client()
+        try:
+            client.send(f"REVIEWER {ann}")
+            return client, client.reply()
+        except ConnectionError:  # The listener resets some of a flood that it has no room for.
+            return client, None
+
+    with ThreadPoolExecutor(200) as pool:
+        attempts = list(pool.map(sign_in, range(200)))
+    admitted = [client for client, reply in attempts if reply == "OK ann\n"]
+    assert len(admitted) == 8, f"{len(admitted)} got in"
+    Client("REVIEWER", bob)
+    Client("EDITOR", EDITOR_SECRET)
+    assert all(client.ask("PAPERS") == "0" for client in admitted)
+    for client, reply in attempts:
+        if reply not in ["OK ann\n", None]:
+            assert reply in ["ERR quota\n", "BYE busy\n"] and client.is_closed(), reply
 
 
 def sixty_reviewers_leave_room_for_four_editors():
@@ -64,7 +90,6 @@ def editors_use_any_connection():
 for connections in [8, 9, 64, 128]:
     with running(f"crowd{connections}", memory=f"{2 * connections}M"):
         timed(reviewers_get_all_but_four, connections)
-with running("editors"):
-    timed(editors_use_any_connection)
-with running("ticket"):
-    timed(sixty_reviewers_leave_room_for_four_editors)
+on_new_server(editors_use_any_connection)
+on_new_server(sixty_reviewers_leave_room_for_four_editors)
+on_new_server(one_secret_leaves_room_for_others)
