@@ -113,7 +113,12 @@ fn EditorFeed.take_due(edit self, papers: Papers) -> Set<PaperId> {
 
   var due = replace(edit @requested, Set())
   match papers.written_since(@mark) {
-    some(written) => due.extend(written.filter(paper => @is_following(paper)))
+    some(written) => for done, paper in written {
+      invariant due.has_all(old @requested)
+      invariant every i in 0..done { due.has(written[i]) or not @is_following(written[i]) }
+
+      if @is_following(paper) { due.add(paper) }
+    }
     none => @sweep.restart()
   }
 
@@ -127,8 +132,6 @@ fn EditorFeed.take_due(edit self, papers: Papers) -> Set<PaperId> {
 // Returns a pass for a followed paper's next message, and counts it as sent. Returns none once the
 // message numbered `last` has been sent.
 pub fn EditorFeed.advance(edit self, papers: Papers, paper: PaperId, last: Size) -> Pass? {
-  require @is_following(paper)
-
   // It's the stored message that comes straight after the last one, and no other paper's feed
   // moves.
   claim (old self).position(paper) is some(sent) and match result {

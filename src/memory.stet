@@ -43,15 +43,19 @@ pub fn has_room_to_follow(followed: Size) -> Bool {
 pub type HeldText = small(List<u8>) | large(List<u8>, Reservation) | dropped
 
 pub fn HeldText.extend(edit self, bytes: [u8]) {
-  if self is :small(text) and text.size + bytes.size > max_small_text_size { self = enlarge(text) }
-  if edit self is :small(text) | :large(text, _) { text.extend(bytes) }
+  match edit self {
+    :small(text) if text.size + bytes.size > max_small_text_size => self = enlarge(text, bytes)
+    :small(text) | :large(text, _) => text.extend(bytes)
+    :dropped => {}
+  }
 }
 
-fn enlarge(start: [u8]) -> HeldText {
+fn enlarge(start: [u8], rest: [u8]) -> HeldText {
   room = reserve_for_large_text(max_report_size) else return :dropped
   var text = List<u8>()
   text.reserve(max_report_size + 1)  // Growing would take twice as much.
   text.extend(start)
+  text.extend(rest)
   :large(text, room)
 }
 
