@@ -4,7 +4,7 @@ from concurrent.futures import ThreadPoolExecutor
 
 from relay import (
     EDITOR_SECRET, LONGEST_COMMENT, OTHER_EDITOR_SECRET, TALL, Client, new_client, new_papers,
-    new_reviewer, on_new_server, on_old_data,
+    new_reviewer, on_new_server, on_old_data, store_ordinary_papers,
 )
 
 
@@ -85,8 +85,13 @@ def editor_lists_20001_papers():
     assert editor.read_lines(20_001) == ["p1 1 0 0"] + [f"{paper} 1 0 0" for paper in papers]
 
 
+def ordinary_papers_fit_as_the_readme_says():
+    assert 3600 < store_ordinary_papers() < 3900
+
+
 on_new_server(reviewer_follows_1000_papers_and_leaves_one_for_another)
 on_new_server(one_reviewer_leaves_memory_for_others)
 on_old_data(two_editors_share_1000_comments)
 on_new_server(one_paper_goes_through_3000_reviewers)
 on_new_server(editor_lists_20001_papers)
+on_new_server(ordinary_papers_fit_as_the_readme_says)

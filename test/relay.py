@@ -67,9 +67,14 @@ class Client:
         return self
 
     def __exit__(self, kind, *_):
-        """Leaves, and waits until the server has ended the session."""
         if kind is None:
-            assert self.tell("QUIT") == "BYE quit\n" and self.is_closed()
+            self.quit()
+        else:
+            self.close()
+
+    def quit(self):
+        """Leaves, and waits until the server has ended the session."""
+        assert self.tell("QUIT") == "BYE quit\n" and self.is_closed()
         self.close()
 
     def close(self):

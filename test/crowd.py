@@ -1,15 +1,41 @@
-# Whatever a crowd sends or leaves unread, within the limits, everyone gets the right answers.
-#
-# A habit is one way to tie up a connection. It begins, yields while the rest of the crowd does the
-# same, and then finishes and checks its replies.
+# The crowds that the nobody_cut_off scripts share. Those scripts test rule 16.
 import random
 import time
 from concurrent.futures import ThreadPoolExecutor
+from contextlib import contextmanager
 
 from relay import EDITOR_SECRET, LONGEST_COMMENT, ONE_LINE, PROSE, TALL, Client, new_reviewer
 
 REPORTS = {"prose": PROSE, "tall": TALL, "line": ONE_LINE}
 SMALL_PAPERS = [f"{i:064}" for i in range(1000 - len(REPORTS))]
+
+
+def pause_in_reports(writers, report):
+    """Returns a connection for each (secret, paper), which has sent all but its closing dot."""
+    clients = [Client("REVIEWER", secret) for secret, _ in writers]
+    for client, (_, paper) in zip(clients, writers):
+        client.send(f"REPORT {paper}\n{report}")
+    time.sleep(1)
+    return clients
+
+
+def new_tall_panel():
+    """Returns the secrets of 8 reviewers, who have each made a tall report on the paper big."""
+    return [new_reviewer(f"w{i}", ["big"], TALL) for i in range(8)]
+
+
+@contextmanager
+def paused_crowd(tall_panel, size):
+    """Keeps that many connections paused in a second report on big, and then has them finish."""
+    clients = pause_in_reports([(tall_panel[i // 8], "big") for i in range(size)], PROSE)
+    yield
+    assert {client.tell(".") for client in clients} <= {"ERR final\n", "ERR try_later\n"}
+    for client in clients:
+        client.quit()
+
+
+# A habit is one way to tie up a connection. It begins, yields while the rest of the crowd does the
+# same, and then finishes and checks its replies.
 
 
 def is_editor(client):

@@ -1,6 +1,6 @@
 #!/usr/bin/env python3
 # Earlier builds let data take 96 MB of 128. Such a folder still opens, and stands up to a crowd.
-from habits import new_panel, nobody_is_cut_off
+from crowd import new_panel, nobody_is_cut_off
 from relay import EDITOR_SECRET, Client, running, store_bulk, timed
 
 with running("data", memory="148M"):  # This is full at 96 MB.

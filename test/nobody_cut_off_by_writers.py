@@ -3,6 +3,7 @@
 import time
 from concurrent.futures import ThreadPoolExecutor
 
+from crowd import pause_in_reports
 from relay import (
     EDITOR_SECRET, ONE_LINE, PROSE, TALL, Client, new_reviewer, running, store_bulk,
     store_ordinary_papers, timed,
@@ -18,10 +19,7 @@ def sixty_report_together(data, stored_papers, report):
     with running(data):
         secrets = [new_reviewer(f"r{i}", [f"p{i}"]) for i in range(60)]
         store_ordinary_papers(stored_papers)
-        clients = [Client("REVIEWER", secret) for secret in secrets]
-        for i, client in enumerate(clients):
-            client.send(f"REPORT p{i}\n{report}")
-        time.sleep(1)
+        clients = pause_in_reports([(secret, f"p{i}") for i, secret in enumerate(secrets)], report)
         for client in clients:
             client.send(".")
             time.sleep(0.05)

@@ -6,7 +6,7 @@ from pathlib import Path
 
 sys.path.append(str(Path(__file__).resolve().parent.with_name("test")))
 
-from habits import new_panel, nobody_is_cut_off
+from crowd import new_panel, nobody_is_cut_off
 from relay import running, store_ordinary_papers, timed
 
 with running("data"):
