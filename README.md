@@ -1,58 +1,49 @@
 # Blind reviewer discussion relay
 
-A TCP server where a manuscript's reviewers talk under pseudonyms. A reviewer sees nothing that
-colleagues wrote about a paper until their own report on it is final and on disk. An editor can read
-and join the discussion, and closes it with a decision.
+This is a TCP server for a journal, where a manuscript's reviewers discuss it under pseudonyms. It
+makes each reviewer form their own opinion first: they see nothing that colleagues wrote about a paper
+until their own report on it is final and on disk. An editor assigns the reviewers, can read and join
+the discussion, and closes it with a decision.
 
-## Running it
+## A first review
+
+Build the server, make a secret for an editor, and start it:
 
     stet build
-    export EDITORS="eve:$(python3 -c 'import secrets; print(secrets.token_hex(16))')"
-    echo "$EDITORS"
-    tmp/main --listen 127.0.0.1:7000 --data data
+    SECRET=$(python3 -c 'import secrets; print(secrets.token_hex(16))')
+    echo "$SECRET"
+    EDITORS="eve:$SECRET" tmp/main --listen 127.0.0.1:7000 --data data
 
-`EDITORS` holds `name:secret` pairs, separated by commas. Use random ones, since guesses that come
-through a proxy aren't slowed down. Connections aren't encrypted, so use a TLS proxy or a tunnel to
-reach the server from another machine.
+The editor, Bob and Ann each need a terminal of their own, where they connect with a line client such
+as `nc 127.0.0.1 7000`. Below, `>` marks what they type. Your secrets and pseudonyms will differ, so
+use the ones that you're shown.
 
-Limiting connections that haven't signed in is a job for a proxy or firewall. Without one, a client
-that has no secret can open enough of them to get others `BYE busy`.
-
-Editors are trusted, so someone who reviews a paper shouldn't hold an editor's secret. With one, they
-could read the discussion early, decide the paper, or replace a colleague's secret.
-
-Everything is saved in the `--data` folder and also kept in memory. After the first start, set
-`DATA_THERE=1`, so that a missing folder stops the server instead of starting it empty.
-
-`STET_MEMORY` sets the memory limit, which is otherwise the container's or the machine's. Give the
-server at least 128 MB, or a crowd may get clients cut off once it's full. An ordinary paper here has
-three reports of 5 KB and six comments of 500 bytes.
-
-| `STET_MEMORY` | Connections | Of those, reviewers may hold | Ordinary papers |
-|-|-|-|-|
-| `128M` | 64 | 60 | about 3,700 |
-| `256M` | 128 | 124 | about 8,000 |
-
-Beyond those, new connections get `BYE busy`, and changes get `ERR try_later`. Nothing is ever
-deleted, so for more of either, restart on the same folder with a higher `STET_MEMORY`. Each further
-128 MB holds about as much again. The log warns when half of the memory is used. For many hundreds of
-connections, raise the limit on open files too.
-
-A folder that an earlier build filled, with about 4,300 papers at 128 MB, still opens with the same
-limit and can be read. It needs a higher one to take anything new.
-
-Connect with any line client, such as `nc 127.0.0.1 7000`. Here `>` marks what you type, and your
-secrets and pseudonyms will differ. An editor sets up a paper:
+The editor signs in with the secret that was printed, enrolls two reviewers and assigns them a paper:
 
     > EDITOR 5f1c…
     OK
     > ENROLL ann
     OK 9b2e…
+    > ENROLL bob
+    OK 47d0…
     > ASSIGN ms-101 ann
     OK amber-heron
+    > ASSIGN ms-101 bob
+    OK teal-wren
 
-The editor does the same for Bob, and passes each their secret. Bob has already reported when Ann
-connects:
+Bob signs in with the secret that the editor passed on to him, and reports. A line with just a dot
+ends the report and makes it final:
+
+    > REVIEWER 47d0…
+    OK bob
+    > REPORT ms-101
+    > The sample is too small.
+    > .
+    OK 1
+    MESSAGE ms-101 1 teal-wren report 1
+    | The sample is too small.
+
+Ann can't read his report until she has committed her own. Bob then gets her messages too:
 
     > REVIEWER 9b2e…
     OK ann
@@ -73,7 +64,7 @@ connects:
     MESSAGE ms-101 3 amber-heron comment 1
     | Which sample?
 
-The editor catches up, joins in and decides. Ann and Bob get messages 4 and 5 too.
+The editor catches up, joins in and decides. Ann and Bob get messages 4 and 5 too:
 
     > PAPERS
     OK 1
@@ -97,6 +88,65 @@ The editor catches up, joins in and decides. Ann and Bob get messages 4 and 5 to
     OK 5
     MESSAGE ms-101 5 editor revise 1
     | Please enlarge the sample.
+
+Take care when you paste into `nc`, since it sends each line just as it is:
+- A line with just a dot commits the report there, short and for good, and the lines after it are read
+  as commands. A line that begins with `...` loses a dot. To avoid both, double any dot that begins a
+  line.
+- An empty line in place of a command gets `ERR unknown`, and ends the session.
+- Text that's taken from a PDF often has form feeds, and a report with one gets `ERR text`.
+
+## Running it for a journal
+
+### Secrets and access
+
+`EDITORS` holds `name:secret` pairs, separated by commas. Use random secrets, since guesses that come
+through a proxy aren't slowed down. Connections aren't encrypted, so use a TLS proxy or a tunnel to
+reach the server from another machine.
+
+Limiting connections that haven't signed in is a job for a proxy or firewall. Without one, a client
+that has no secret can open enough of them to get others `BYE busy`.
+
+Editors are trusted, so someone who reviews a paper shouldn't hold an editor's secret. With one, they
+could read the discussion early, decide the paper, or replace a colleague's secret.
+
+### The data
+
+Everything is saved in the `--data` folder and also kept in memory, and nothing is ever deleted. After
+the first start, set `DATA_THERE=1`, so that a missing folder stops the server instead of starting it
+empty.
+
+When the disk is full, every change gets `ERR try_later`, while reading goes on. That includes `RESET`
+and `UNASSIGN`, so you have to make room before you can shut anyone out.
+
+If a data file is cut short after a crash, as by a bad copy, the server still starts, and only logs one
+line about a torn write. What was cut off is lost, so a reviewer whose report was there can commit a
+different one, even if they've read their colleagues'. Look at the log after you restore a folder.
+
+### Memory
+
+`STET_MEMORY` sets the memory limit, which is otherwise the container's or the machine's. Give the
+server at least 128 MB, or a crowd may get clients cut off once it's full. An ordinary paper here has
+three reports of 5 KB and six comments of 500 bytes.
+
+| `STET_MEMORY` | Connections | Of those, reviewers may hold | Ordinary papers |
+|-|-|-|-|
+| `128M` | 64 | 60 | about 3,700 |
+| `256M` | 128 | 124 | about 8,000 |
+
+Beyond those, new connections get `BYE busy`, and changes that add data get `ERR try_later`. For more
+of either, restart on the same folder with a higher `STET_MEMORY`. Each further 128 MB holds about as
+much again. The log warns when half of the memory is used. For many hundreds of connections, raise the
+limit on open files too.
+
+A folder that an earlier build filled, with about 4,300 papers at 128 MB, still opens with the same
+limit and can be read. It needs a higher one to take anything new.
+
+There's one known limit. Once saved data and the papers that editors follow take more than about 70% of
+the memory, the heaviest crowd can get someone cut off. That's dozens of connections that each follow
+about 1,000 papers with long ids, and stop reading. New data is refused at 65%, so only a folder from an
+earlier build, or editors who follow tens of thousands of papers on a full server, can get that high.
+The remedy is to restart with a higher `STET_MEMORY`.
 
 ## The protocol
 
@@ -152,10 +202,13 @@ who committed, can still replay everything. A reviewer who hadn't committed stay
 neither the editor's comments nor the decision. A report or an assignment that's repeated is answered
 as before, and the same verdict and letter get the same `OK`, whatever `last` is.
 
+Nobody can be taken off a closed paper, so it counts towards its reviewers' 1,000 papers for good.
+Someone who has 1,000 closed ones has to be enrolled under a new name to review again.
+
 | `ERR` | Meaning |
 |-|-|
 | `unknown`, `denied`, `too_long` | Not a command of yours, a wrong secret, or over a size limit. The connection ends. |
-| `bad`, `text` | A malformed argument, or text that's blank, isn't UTF-8 or has a control character other than a tab. |
+| `bad`, `text` | A malformed argument, or text that's blank, isn't UTF-8 or has a control character other than a tab. A form feed is one of those, and U+10FE80 to U+10FEFF are refused too. |
 | `exists`, `missing` | That reviewer is already enrolled, or isn't. To an editor, `missing` also means a paper that has never had a reviewer. |
 | `unassigned`, `blind` | It isn't your paper, or you haven't committed your report on it. To an editor, `unassigned` means that the reviewer isn't on the paper. |
 | `final` | You've committed a different report, or the paper has a different decision. |
@@ -171,10 +224,10 @@ first.
 When many large reports or letters arrive together at a server that's nearly full, some get
 `ERR try_later`. The session goes on, and they can be sent again.
 
-Each paper that an editor's connection follows takes 100 to 150 bytes of the room for papers, until it
-closes. Even a full server has a tenth of its memory for these, which at 128 MB is over 80,000 between
-all the editors. Once that's used, a connection that follows 100 papers gets `ERR try_later` for
-another.
+Each paper that an editor's connection follows takes up to 150 bytes of the room for papers, until the
+connection ends. Once these and the saved data take 75% of the memory, a connection that follows 100
+papers gets `ERR try_later` for another. So even a full server has a tenth of its memory for them, which
+at 128 MB is over 80,000 between all the editors.
 
 One reviewer's comments, over all their papers, may total 4 MiB (4,194,304 bytes of UTF-8 text). One
 that would go over that allowance gets `ERR quota` and uses none of it, so a shorter one may still
@@ -182,12 +235,17 @@ fit. The total survives restarts and `RESET`. Reports don't count, editors have 
 reading uses none.
 
 A slow client delays nobody else and misses nothing. But one that's far behind may be dropped if it
-reads less than about 360 KB in a minute, and then has to reconnect and ask for the rest. The server
-may also end a session with `BYE idle`, `BYE busy` or `BYE shutdown`.
+reads less than about 360 KB in a minute, and then has to reconnect and ask for the rest. That figure
+depends on the client's receive buffer. With a buffer of 128 KB, nobody was seen to be dropped at 400 KB
+a minute. With the default one, which a fast start grows to megabytes, some were dropped even at
+2,000 KB a minute.
+
+The server may also end a session with `BYE idle`, `BYE busy` or `BYE shutdown`.
 
 ## What's proved
 
-The numbers are those of the rules in NOTES.md. The proofs share these limits:
+`stet prove` shows that the statements below hold for every input, and not just for those that a test
+tries. The numbers are those of the rules in NOTES.md. The proofs share these limits:
 - They start from a command that has been read and parsed.
 - For an editor's command, they cover the rule that it applies. That the command does apply it, to
   the paper and reviewer that were named, and that the editor gets the right reply, is only tested.
@@ -254,8 +312,16 @@ The numbers are those of the rules in NOTES.md. The proofs share these limits:
   starts following by `FOLLOW`.
 - Once the server starts sending a paper's messages, it sends all that were waiting, once and in order,
   unless the connection ends or its reviewer is taken off that paper. For a reviewer it then does so
-  for every paper that they follow. That it does start, for a replay or for a new message, is only
-  tested, and so is finding which of an editor's papers have news.
+  for every paper that they follow. That it does start for a reviewer, on a replay or a new message,
+  is only tested.
+- Before the server reads an editor's next command, or waits for one, it brings that connection up to
+  date on every paper that it follows. If the connection has fallen so far behind that the store has
+  forgotten what changed, it does so in batches, and each comes nearer to every paper that's left.
+- Before each such wait, the server asks whether that connection may have news, and the answer is yes
+  whenever a paper that it follows has a message that hasn't been sent. That the store's watch ends the
+  wait on a yes, and asks again when a message is saved, is only tested.
+- Those two proofs trust the store's history: when a paper is written on, the store's count of changes
+  moves, and the paper is in its list of them unless it says that it has forgotten. That's only tested.
 - A message is only skipped or repeated at the client's request: by `FOLLOW`, or by sending the report
   again after being put back on the paper.
 
@@ -276,12 +342,14 @@ The numbers are those of the rules in NOTES.md. The proofs share these limits:
   changes a total. No total goes over 4 MiB.
 
 The compiler also checks that only the editor's module can enroll, reset, assign, unassign, read a
-roster, list all papers, comment as `editor` or decide, and that the code for a reviewer's connection
-only reaches papers by way of session.stet, which checks their secret. The store checks again, as it
-saves each change, that no pseudonym, report, message or closed paper was altered.
+roster, list all papers, comment as `editor` or decide, and that only an editor's connection can fetch a
+message without having reported. The code for a reviewer's connection can only list, write or fetch by
+way of session.stet, which checks their secret. The store checks again, as it saves each change, that no
+pseudonym, report, message or closed paper was altered.
 
 ## What's only tested
 
+Besides the steps that are named above, these are tested and not proved:
 - Reading, parsing and formatting, including that blank text is refused, and that a message's lines
   are the stored ones.
 - That each command gets exactly one reply, in order.
@@ -297,18 +365,34 @@ saves each change, that no pseudonym, report, message or closed paper was altere
 - That a crowd gets nobody cut off (16), that editors can sign in when reviewers have taken all that
   they may (12), and that an editor's commands are no slower for following more papers.
 
-src/model.tests compares the whole server with a plain model, and test/run.py runs the built one with
-100 clients, a flood of sign-ins, the largest messages, 20,001 papers, 3,000 reviewers in turn on one
-paper and a full memory. The other scripts in test/ run it at 128 MB with crowds of writers, slow
-readers and editors. slow/crowds.py has the heaviest crowd, and is run by hand.
+`stet test` runs the tests in src/, most of them against the whole server on a simulated network, disk
+and clock. src/model.tests compares it with a plain model. `stet test --scripts` also runs the built
+server on real sockets, with these scripts from test/:
+
+| Script | What it tests |
+|-|-|
+| largest_sizes.py | The quotas can be used in full, and the number of papers that's given for 128 MB fits. |
+| replays.py | The longest discussion is replayed whole, after a crash and on a full server (3, 6). |
+| races.py | Reports, comments, decisions and removals that race take effect in one order (6, 11, 14). |
+| connection_limits.py | A secret has 8 connections, and there's room for editors (8, 12). |
+| nobody_cut_off_*.py | Crowds of writers, slow readers and editors get nobody cut off at 128 MB (16). |
+| speed_of_following.py | An editor follows 40,000 papers in seconds, and is no slower for it. |
+| old_data.py | A folder that an early build wrote still works. |
+
+The script in slow/ has the heaviest crowd, and is run by hand.
 
 ## The code
 
-talk.stet signs a connection in, limits reviewers' connections, and hands the connection to
-editor.stet or reviewer.stet. Both use traffic.stet to read lines and send messages, upload.stet to
-collect a report or a letter, and protocol.stet to parse and write them. session.stet works out what a
-reviewer is told and which messages anyone gets, from the rules in papers.stet, accounts.stet and
-feed.stet, and none of those four waits for anything. cursors.stet holds a feed's places, and news.stet
-finds which of an editor's papers to look at. state.stet saves the data, and checks every change.
-memory.stet says what there's room for. blindness.stet never runs: it's the proof that replies hide
-what they should, and that a reviewer can't act as an editor.
+| In src/ | Its job |
+|-|-|
+| main.stet, talk.stet | They start the server, sign each connection in and limit reviewers' connections. |
+| editor.stet, reviewer.stet | Each has one role's loop and commands. |
+| requests.stet | It reads a command, with any report or letter, and sends the reply. |
+| delivery.stet | It sends a connection its messages. |
+| protocol.stet | It parses commands, and writes the server's lines. |
+| session.stet, reviewer_feed.stet | They work out what a reviewer is told, and which messages they get. |
+| editor_feed.stet, positions.stet | They work out which messages an editor gets. |
+| papers.stet, papers/, accounts.stet | They hold the saved tables, and the rules for reading and changing them. |
+| state.stet | It saves each change, and checks it first. |
+| memory.stet | It decides all that's refused for lack of memory. |
+| blindness.stet, papers/secrecy.stet | These never run. They prove that replies hide what they should, and that a reviewer can't act as an editor. |
